@@ -1,0 +1,90 @@
+// What's written down one layer's column of the sheet.
+import json { Json }
+import ./frames { Frame, Span }
+
+pub const max_drawing = 999
+
+pub type Drawing = Int where 1 <= it <= max_drawing
+
+// A cell that has something written in it, which holds over the blank cells below. With no
+// drawing, it's the cross that empties the layer.
+pub data Exposure is Json { frame: Frame, drawing: Drawing?, is_pinned: Bool = false }
+  where not is_pinned or drawing is not none
+
+// An edit was refused, because it would have disturbed the pose that's pinned on this frame.
+pub data Pinned { frame: Frame }
+
+pub type Track { pub readonly exposures: List<Exposure> }
+  // Each exposure lasts until the next, so this is what gives every one a frame of its own.
+  claim is_in_order(@exposures)
+
+pub Track is Json
+
+pub fn is_in_order(exposures: [Exposure]) -> Bool {
+  for later in 1..exposures.size {
+    if exposures[later - 1].frame >= exposures[later].frame { return false }
+  }
+
+  true
+}
+
+pub fn Track.empty() -> Track { Track { exposures: [] } }
+
+pub fn Track.new(take exposures: List<Exposure>) -> Track {
+  require is_in_order(exposures)
+
+  Track { exposures }
+}
+
+// The exposure that's on screen at a frame, whether it's written there or held from above.
+pub fn Track.exposure_at(self, frame: Int) -> Exposure? {
+  @exposures.last_where(exposure => exposure.frame <= frame)
+}
+
+pub fn Track.drawing_at(self, frame: Int) -> Drawing? { (try @exposure_at(frame)).drawing }
+
+pub fn Track.within(self, span: Span) -> List<Exposure> {
+  @exposures.filter(exposure => span.has(exposure.frame))
+}
+
+pub fn Track.pins(self) -> List<Exposure> { @exposures.filter(exposure => exposure.is_pinned) }
+
+pub fn Track.is_pinned_at(self, frame: Int) -> Bool {
+  @exposures.any(exposure => exposure.is_pinned and exposure.frame == frame)
+}
+
+// Rubs out a span, and writes these exposures there instead. It's refused if the span has a pin.
+pub fn Track.overwritten(self, span: Span, written: [Exposure]) -> Track {
+  require is_in_order(written)
+  require every exposure in written { span.has(exposure.frame) }
+  claim fails == any exposure in @exposures { exposure.is_pinned and span.has(exposure.frame) }
+  claim if succeeds {
+    every exposure: Exposure {
+      result.exposures.has(exposure)
+        == if span.has(exposure.frame) { written.has(exposure) } else { @exposures.has(exposure) }
+    }
+  }
+
+  if @within(span).first_where(exposure => exposure.is_pinned) is some(pin) {
+    fail Pinned { frame: pin.frame }
+  }
+
+  @spliced(span, written)
+}
+
+// Pins or unpins the drawing that's on screen at a frame. If it's only held there, its number is
+// written again, so that the pin has a cell of its own.
+pub fn Track.with_pin(self, frame: Frame, is_pinned: Bool) -> Track {
+  drawing = @drawing_at(frame) else return self
+  if @is_pinned_at(frame) == is_pinned { return self }
+  @spliced(Span.single(frame), [Exposure { frame, drawing, is_pinned }])
+}
+
+fn Track.spliced(self, span: Span, written: [Exposure]) -> Track {
+  require is_in_order(written)
+  require every exposure in written { span.has(exposure.frame) }
+
+  above = @exposures.filter(exposure => exposure.frame < span.start)
+  below = @exposures.filter(exposure => exposure.frame >= span.end)
+  Track { exposures: above + written + below }
+}
