@@ -1,0 +1,96 @@
+// Stretches, squeezes or slides part of a track, while its pinned poses stay where they are.
+import ./frames { Frame, Span, max_frames }
+import ./spacing { Slot }
+import ./track { Exposure, Track }
+
+// What's now in `from` is to play over `to` instead.
+pub data Retime { from: Span, to: Span }
+
+pub type CannotRetime =
+  | would_move_pin(frame: Frame)
+  | crowded(drawings: Int, first_frame: Int, last_frame: Int)
+
+// This is what a retime has to achieve. That each drawing keeps a frame is Track's own claim.
+pub spec fn is_retimed(before: Track, after: Track, request: Retime) -> Bool {
+  after.exposures.size == before.exposures.size and every i in 0..before.exposures.size {
+    is_moved_fairly(before.exposures[i], after.exposures[i], request)
+  }
+}
+
+pub spec fn is_moved_fairly(was: Exposure, now: Exposure, request: Retime) -> Bool {
+  now.drawing == was.drawing
+    and now.is_pinned == was.is_pinned
+    and (not was.is_pinned or now.frame == was.frame)
+    and (was.frame < request.from.start) == (now.frame < request.to.start)
+    and (was.frame >= request.from.end) == (now.frame >= request.to.end)
+}
+
+pub fn retimed(track: Track, request: Retime) -> Track {
+  claim if succeeds { is_retimed(track, result, request) }
+
+  // A request is only refused if there's no way at all to meet it.
+  claim if fails {
+    every other: Track { not is_retimed(track, other, request) }
+  }
+
+  pins = track.pins()
+  if pins.first_where(pin => not has_room_for(request, pin.frame)) is some(pin) {
+    fail CannotRetime.would_move_pin(pin.frame)
+  }
+
+  slots = track.exposures.map(exposure => slot_for(exposure, request, pins))
+  frames = spacing.place(slots) catch crowd {
+    prove every other: Track { not is_retimed(track, other, request) } by {
+      prove not spacing.fits(slots, other.exposures.map(exposure => Int(exposure.frame)))
+    }
+
+    (first, last) = (slots[crowd.first], slots[crowd.last])
+    fail CannotRetime.crowded(crowd.last - crowd.first + 1, first.earliest, last.latest)
+  }
+
+  Track(List.filled_by(frames.size, i => Exposure { ..track.exposures[i], frame: frames[i] }))
+}
+
+// What was above, inside or below the old span has to end up above, inside or below the new one.
+// This gives the first and last frames of that part of the sheet.
+fn room_for(request: Retime, frame: Frame) -> (Int, Int) {
+  if frame < request.from.start { return (0, request.to.start - 1) }
+  if frame < request.from.end { return (request.to.start, request.to.end - 1) }
+  (request.to.end, max_frames - 1)
+}
+
+fn has_room_for(request: Retime, pinned_frame: Frame) -> Bool {
+  (earliest, latest) = room_for(request, pinned_frame)
+  earliest <= pinned_frame <= latest
+}
+
+fn slot_for(exposure: Exposure, request: Retime, pins: [Exposure]) -> Slot {
+  frame = exposure.frame
+  if exposure.is_pinned {
+    return Slot { earliest: frame, latest: frame, wanted: frame }
+  }
+
+  (earliest, latest) = room_for(request, frame)
+  Slot { earliest, latest, wanted: wanted_frame(frame, request, pins) }
+}
+
+// Where a drawing would go if it had no neighbors. No rule depends on this, only good timing.
+fn wanted_frame(frame: Frame, request: Retime, pins: [Exposure]) -> Int {
+  if frame < request.from.start { return frame }
+  if frame < request.from.end { return scaled_between_pins(frame, request, pins) }
+
+  // What follows the span slides along with its end, as far as the next pin.
+  is_past_a_pin = pins.any(pin => request.from.end <= pin.frame < frame)
+  if is_past_a_pin { frame } else { frame + request.to.end - request.from.end }
+}
+
+// The pins cut the span into pieces, and each piece is scaled by itself.
+fn scaled_between_pins(frame: Frame, request: Retime, pins: [Exposure]) -> Int {
+  (from, to) = (request.from, request.to)
+  above = pins.last_where(pin => from.start <= pin.frame <= frame)?.frame
+  below = pins.first_where(pin => frame < pin.frame < from.end)?.frame
+  (old_start, new_start) = (above else from.start, above else to.start)
+  old_length = (below else from.end) - old_start
+  new_length = (below else to.end) - new_start
+  new_start + ((frame - old_start) * new_length + old_length / 2) / old_length
+}

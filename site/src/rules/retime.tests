@@ -1,0 +1,107 @@
+import ./notation { notation_of, track_of }
+
+// The frames here count from 1, and include both ends, as they do on the page.
+fn retime(notation: Str, from: (Int, Int), to: (Int, Int)) -> Text {
+  request = Retime {
+    from: Span { start: from.0 - 1, end: from.1 },
+    to: Span { start: to.0 - 1, end: to.1 },
+  }
+
+  notation_of(retimed(track_of(notation), request))
+}
+
+test "drawings on ones are stretched onto twos, and squeezed back" {
+  expect retime("1 2 3 4", (1, 4), (1, 8)) == "1 . 2 . 3 . 4"
+  expect retime("1 . 2 . 3 . 4", (1, 8), (1, 4)) == "1 2 3 4"
+}
+
+test "long and short holds keep their proportions" {
+  expect retime("1 . . . 2 . 3 . 9", (1, 8), (1, 12)) == "1 . . . . . 2 . . 3 . . 9"
+}
+
+test "the stretch is shared out on each side of a pin" {
+  expect retime("1 2 3* 4 5", (1, 5), (1, 8)) == "1 2 3* . 4 . 5"
+  expect retime("9 . . . 1 2 3* 4 5", (5, 9), (3, 12)) == "9 . 1 . 2 . 3* . 4 . 5"
+}
+
+test "what's between two pins is left alone" {
+  expect retime("1* . 2 3* 4", (1, 5), (1, 7)) == "1* . 2 3* . 4"
+}
+
+test "later drawings slide along as far as the next pin" {
+  expect retime("1 2 3 . 4 . . . 5* . 6", (1, 2), (1, 4)) == "1 . 2 . 3 . 4 . 5* . 6"
+  expect retime("1 . 2 . 3 . 4* . 5", (1, 4), (1, 2)) == "1 2 3 . . . 4* . 5"
+}
+
+test "drawings that are pushed against a pin close up, to a frame each" {
+  expect retime("1 2 3 . 4 . 5*", (1, 2), (1, 4)) == "1 . 2 . 3 4 5*"
+  expect retime("1 2 3 . 4 . 5*", (1, 2), (1, 5)) fails CannotRetime.crowded(3, 5, 6)
+}
+
+test "a short hold keeps its frame when a span is squeezed" {
+  expect retime("1 2 3 . . . . . . . . . 9", (1, 12), (1, 4)) == "1 2 3 . 9"
+}
+
+test "stretching part of a hold makes it longer" {
+  expect retime("1 . . . 2", (2, 3), (2, 6)) == "1 . . . . . . 2"
+}
+
+test "earlier drawings give way only as far as they have to" {
+  expect retime("1 . 2 . 3 . 4 5", (7, 8), (5, 8)) == "1 . 2 3 4 . 5"
+}
+
+test "a cross is retimed as a drawing is" { expect retime("1 x 2", (1, 3), (1, 6)) == "1 . x . 2" }
+
+test "there has to be a frame for every drawing" {
+  expect retime("1 . 2 . 3 . 4", (1, 8), (1, 2)) fails CannotRetime.crowded(4, 0, 1)
+  expect retime("1 . 2", (3, 4), (1, 4)) fails CannotRetime.crowded(1, 0, -1)
+}
+
+test "a span can't leave its own pin behind, or run over another" {
+  expect retime("1 . . 2* . 3", (1, 6), (1, 3)) fails CannotRetime.would_move_pin(3)
+  expect retime("1 . . 2* . 3", (1, 2), (1, 4)) fails CannotRetime.would_move_pin(3)
+  expect retime("1 2* . . 3", (5, 6), (2, 6)) fails CannotRetime.would_move_pin(1)
+}
+
+test "nothing is pushed off the end of the longest sheet" {
+  expect retime("1 2", (1, 1), (1, 1440)) fails CannotRetime.crowded(1, 1440, 1439)
+}
+
+type Word = blank | loose | pinned
+type Small = Int where 0 <= it <= 12
+
+fn track_from(words: [Word]) -> Track {
+  var notation = ""
+  for i, word in words.first_items(30) {
+    notation.add(match word {
+      :blank => ". "
+      :loose => "{i + 1} "
+      :pinned => "{i + 1}* "
+    })
+  }
+
+  track_of(notation)
+}
+
+test "retiming a span to itself changes nothing" (words: List<Word>, start: Small, extra: Small) {
+  span = Span { start, end: start + 1 + extra }
+  expect retimed(track_from(words), Retime { from: span, to: span }) == track_from(words)
+}
+
+test "nothing moves beyond the nearest pin on either side" (
+  words: List<Word>,
+  starts: (Small, Small),
+  extras: (Small, Small),
+) {
+  before = track_from(words)
+  from = Span { start: starts.0, end: starts.0 + 1 + extras.0 }
+  to = Span { start: starts.1, end: starts.1 + 1 + extras.1 }
+  after = retimed(before, Retime { from, to }) catch _ { return }
+  for i, was in before.exposures {
+    is_sheltered = before.pins().any(pin => {
+      was.frame < pin.frame < from.start or from.end <= pin.frame < was.frame
+    })
+
+    if is_sheltered { expect after.exposures[i] == was }
+  }
+}

@@ -1,0 +1,107 @@
+// Gives each of a row of things a frame of its own, in order and within its limits.
+
+// A thing has to go from `earliest` to `latest`, and would like to be at `wanted`.
+pub data Slot { earliest: Int, latest: Int, wanted: Int }
+
+// The things from `first` to `last` outnumber the frames that they have to share.
+pub data Crowd { first: Size, last: Size }
+
+pub spec fn fits(slots: [Slot], frames: [Int]) -> Bool {
+  frames.size == slots.size
+    and (every i in 0..slots.size { slots[i].earliest <= frames[i] <= slots[i].latest })
+    and every i in 1..frames.size { frames[i - 1] < frames[i] }
+}
+
+// Each thing goes as near to its wanted frame as it can, while leaving room for those after it.
+pub fn place(slots: [Slot]) -> List<Int> {
+  claim if succeeds { fits(slots, result) }
+  claim if fails {
+    every frames: List<Int> { not fits(slots, frames) }
+  }
+
+  deadlines = deadlines_of(slots)
+  if worst_crowd(slots, deadlines) is some(crowd) {
+    prove every frames: List<Int> { not fits(slots, frames) } by { no_room(slots, frames, crowd) }
+    fail crowd
+  }
+
+  var frames = List<Int>()
+  for i, slot in slots {
+    invariant frames.size == i and fits(slots[..i], frames)
+    invariant i == 0 or frames[i - 1] <= deadlines[i - 1].frame
+
+    first_free = if i == 0 { 0 } else { frames[i - 1] + 1 }
+    frames.push(slot.wanted.clamp(max(slot.earliest, first_free), deadlines[i].frame))
+  }
+
+  frames
+}
+
+// The last frame that a thing can have, and the thing whose limit decides that.
+data Deadline { frame: Int, set_by: Size }
+
+spec fn is_deadline(slots: [Slot], i: Int, deadline: Deadline) -> Bool {
+  0 <= i <= deadline.set_by < slots.size
+    and deadline.frame <= slots[i].latest
+    and deadline.frame == slots[deadline.set_by].latest - (deadline.set_by - i)
+}
+
+fn deadlines_of(slots: [Slot]) -> List<Deadline> {
+  claim result.size == slots.size
+  claim every i in 0..slots.size { is_deadline(slots, i, result[i]) }
+  claim every i in 1..slots.size { result[i - 1].frame < result[i].frame }
+
+  var deadlines = List.filled_by(slots.size, i => Deadline { frame: slots[i].latest, set_by: i })
+  for i in reverse 0..slots.size {
+    invariant deadlines.size == slots.size
+    invariant every j in 0..slots.size { is_deadline(slots, j, deadlines[j]) }
+    invariant every j in i + 1..slots.size { deadlines[j - 1].frame < deadlines[j].frame }
+
+    next = deadlines.get(i + 1) else continue
+    if next.frame <= deadlines[i].frame {
+      deadlines[i] = Deadline { frame: next.frame - 1, set_by: next.set_by }
+    }
+  }
+
+  deadlines
+}
+
+// The worst is the one to report, since it says how much more room the request needs.
+fn worst_crowd(slots: [Slot], deadlines: [Deadline]) -> Crowd? {
+  require deadlines.size == slots.size
+
+  var worst: Crowd? = none, most_missing = 0
+  for i, slot in slots {
+    missing = slot.earliest - deadlines[i].frame
+    if missing > 0 and missing >= most_missing {
+      (worst, most_missing) = (Crowd { first: i, last: deadlines[i].set_by }, missing)
+    }
+  }
+
+  worst
+}
+
+proof fn no_room(slots: [Slot], frames: [Int], crowd: Crowd) {
+  require crowd.first <= crowd.last < slots.size
+  require slots[crowd.last].latest - slots[crowd.first].earliest < crowd.last - crowd.first
+  claim not fits(slots, frames)
+
+  if fits(slots, frames) { spread_out(frames, crowd.first, crowd.last) }
+}
+
+proof fn spread_out(frames: [Int], first: Int, last: Int) {
+  require 0 <= first <= last < frames.size
+  require every i in 1..frames.size { frames[i - 1] < frames[i] }
+  claim frames[last] - frames[first] >= last - first
+}
+
+fn slot(earliest: Int, latest: Int, wanted: Int) -> Slot { Slot { earliest, latest, wanted } }
+
+expect place([]) == []
+expect place([slot(0, 9, 2), slot(0, 9, 7)]) == [2, 7]
+expect place([slot(0, 9, 5), slot(0, 9, 5), slot(0, 9, 1)]) == [5, 6, 7]
+expect place([slot(0, 9, 8), slot(0, 9, 9), slot(4, 4, 4)]) == [2, 3, 4]
+
+expect place([
+  slot(0, 9, 0), slot(3, 4, 3), slot(3, 4, 3), slot(3, 4, 3), slot(3, 4, 3),
+]) fails Crowd { first: 1, last: 4 }
