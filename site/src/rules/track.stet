@@ -6,6 +6,8 @@ pub const max_drawing = 999
 
 pub type Drawing = Int where 1 <= it <= max_drawing
 
+pub fn parse_drawing(text: Str) -> Drawing? { Drawing.of(try text.parse_digits(10)) }
+
 // A cell that has something written in it, which holds over the blank cells below. With no
 // drawing, it's the cross that empties the layer.
 pub data Exposure is Json { frame: Frame, drawing: Drawing?, is_pinned: Bool = false }
