@@ -1,5 +1,7 @@
 // Tests write a track as a word for each frame: a number, "." for a blank cell, and "x" for a
 // cross. A star marks a pin, as in "1 . 2* . x".
+import ./frames { FrameCount }
+import ./shot { Shot }
 import ./track { Drawing, Exposure, Track }
 
 pub fn track_of(notation: Str) -> Track {
@@ -24,4 +26,20 @@ pub fn notation_of(track: Track) -> Text {
   }
 
   words.join(" ")
+}
+
+// The tracks are those of Mouth, Body and Background. Each pin gets the syllable "la".
+pub fn shot_of(length: FrameCount, tracks: [Str]) -> Shot {
+  var shot = Shot("Test", length)
+  for i, notation in tracks {
+    written = track_of(notation)
+    unpinned = written.exposures.map(exposure => Exposure { ..exposure, is_pinned: false })
+    shot.write(i, shot.whole(), unpinned) catch _ { panic("a new shot has no pins") }
+    for pin in written.pins() {
+      shot.set_syllable(pin.frame, "la") catch _ { panic("a syllable can always be written") }
+      shot.set_pin(i, pin.frame, true) catch _ { panic("it has a syllable and a drawing") }
+    }
+  }
+
+  shot
 }

@@ -1,0 +1,174 @@
+// A shot is the whole sheet: the dialogue, and the layers that are timed against it.
+import json { Json }
+import ./cycle { Cycle }
+import ./frames { Frame, FrameCount, Span }
+import ./retime { CannotRetime, Retime }
+import ./track { Drawing, Exposure, Track }
+
+pub const max_layers = 8
+
+pub type Name = Text where 1 <= it.size <= 120
+pub type FrameRate = Int where 1 <= it <= 60
+
+// A layer's id also chooses its color.
+pub type LayerId = Int where 0 <= it < max_layers
+
+// Each layer numbers its own drawings. `made` has those that have been ticked off.
+pub data Layer is Json {
+  key id: LayerId,
+  name: Name,
+  track: Track = Track.empty(),
+  made: Set<Drawing> = Set(),
+}
+
+pub type Refusal =
+  | pinned(layer: Text, frame: Frame)
+  | cannot_retime(layer: Text, reason: CannotRetime)
+  | no_syllable(frame: Frame)
+  | no_drawing(layer: Text, frame: Frame)
+
+// The first layer is the one in front.
+pub type Shot {
+  pub title: Name,
+  pub frame_rate: FrameRate = 24,
+  pub readonly length: FrameCount,
+  pub readonly dialogue: Map<Frame, Name> = Map(),
+  pub readonly layers: List<Layer>,
+}
+  claim 1 <= @layers.size <= max_layers
+  claim every i in 0..@layers.size {
+    every j in 0..i { @layers[i].id != @layers[j].id }
+  }
+  claim every frame, _ in @dialogue { frame < @length }
+  // Every exposure is inside the shot, and every pin has a syllable beside it.
+  claim every layer in @layers {
+    every exposure in layer.track.exposures {
+      exposure.frame < @length and (not exposure.is_pinned or @dialogue.has(exposure.frame))
+    }
+  }
+
+pub Shot is Json
+
+pub fn Shot.new(take title: Name, length: FrameCount) -> Shot {
+  layers: List<Layer> = [
+    Layer { id: 0, name: "Mouth" },
+    Layer { id: 1, name: "Body" },
+    Layer { id: 2, name: "Background" },
+  ]
+
+  Shot { title, length, layers }
+}
+
+pub fn Shot.whole(self) -> Span { Span { start: 0, end: @length } }
+
+// Every layer has just the pinned poses that it had, on the frames where it had them.
+pub spec fn has_same_pins(before: Shot, after: Shot) -> Bool {
+  after.layers.size == before.layers.size and every i in 0..before.layers.size {
+    every exposure: Exposure {
+      not exposure.is_pinned
+        or after.layers[i].track.exposures.has(exposure)
+          == before.layers[i].track.exposures.has(exposure)
+    }
+  }
+}
+
+// Retimes the layers from `first` to `last` together, or else none of them. The dialogue is a
+// recording, so it stays as it is. If drawings go past the end of the shot, the shot grows.
+pub fn Shot.retime(edit self, first: Size, last: Size, request: Retime) {
+  require first <= last < @layers.size
+  claim if fails { identical(self, old self) }
+  claim identical(@dialogue, old @dialogue) and @layers.size == old @layers.size
+  claim if succeeds {
+    every i in 0..@layers.size {
+      if first <= i <= last {
+        retime.is_retimed((old @layers)[i].track, @layers[i].track, request)
+      } else {
+        identical(@layers[i], (old @layers)[i])
+      }
+    }
+  }
+
+  claim if fails {
+    any i in first..=last {
+      every other: Track { not retime.is_retimed(@layers[i].track, other, request) }
+    }
+  }
+
+  var layers = @layers, length = max(@length, request.to.end)
+  for i in first..last + 1 {
+    layer = @layers[i]
+    track = retime.retimed(layer.track, request) catch reason {
+      fail Refusal.cannot_retime(layer.name, reason)
+    }
+
+    for exposure in track.exposures { length = max(length, exposure.frame + 1) }
+    layers[i].track = track
+  }
+
+  @length = length
+  @layers = layers
+}
+
+// Rubs out a span of one layer, and writes these exposures there.
+pub fn Shot.write(edit self, index: Size, span: Span, written: [Exposure]) {
+  require index < @layers.size and span.end <= @length
+  require track.is_in_order(written)
+  require every exposure in written { span.has(exposure.frame) and not exposure.is_pinned }
+  claim has_same_pins(old self, self)
+
+  layer = @layers[index]
+  @layers[index].track = layer.track.overwritten(span, written) catch pin {
+    fail Refusal.pinned(layer.name, pin.frame)
+  }
+}
+
+pub fn Shot.fill(edit self, index: Size, span: Span, pattern: Cycle) {
+  require index < @layers.size and span.end <= @length
+  claim has_same_pins(old self, self)
+
+  layer = @layers[index]
+  @layers[index].track = cycle.filled(layer.track, span, pattern, @length) catch pin {
+    fail Refusal.pinned(layer.name, pin.frame)
+  }
+}
+
+pub fn Shot.set_pin(edit self, index: Size, frame: Frame, is_pinned: Bool) {
+  require index < @layers.size
+
+  layer = @layers[index]
+  if is_pinned and not @dialogue.has(frame) { fail Refusal.no_syllable(frame) }
+  if is_pinned and layer.track.drawing_at(frame) is none {
+    fail Refusal.no_drawing(layer.name, frame)
+  }
+
+  @layers[index].track = layer.track.with_pin(frame, is_pinned)
+}
+
+// A syllable can be respelled at any time, but only rubbed out if nothing is pinned to it.
+pub fn Shot.set_syllable(edit self, frame: Frame, take syllable: Name?) {
+  require frame < @length
+  claim identical(@layers, old @layers)
+
+  if syllable is some(text) {
+    @dialogue[frame] = text
+  } else if @layers.first_where(layer => layer.track.is_pinned_at(frame)) is some(layer) {
+    fail Refusal.pinned(layer.name, frame)
+  } else {
+    _ = @dialogue.swap_remove(frame)
+  }
+}
+
+// Shortening a shot drops what's past its new end, unless that has a pin.
+pub fn Shot.set_length(edit self, length: FrameCount) {
+  claim has_same_pins(old self, self)
+  claim if fails { identical(self, old self) } else { @length == length }
+
+  if length < @length {
+    var cut = copy self
+    for i in 0..@layers.size { cut.write(i, Span { start: length, end: @length }, []) }
+    @layers = cut.layers
+    @dialogue.retain((frame, _) => frame < length)
+  }
+
+  @length = length
+}

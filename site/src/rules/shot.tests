@@ -1,0 +1,60 @@
+import ./notation { notation_of, shot_of }
+
+fn tracks(shot: Shot) -> List<Text> { shot.layers.map(layer => notation_of(layer.track)) }
+
+fn stretch(from_end: FrameCount, to_end: FrameCount) -> Retime {
+  Retime { from: Span { start: 0, end: from_end }, to: Span { start: 0, end: to_end } }
+}
+
+test "only the chosen layers are retimed" {
+  var shot = shot_of(12, ["1 2 3", "4 5* 6", "7 8 9"])
+  shot.retime(0, 1, stretch(3, 6))
+  expect tracks(shot) == ["1 . 2 . 3", "4 5* . . 6", "7 8 9"]
+  expect shot.length == 12
+}
+
+test "if one layer can't be retimed, none is" {
+  var shot = shot_of(12, ["1 . . 2", "4 5 6 7"])
+  expect shot.retime(0, 1, stretch(4, 3)) fails Refusal.cannot_retime("Body", :crowded(4, 0, 2))
+  expect tracks(shot) == ["1 . . 2", "4 5 6 7", ""]
+}
+
+test "the shot grows to hold what's stretched or pushed past its end" {
+  var shot = shot_of(4, ["1 2 3 4"])
+  shot.retime(0, 0, stretch(4, 8))
+  expect shot.length == 8
+  shot.retime(0, 0, stretch(2, 6))
+  expect (shot.length, tracks(shot)[0]) == (11, "1 . . . . . 2 . 3 . 4")
+}
+
+test "a pin needs both a syllable and a drawing" {
+  var shot = shot_of(12, ["1"])
+  expect shot.set_pin(0, 3, true) fails Refusal.no_syllable(3)
+  shot.set_syllable(3, "ba")
+  expect shot.set_pin(1, 3, true) fails Refusal.no_drawing("Body", 3)
+  shot.set_pin(0, 3, true)
+  expect tracks(shot)[0] == "1 . . 1*"
+}
+
+test "a syllable stays for as long as something is pinned to it" {
+  var shot = shot_of(12, ["", "1 2*"])
+  expect shot.set_syllable(1, none) fails Refusal.pinned("Body", 1)
+  shot.set_pin(1, 1, false)
+  shot.set_syllable(1, none)
+  expect shot.dialogue.is_empty()
+}
+
+test "a shot can be cut short, but not through a pin" {
+  var shot = shot_of(12, ["1 . . 2 . 3", "1 . 2*"])
+  shot.set_syllable(3, "ba")
+  expect shot.set_length(2) fails Refusal.pinned("Body", 2)
+  shot.set_length(3)
+  expect tracks(shot) == ["1", "1 . 2*", ""] and shot.dialogue.keys() == [2]
+}
+
+test "a saved shot is refused if a pin has lost its syllable" {
+  shot = shot_of(12, ["1 2*"])
+  saved = json.encode(shot)
+  expect json.try_decode<Shot>(saved) == shot
+  expect json.try_decode<Shot>(saved.replace(`[1,"la"]`, `[2,"la"]`)) is none
+}
