@@ -27,15 +27,20 @@ pub type Refusal =
   | no_syllable(frame: Frame)
   | no_drawing(layer: Text, frame: Frame)
 
+pub type Layers = List<Layer> where 1 <= it.size <= max_layers
+
+fn Layer.overwritten(self, span: Span, written: [Exposure]) -> Track {
+  @track.overwritten(span, written) catch pin { fail Refusal.pinned(@name, pin.frame) }
+}
+
 // The first layer is the one in front.
 pub type Shot {
   pub title: Name,
   pub frame_rate: FrameRate = 24,
   pub readonly length: FrameCount,
   pub readonly dialogue: Map<Frame, Name> = Map(),
-  pub readonly layers: List<Layer>,
+  pub readonly layers: Layers,
 }
-  claim 1 <= @layers.size <= max_layers
   claim every i in 0..@layers.size {
     every j in 0..i { @layers[i].id != @layers[j].id }
   }
@@ -116,10 +121,7 @@ pub fn Shot.write(edit self, index: Size, span: Span, written: [Exposure]) {
   require every exposure in written { span.has(exposure.frame) and not exposure.is_pinned }
   claim has_same_pins(old self, self)
 
-  layer = @layers[index]
-  @layers[index].track = layer.track.overwritten(span, written) catch pin {
-    fail Refusal.pinned(layer.name, pin.frame)
-  }
+  @layers[index].track = @layers[index].overwritten(span, written)
 }
 
 pub fn Shot.fill(edit self, index: Size, span: Span, pattern: Cycle) {
@@ -163,12 +165,19 @@ pub fn Shot.set_length(edit self, length: FrameCount) {
   claim has_same_pins(old self, self)
   claim if fails { identical(self, old self) } else { @length == length }
 
-  if length < @length {
-    var cut = copy self
-    for i in 0..@layers.size { cut.write(i, Span { start: length, end: @length }, []) }
-    @layers = cut.layers
-    @dialogue.retain((frame, _) => frame < length)
+  if length >= @length {
+    @length = length
+    return
   }
 
+  dropped = Span { start: length, end: @length }
+  @layers = @layers.map(layer => Layer { ..layer, track: layer.overwritten(dropped, []) })
+  @dialogue.retain((frame, _) => frame < length)
   @length = length
+}
+
+pub fn Shot.set_made(edit self, index: Size, drawing: Drawing, is_made: Bool) {
+  require index < @layers.size
+
+  if is_made { @layers[index].made.add(drawing) } else { @layers[index].made.swap_remove(drawing) }
 }

@@ -1,6 +1,6 @@
 // What's written down one layer's column of the sheet.
 import json { Json }
-import ./frames { Frame, Span }
+import ./frames { Frame, FrameCount, Span }
 
 pub const max_drawing = 999
 
@@ -44,6 +44,11 @@ pub fn Track.exposure_at(self, frame: Int) -> Exposure? {
 }
 
 pub fn Track.drawing_at(self, frame: Int) -> Drawing? { (try @exposure_at(frame)).drawing }
+
+// The frame on which an exposure gives way to the next. The last one holds to the end of the shot.
+pub fn Track.end_of(self, index: Size, shot_length: FrameCount) -> Int {
+  @exposures.get(index + 1)?.frame else shot_length
+}
 
 pub fn Track.within(self, span: Span) -> List<Exposure> {
   @exposures.filter(exposure => span.has(exposure.frame))
