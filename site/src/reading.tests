@@ -1,0 +1,23 @@
+// Helpers that the page tests share. Frames count from 1 here, as they do on the page.
+import test_tabs { BrowserTab, css }
+
+// Column 0 is the dialogue, and the layers follow it.
+pub fn cell(column: Int, frame: Int) -> Text {
+  css("[data-frame='{frame}'] > :nth-child({column + 2})")
+}
+
+// Reads the top of a column back from the page, as in "1 | 2* | x .". A bar is a hold, a star is a
+// pin, and a dot is a frame with nothing on it.
+pub fn column_text(tab: BrowserTab, column: Int, frames: Int) -> Text {
+  List.filled_by(frames, i => cell_text(tab, cell(column, i + 1))).join(" ")
+}
+
+fn cell_text(tab: BrowserTab, target: Str) -> Text {
+  text = tab.texts(target).join("").replace(" pinned", "*").replace("×", "x")
+  if not text.is_empty() { return text }
+  if (tab.attribute(target, "class") else "").words().any(word => word == "held") {
+    "|"
+  } else {
+    "."
+  }
+}
