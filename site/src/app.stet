@@ -1,6 +1,7 @@
 // An exposure sheet, on which an animator times a shot's drawings against its dialogue.
 import ./views/sheet { Sheet }
+import ./views/status_bar { StatusBar }
 
 view Page() {
-  <main class="desk"><Sheet/></main>
+  <main class="desk"><Sheet/><StatusBar/></main>
 }

@@ -21,3 +21,11 @@ fn cell_text(tab: BrowserTab, target: Str) -> Text {
     "."
   }
 }
+
+pub const sheet = "Exposure sheet"
+
+pub fn selected(tab: BrowserTab) -> Text { tab.texts(css("#selected")).join("") }
+
+pub fn select(tab: BrowserTab, column: Int, first: Int, last: Int) {
+  tab.drag(cell(column, first), cell(column, last))
+}

@@ -1,8 +1,11 @@
 // The exposure sheet, with a row for each frame, and a column for the dialogue and each layer.
 import icons { Icon }
+import extra/data_table/cells
 import ../rules/marks { Mark }
 import ../rules/shot { Layer, Shot }
 import ../state/project
+import ../state/selection
+import ./overlay { Overlay }
 
 pub view Sheet() {
   live shot = project.shot
@@ -13,47 +16,77 @@ pub view Sheet() {
     role="grid"
     aria-label="Exposure sheet"
     aria-rowcount={@shot.length + 1}
+    aria-multiselectable="true"
+    aria-activedescendant="cell-{selection.cursor.line}-{selection.cursor.column}"
+    tabindex="0"
+    autofocus
     style.--layers={@shot.layers.size}
+    on.keydown={if event.target_is_self { press_key(event) }}
   >
     <Headings layers={@shot.layers}/>
     <div class="frames" role="rowgroup">
       for frame in 0..@shot.length row_height 24 {
         <Row shot={@shot} columns={@columns} frame={frame}/>
       }
+      <Overlay/>
     </div>
   </div>
+}
+
+fn press_key(event: KeyEvent) {
+  step = cells.move_for(event.key, event.ctrl or event.meta, false) else return
+  event.prevent_default()
+  selection.move(step, extend: event.shift)
 }
 
 view Headings(layers: [Layer]) {
+  fn select_column(column: Size) { selection.select(project.shot.whole(), column, column) }
+
   <div class="line headings" role="row">
     <div role="columnheader">"Frame"</div>
-    <div role="columnheader">"Dialogue"</div>
-    for layer in layers {
-      <div role="columnheader" class="layer-heading ink-{layer.id}"><span>{layer.name}</span></div>
+    <div role="columnheader" on.click={select_column(0)}>"Dialogue"</div>
+    for index, layer in layers {
+      <div
+        role="columnheader"
+        class="layer-heading ink-{layer.id}"
+        on.click={select_column(index + 1)}
+      >
+        <span>{layer.name}</span>
+      </div>
     }
   </div>
 }
 
-view Row(shot: Shot, columns: [List<Mark>], frame: Int) {
+view Row(shot: Shot, columns: [List<Mark>], frame: Size) {
   number = frame + 1
   ends_second = number % shot.frame_rate == 0
 
-  <div class="line" class.ends-second={ends_second} role="row" data-frame={number}>
-    <div class="frame-number" role="rowheader">
+  <div
+    class="line"
+    class.ends-second={ends_second}
+    role="row"
+    aria-rowindex={number + 1}
+    data-frame={number}
+  >
+    <Square frame={frame} column={none} class="frame-number" role="rowheader">
       if ends_second { <small>"{number / shot.frame_rate}s "</small> }
       "{number}"
-    </div>
-    <div class="syllable" role="gridcell">
+    </Square>
+    <Square frame={frame} column={0} id="cell-{frame}-0" class="syllable" role="gridcell">
       if shot.dialogue.get(frame) is some(syllable) { <span>{syllable}</span> }
-    </div>
+    </Square>
     for index, layer in shot.layers {
-      <MarkCell layer={layer} mark={columns.get(index)?.get(frame) else :blank}/>
+      mark = columns.get(index)?.get(frame) else :blank
+      <MarkSquare frame={frame} column={index + 1} layer={layer} mark={mark}/>
     }
   </div>
 }
 
-view MarkCell(layer: Layer, mark: Mark) {
-  <div
+view MarkSquare(frame: Size, column: Size, layer: Layer, mark: Mark) {
+  <Square
+    frame={frame}
+    column={column}
+    id="cell-{frame}-{column}"
     class="mark ink-{layer.id}"
     class.exposed={mark is :number(_, _)}
     class.pinned={mark is :number(_, true)}
@@ -70,5 +103,21 @@ view MarkCell(layer: Layer, mark: Mark) {
       :cross => "×"
       :hold | :blank => {}
     }
+  </Square>
+}
+
+// A mouse selects as soon as it's pressed. A finger may be about to scroll, so it has to tap.
+view Square(frame: Size, column: Size?, children: view(), ...div) {
+  <div
+    on.pointerdown={
+      if event.touch or event.button != 0 { return }
+      selection.press(frame, column, event.shift)
+      selection.follow_drag()
+    }
+    on.pointerenter={selection.drag_to(frame, column)}
+    on.click={if event.touch { selection.press(frame, column, false) }}
+    ...
+  >
+    children()
   </div>
 }
