@@ -1,5 +1,8 @@
 // Helpers that the page tests share. Frames count from 1 here, as they do on the page.
-import test_tabs { BrowserTab, css }
+import json
+import test_tabs { BrowserTab, css, open_blank_tab }
+import ./rules/frames { FrameCount }
+import ./rules/notation { shot_of }
 
 // Column 0 is the dialogue, and the layers follow it.
 pub fn cell(column: Int, frame: Int) -> Text {
@@ -22,7 +25,22 @@ fn cell_text(tab: BrowserTab, target: Str) -> Text {
   }
 }
 
-pub const sheet = "Exposure sheet"
+// Opens a shot whose tracks are written as rules/notation.tests says.
+pub fn open_shot(length: FrameCount, tracks: [Str]) -> BrowserTab {
+  tab = open_blank_tab()
+  tab.store(:local, "shot", json.encode(shot_of(length, tracks)))
+  tab.visit("/")
+  tab
+}
+
+pub fn press_keys(tab: BrowserTab, keys: Str) {
+  for key in keys.words() { tab.press(key) }
+}
+
+// The newest toast is at the top, and each ends with its close button.
+pub fn last_toast(tab: BrowserTab) -> Text {
+  (tab.texts(css(".toast")).first() else "").replace(" ×", "")
+}
 
 pub fn selected(tab: BrowserTab) -> Text { tab.texts(css("#selected")).join("") }
 

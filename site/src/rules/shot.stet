@@ -26,6 +26,8 @@ pub type Refusal =
   | cannot_retime(layer: Text, reason: CannotRetime)
   | no_syllable(frame: Frame)
   | no_drawing(layer: Text, frame: Frame)
+  | not_a_drawing(text: Text)
+  | too_much_text
 
 pub type Layers = List<Layer> where 1 <= it.size <= max_layers
 

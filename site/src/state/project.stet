@@ -1,4 +1,56 @@
-// The shot that's being worked on.
+// The shot that's being worked on, which is saved in the browser after every change.
+import storage
+import extra/undo
+import widgets/toasts
 import ../example/example
+import ../rules/shot { Refusal, Shot }
+import ../rules/wording
 
-pub var shot = example.hello_frog()
+live store = storage.slot(
+  "shot",
+  example.hello_frog(),
+  shows_notice: false,
+  on.outside_change: forget_history(),
+)
+
+var history = undo.History<Shot>.new(max_steps: 200)
+
+// This counts the changes that other tabs make, after which a half-made edit no longer applies.
+pub var outside_changes = 0
+
+pub live shot = @store.value
+pub live can_undo = @history.can_undo()
+pub live can_redo = @history.can_redo()
+pub live has_save_failed = @store.has_failed
+pub live is_unreadable = @store.is_unreadable
+
+// Makes the whole change, as one step to undo, or else makes none of it and says why.
+pub fn change(make_change: fn(edit Shot) fails Refusal) -> ignorable Bool {
+  @store.read_again()
+  var changed = copy @shot
+  @history.change(edit changed, it => make_change(edit it)) catch refusal {
+    toasts.show(wording.explain(refusal), kind: :error)
+    return false
+  }
+
+  if changed != @shot { @store.set(changed) }
+  true
+}
+
+pub fn undo() {
+  @store.read_again()
+  var earlier = copy @shot
+  if @history.undo(edit earlier) { @store.set(earlier) }
+}
+
+pub fn redo() {
+  @store.read_again()
+  var later = copy @shot
+  if @history.redo(edit later) { @store.set(later) }
+}
+
+// Otherwise Undo would erase the other tab's work.
+fn forget_history() {
+  @history.clear()
+  @outside_changes += 1
+}

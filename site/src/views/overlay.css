@@ -15,3 +15,17 @@
 
 #cursor { border-radius: 2px; outline: 2px solid var(--muted-foreground); }
 :global(#sheet:focus-within) #cursor { outline-color: var(--primary); }
+
+#editor {
+  display: block;
+  width: 100%;
+  height: 100%;
+  min-height: 0;
+  padding: 0;
+  border: 0;
+  border-radius: 0;
+  background: var(--paper);
+  font-weight: 700;
+  text-align: center;
+  pointer-events: auto;
+}

@@ -5,6 +5,7 @@ import ../rules/marks { Mark }
 import ../rules/shot { Layer, Shot }
 import ../state/project
 import ../state/selection
+import ../state/typing
 import ./overlay { Overlay }
 
 pub view Sheet() {
@@ -33,10 +34,27 @@ pub view Sheet() {
   </div>
 }
 
+// Any key that isn't used here goes on to the page's shortcuts.
 fn press_key(event: KeyEvent) {
-  step = cells.move_for(event.key, event.ctrl or event.meta, false) else return
+  if cells.move_for(event.key, event.ctrl or event.meta, false) is some(step) {
+    selection.move(step, extend: event.shift)
+  } else if event.key is "Enter" | "F2" {
+    typing.begin(none)
+  } else if starts_typing(event) {
+    typing.begin(event.key)
+  } else {
+    return
+  }
+
   event.prevent_default()
-  selection.move(step, extend: event.shift)
+  event.stop_propagation()
+}
+
+// A layer takes only digits, which leaves the letters free for shortcuts.
+fn starts_typing(event: KeyEvent) -> Bool {
+  is_shortcut = event.meta or (event.ctrl and not event.alt)
+  if is_shortcut or event.key.char_count() != 1 or event.key == " " { return false }
+  selection.layer is none or event.key[0].is_digit()
 }
 
 view Headings(layers: [Layer]) {
@@ -114,10 +132,17 @@ view Square(frame: Size, column: Size?, children: view(), ...div) {
       selection.press(frame, column, event.shift)
       selection.follow_drag()
     }
+    on.dblclick={if column is not none { typing.begin(none) }}
     on.pointerenter={selection.drag_to(frame, column)}
-    on.click={if event.touch { selection.press(frame, column, false) }}
+    on.click={if event.touch { tap(frame, column) }}
     ...
   >
     children()
   </div>
+}
+
+// A second tap on a cell brings up the keyboard.
+fn tap(frame: Size, column: Size?) {
+  is_second = selection.cursor.line == frame and selection.cursor.column == column
+  if is_second { typing.begin(none) } else { selection.press(frame, column, false) }
 }

@@ -1,0 +1,41 @@
+// Says why a change was refused, and what might work instead.
+import ./frames { Span, max_frames }
+import ./retime { CannotRetime }
+import ./shot { Refusal }
+import ./track { max_drawing }
+
+pub fn explain(refusal: Refusal) -> Text {
+  match refusal {
+    :pinned(layer, frame) => "{layer} has a pose pinned on frame {frame + 1}. Unpin it first."
+    :cannot_retime(layer, reason) => explain_retime(layer, reason)
+    :no_syllable(frame) => "Poses are pinned to syllables, and frame {frame + 1} has none."
+    :no_drawing(layer, frame) => "{layer} has no drawing to pin on frame {frame + 1}."
+    :not_a_drawing(text) => "“{text.first_bytes(30)}” isn't a drawing number. Use 1 to {max_drawing}, or x for an empty frame."
+    :too_much_text => "That's too much text for one cell."
+  }
+}
+
+fn explain_retime(layer: Str, reason: CannotRetime) -> Text {
+  match reason {
+    :would_move_pin(frame) =>
+      "That would move the pose that {layer} has pinned on frame {frame + 1}."
+    :crowded(drawings, first, last) => {
+      need = "{layer} needs {drawings.with_noun("frame", "frames")}"
+      if Span.between(first, last + 1) is some(room) {
+        return "{need} to keep its drawings, and would have only {room.label()}."
+      }
+
+      if first >= max_frames { return "{need} more than the longest shot has." }
+      "{need} before frame {first + 1} to keep its drawings, and would have none."
+    }
+  }
+}
+
+expect explain_retime("Body", :crowded(4, 0, 2))
+  == "Body needs 4 frames to keep its drawings, and would have only frames 1–3."
+
+expect explain_retime("Body", :crowded(1, 6, 5))
+  == "Body needs 1 frame before frame 7 to keep its drawings, and would have none."
+
+expect explain_retime("Body", :crowded(2, 1440, 1439))
+  == "Body needs 2 frames more than the longest shot has."
