@@ -1,16 +1,46 @@
 // An exposure sheet, on which an animator times a shot's drawings against its dialogue.
+import widgets/shortcuts
 import widgets/toasts
+import widgets/tooltips
+import ./state/commands
+import ./views/help { Help }
+import ./views/toolbar { Toolbar, TopBar }
 import ./state/project
 import ./views/sheet { Sheet }
 import ./views/status_bar { StatusBar }
 
 view Page() {
-  <main class="desk">
+  var listener = shortcuts.Listener()
+
+  fn press_key(event: KeyEvent) {
+    if event.in_text_field { return }
+    id = @listener.press(event, commands.available + commands.aliases) else return
+    commands.run(id)
+  }
+
+  <main class="desk" on.keydown={press_key(event)}>
+    <TopBar/>
     <StorageWarning/>
+    <Toolbar/>
     <Sheet/>
     <StatusBar/>
+    <OpenDialog/>
     <toasts.ToastList/>
+    <tooltips.Tooltips/>
   </main>
+}
+
+view OpenDialog() {
+  open = commands.dialog else return
+
+  match open {
+    :palette => <shortcuts.Palette
+      commands={commands.available}
+      on.run={commands.run(value)}
+      on.close={commands.close_dialog()}
+    />
+    :help => <Help/>
+  }
 }
 
 view StorageWarning() {

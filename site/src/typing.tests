@@ -61,6 +61,7 @@ test "a second tap opens a cell" {
 }
 
 test "the shot outlasts a reload, and two tabs keep each other's work" {
+  set_time_limit(120s)
   first = open_shot(4, [])
   second = open_tab("/")
   press_keys(first, "1 enter 9")

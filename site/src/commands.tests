@@ -1,0 +1,74 @@
+import test_tabs { css, open_tab }
+import ./reading { cell, column_text, last_toast, open_shot, press_keys, select, selected }
+
+with test_tabs
+
+test "a pose is pinned to a syllable, and unpinned" {
+  tab = open_shot(4, ["1"])
+  press_keys(tab, "down p")
+  expect last_toast(tab) == "Poses are pinned to syllables, and frame 2 has none."
+  press_keys(tab, "left b a tab p")
+  expect column_text(tab, 1, 4) == "1 1* | |"
+  press_keys(tab, "right p")
+  expect last_toast(tab) == "Body has no drawing to pin on frame 2."
+  tab.click(cell(1, 2))
+  tab.click("Unpin")
+  expect column_text(tab, 1, 4) == "1 1 | |"
+}
+
+test "a cross ends a hold, and rubbing out lets the drawing above hold on" {
+  tab = open_shot(6, ["1 . . 2 . 3"])
+  press_keys(tab, "down x")
+  expect column_text(tab, 1, 6) == "1 x . 2 | 3"
+  select(tab, 1, 2, 4)
+  tab.press("backspace")
+  expect column_text(tab, 1, 6) == "1 | | | | 3"
+}
+
+test "nothing is rubbed out if the selection has a pin, or a pin's syllable" {
+  tab = open_shot(4, ["1 2", "3 4*"])
+  select(tab, -1, 1, 4)
+  tab.click("Rub out")
+  expect last_toast(tab) == "Body has a pose pinned on frame 2. Unpin it first."
+  select(tab, 0, 1, 4)
+  tab.press("delete")
+  expect column_text(tab, 0, 4) == ". la . ." and column_text(tab, 1, 4) == "1 2 | |"
+  expect tab.is_disabled("Undo")
+}
+
+test "Undo and Redo go a step at a time, and skip what changed nothing" {
+  tab = open_shot(6, [])
+  press_keys(tab, "1 enter 2 enter delete ctrl+z")
+  expect column_text(tab, 1, 4) == "1 | | |"
+  tab.click("Undo")
+  expect column_text(tab, 1, 4) == ". . . ." and tab.is_disabled("Undo")
+  press_keys(tab, "ctrl+shift+z ctrl+y ctrl+y")
+  expect column_text(tab, 1, 4) == "1 | 2 |" and tab.is_disabled("Redo")
+}
+
+test "Undo can't erase what another tab has done" {
+  set_time_limit(120s)
+  first = open_shot(4, [])
+  press_keys(first, "1 enter")
+  expect first.is_enabled("Undo")
+  press_keys(open_tab("/"), "right 2 enter")
+  expect first.is_disabled("Undo")
+}
+
+test "the typing step can be changed" {
+  tab = open_shot(8, [])
+  tab.type("Typing step", "On threes")
+  tab.click(cell(1, 1))
+  press_keys(tab, "1 enter 2 enter 3 enter")
+  expect column_text(tab, 1, 8) == "1 | | 2 | | 3 |"
+}
+
+test "the palette runs a command, and Help gives the keys back when it closes" {
+  tab = open_shot(4, [])
+  press_keys(tab, "ctrl+k e v e r y enter")
+  expect selected(tab) == "Dialogue, Mouth, Body, Background · frames 1–4 · 0.17 s"
+  tab.click("Help")
+  expect tab.has_text(css("dialog"), "Each row is a frame.")
+  press_keys(tab, "escape down")
+  expect selected(tab) == "Dialogue · frame 2"
+}

@@ -1,0 +1,73 @@
+// Everything that a key, a button or the command palette can ask for.
+import widgets/shortcuts { Command, Keys }
+import ../rules/entry
+import ./project
+import ./selection
+import ./typing
+
+pub table Action | label: Str                  | keys: Str {
+  pin            | "Pin or unpin the pose"     | "p"
+  cross          | "Empty the layer from here" | "x"
+  clear          | "Rub out the selection"     | "delete"
+  select_all     | "Select everything"         | "mod+a"
+  undo           | "Undo"                      | "mod+z"
+  redo           | "Redo"                      | "mod+shift+z"
+  palette        | "Find a command"            | "mod+k"
+  help           | "Help"                      | "?"
+}
+
+pub type Dialog = palette | help
+
+pub var dialog: Dialog? = none
+
+pub live all = Action.all.map(id => Command { id, label: id.label, keys: Keys(id.keys) })
+pub live available = @all.filter(command => is_available(command.id))
+
+// These keys work too, but aren't listed.
+pub const aliases: List<Command<Action>> = [
+  Command { id: :clear, label: "", keys: "backspace" },
+  Command { id: :redo, label: "", keys: "mod+y" },
+]
+
+pub live is_on_pin = selection.layer is some(index)
+  and project.shot.layers[index].track.is_pinned_at(selection.cursor.line)
+
+pub fn is_available(id: Action) -> Bool {
+  match id {
+    :pin | :cross => selection.layer is not none
+    :undo => project.can_undo
+    :redo => project.can_redo
+    else => true
+  }
+}
+
+pub fn run(id: Action) {
+  match id {
+    :pin => toggle_pin()
+    :cross => if typing.write(selection.cursor, "x") { typing.step_down() }
+    :clear => clear()
+    :select_all => selection.select(project.shot.whole(), 0, project.shot.layers.size)
+    :undo => project.undo()
+    :redo => project.redo()
+    :palette => @dialog = :palette
+    :help => @dialog = :help
+  }
+
+  if @dialog is none { Window.focus("sheet") }
+}
+
+pub fn close_dialog() {
+  @dialog = none
+  Window.focus("sheet")
+}
+
+fn toggle_pin() {
+  index = selection.layer else return
+  (frame, is_pinned) = (selection.cursor.line, not @is_on_pin)
+  project.change(shot => shot.set_pin(index, frame, is_pinned))
+}
+
+fn clear() {
+  (block, span) = (selection.block, selection.span)
+  project.change(shot => entry.clear(edit shot, block.left, block.right, span))
+}

@@ -1,0 +1,25 @@
+import widgets/dialog
+import widgets/shortcuts
+import ../state/commands
+
+pub view Help() {
+  <dialog.Dialog class="help" aria-label="How the sheet works" on.close={commands.close_dialog()}>
+    <header>
+      <h2>"How the sheet works"</h2>
+      <button on.click={commands.close_dialog()}>"Close"</button>
+    </header>
+    <div class="columns">
+      <div class="stack">
+        <p>
+          <b>"Each row is a frame. "</b>
+          "Type a drawing's number in a layer, and it holds over the blank cells below. The layer on the left is in front."
+        </p>
+        <p>
+          <b>"Pin the poses that matter. "</b>
+          "Write each syllable on the frame where it's heard, and pin a pose beside it. It stays there until you unpin it."
+        </p>
+      </div>
+      <shortcuts.Sheet commands={commands.all}/>
+    </div>
+  </dialog.Dialog>
+}

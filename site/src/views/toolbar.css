@@ -1,0 +1,42 @@
+.top-bar {
+  display: flex;
+  align-items: center;
+  gap: 0.25rem;
+  padding: 0.4rem 0.75rem;
+  border-bottom: 1px solid var(--border);
+}
+
+.top-bar > :global(svg) { flex: none; width: 1.6rem; height: 1.6rem; color: var(--primary-text); }
+
+hgroup {
+  display: flex;
+  flex: 1;
+  flex-wrap: wrap;
+  align-items: baseline;
+  gap: 0 0.75rem;
+  min-width: 0;
+  margin-left: 0.4rem;
+}
+
+h1 {
+  overflow: hidden;
+  font: 700 1.3rem/1.3 var(--font-script);
+  text-overflow: ellipsis;
+  white-space: nowrap;
+}
+
+hgroup p { margin: 0; color: var(--muted-foreground); font-size: 0.8rem; }
+
+.toolbar {
+  display: flex;
+  flex: none;
+  align-items: center;
+  gap: 2px;
+  padding: 0.35rem 0.5rem;
+  overflow-x: auto;
+  border-bottom: 1px solid var(--border);
+}
+
+.toolbar > * { flex: none; }
+.toolbar button { padding-inline: 0.6rem; }
+.toolbar select { width: auto; margin-left: auto; }

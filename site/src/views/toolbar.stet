@@ -1,0 +1,58 @@
+// The bar along the top of the page, and the tools above the sheet.
+import icons { Icon }
+import ../state/commands { Action }
+import ../state/project
+import ../state/typing
+
+pub view TopBar() {
+  <header class="top-bar">
+    <Icon name={icons.clapperboard}/>
+    <hgroup>
+      <h1>{project.shot.title}</h1>
+      <p>
+        "{project.shot.length.with_noun("frame", "frames")} at {project.shot.frame_rate} a second"
+      </p>
+    </hgroup>
+    <Tool id={:undo} class="icon" aria-label="Undo"><Icon name={icons.undo_2}/></Tool>
+    <Tool id={:redo} class="icon" aria-label="Redo"><Icon name={icons.redo_2}/></Tool>
+    <Tool id={:help} class="icon" aria-label="Help"><Icon name={icons.circle_question_mark}/></Tool>
+  </header>
+}
+
+pub view Toolbar() {
+  <div class="toolbar" role="group" aria-label="Tools">
+    <Tool id={:pin}>
+      if commands.is_on_pin {
+        <Icon name={icons.pin_off}/> "Unpin"
+      } else {
+        <Icon name={icons.pin}/> "Pin"
+      }
+    </Tool>
+    <Tool id={:cross}><Icon name={icons.x}/>"Empty"</Tool>
+    <Tool id={:clear}><Icon name={icons.eraser}/>"Rub out"</Tool>
+    <select
+      aria-label="Typing step"
+      data-tip="How far Enter moves down"
+      value={typing.step}
+      on.change={typing.set_step(value)}
+    >
+      <option value="1">"On ones"</option>
+      <option value="2">"On twos"</option>
+      <option value="3">"On threes"</option>
+      <option value="4">"On fours"</option>
+    </select>
+  </div>
+}
+
+view Tool(id: Action, children: view(), ...button) {
+  <button
+    class="ghost"
+    disabled={not commands.is_available(id)}
+    data-tip={id.label}
+    data-tip-keys={if id.keys.size == 1 { some(id.keys.upper_ascii()) } else { none }}
+    on.click={commands.run(id)}
+    ...
+  >
+    children()
+  </button>
+}
