@@ -3,9 +3,11 @@ import widgets/shortcuts
 import widgets/toasts
 import widgets/tooltips
 import ./state/commands
+import ./views/cycle_form { CycleForm }
 import ./views/help { Help }
 import ./views/toolbar { Toolbar, TopBar }
 import ./state/project
+import ./state/selection
 import ./views/sheet { Sheet }
 import ./views/status_bar { StatusBar }
 
@@ -39,6 +41,7 @@ view OpenDialog() {
       on.run={commands.run(value)}
       on.close={commands.close_dialog()}
     />
+    :cycle => if selection.layers is some((first, _)) { <CycleForm index={first}/> }
     :help => <Help/>
   }
 }

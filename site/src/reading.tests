@@ -47,3 +47,14 @@ pub fn selected(tab: BrowserTab) -> Text { tab.texts(css("#selected")).join("") 
 pub fn select(tab: BrowserTab, column: Int, first: Int, last: Int) {
   tab.drag(cell(column, first), cell(column, last))
 }
+
+// Each run of a strip, as in "Drawing 1, frames 1–2".
+pub fn runs(tab: BrowserTab, strip: Str) -> List<Text> {
+  items = "[aria-label='{strip}'] li"
+  List.filled_by(
+    tab.count(css(items)),
+    i => tab.attribute(css("{items}:nth-child({i + 1})"), "title") else "",
+  )
+}
+
+pub fn problem(tab: BrowserTab) -> Text { tab.texts(css("dialog .alert")).join("") }

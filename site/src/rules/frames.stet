@@ -16,6 +16,12 @@ pub fn Span.between(start: Int, end: Int) -> Span? {
   if 0 <= start < end <= max_frames { Span { start, end } } else { none }
 }
 
+// The span from one frame's number to another's, as they're typed in a form.
+pub fn Span.typed(first: Int?, last: Int?, limit: FrameCount) -> Span? {
+  (from, to) = (try first, try last)
+  if 1 <= from <= to <= limit { Span { start: from - 1, end: to } } else { none }
+}
+
 pub fn Span.length(self) -> FrameCount { @end - @start }
 
 pub fn Span.has(self, frame: Int) -> Bool { @start <= frame < @end }

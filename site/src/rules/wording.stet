@@ -1,8 +1,16 @@
-// Says why a change was refused, and what might work instead.
+// Says why a change was refused, or would be.
 import ./frames { Span, max_frames }
 import ./retime { CannotRetime }
-import ./shot { Refusal }
+import ./shot { Refusal, Shot }
 import ./track { max_drawing }
+
+pub type Outcome = done(Shot) | refused(reason: Text)
+
+// Tries a change on a copy, so that the page can show its result before it's made.
+pub fn rehearse(take shot: Shot, make_change: fn(edit Shot) fails Refusal) -> Outcome {
+  make_change(edit shot) catch refusal { return :refused(explain(refusal)) }
+  :done(shot)
+}
 
 pub fn explain(refusal: Refusal) -> Text {
   match refusal {

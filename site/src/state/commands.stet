@@ -6,6 +6,7 @@ import ./selection
 import ./typing
 
 pub table Action | label: Str                  | keys: Str {
+  cycle          | "Fill with a cycle"         | "c"
   pin            | "Pin or unpin the pose"     | "p"
   cross          | "Empty the layer from here" | "x"
   clear          | "Rub out the selection"     | "delete"
@@ -16,9 +17,16 @@ pub table Action | label: Str                  | keys: Str {
   help           | "Help"                      | "?"
 }
 
-pub type Dialog = palette | help
+pub type Dialog = cycle | palette | help
 
 pub var dialog: Dialog? = none
+
+// A form describes the shot as it was when it opened.
+task close_stale_dialog {
+  restart on project.outside_changes
+
+  @dialog = none
+}
 
 pub live all = Action.all.map(id => Command { id, label: id.label, keys: Keys(id.keys) })
 pub live available = @all.filter(command => is_available(command.id))
@@ -34,6 +42,7 @@ pub live is_on_pin = selection.layer is some(index)
 
 pub fn is_available(id: Action) -> Bool {
   match id {
+    :cycle => selection.layers is not none
     :pin | :cross => selection.layer is not none
     :undo => project.can_undo
     :redo => project.can_redo
@@ -43,6 +52,7 @@ pub fn is_available(id: Action) -> Bool {
 
 pub fn run(id: Action) {
   match id {
+    :cycle => @dialog = :cycle
     :pin => toggle_pin()
     :cross => if typing.write(selection.cursor, "x") { typing.step_down() }
     :clear => clear()

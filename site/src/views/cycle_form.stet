@@ -1,0 +1,88 @@
+import ../rules/cycle { Cycle, Pattern }
+import ../rules/frames { FrameCount, Span, max_frames }
+import ../rules/shot { Shot }
+import ../rules/track { max_drawing }
+import ../rules/wording { Outcome }
+import ../state/commands
+import ../state/project
+import ../state/selection
+import ../state/typing
+import ./form_parts { FormDialog, NumberField, Problem, Strip }
+
+pub view CycleForm(index: Size) {
+  var first: Int? = selection.span.start + 1
+  var last: Int? = suggested_end()
+  var drawings = suggested_drawings(index)
+  var hold: Int? = typing.step
+  var pattern = Pattern.repeat
+
+  live span = Span.typed(@first, @last, project.shot.length)
+  live chosen = cycle_from(@drawings, @pattern, @hold)
+  live outcome = outcome_of(project.shot, index, @span, @chosen)
+
+  fn fill() {
+    (some(frames), some(plan)) = (@span, @chosen) else return
+    project.change(shot => shot.fill(index, frames, plan))
+    selection.select(frames, index + 1, index + 1)
+    commands.close_dialog()
+  }
+
+  layer = project.shot.layers.get(index) else return
+
+  <FormDialog
+    title="Fill {layer.name} with a cycle"
+    accept="Fill"
+    can_accept={@outcome is :done(_)}
+    on.accept={fill()}
+  >
+    <label>"Drawings" <input autofocus autocomplete="off" value={edit @drawings}/></label>
+    <div class="segmented" role="group" aria-label="Pattern">
+      for choice in Pattern.all {
+        <button type="button" aria-pressed={@pattern == choice} on.click={@pattern = choice}>
+          {choice.label}
+        </button>
+      }
+    </div>
+    <div class="row">
+      <NumberField label="From frame" number={edit @first}/>
+      <NumberField label="To frame" number={edit @last}/>
+      <NumberField label="Frames each" number={edit @hold}/>
+    </div>
+    match @outcome {
+      :done(shot) => if @span is some(window) {
+        <Strip shot={shot} index={index} window={window} aria-label="The cycle"/>
+      }
+      :refused(reason) => <Problem reason={reason}/>
+    }
+  </FormDialog>
+}
+
+// With just one cell selected, the cycle runs to the next pin, or to the end of the shot.
+fn suggested_end() -> Int {
+  if selection.span.length() > 1 { return selection.span.end }
+  (index, _) = selection.layers else return project.shot.length
+  pins = project.shot.layers[index].track.pins()
+  pins.first_where(pin => pin.frame > selection.span.start)?.frame else project.shot.length
+}
+
+// An animator often types one round, and then selects it and the frames to fill.
+fn suggested_drawings(index: Size) -> Text {
+  var numbers = List<Text>()
+  for exposure in project.shot.layers[index].track.within(selection.span) {
+    if exposure.drawing is some(drawing) { numbers.push_unique("{drawing}") }
+  }
+
+  if numbers.size < 2 { "1-4" } else { numbers.join(" ") }
+}
+
+fn cycle_from(drawings: Str, pattern: Pattern, hold: Int?) -> Cycle? {
+  Cycle { drawings: try cycle.parse_drawings(drawings), pattern, hold: try FrameCount.of(try hold) }
+}
+
+fn outcome_of(shot: Shot, index: Size, span: Span?, chosen: Cycle?) -> Outcome {
+  frames = span else return :refused("Give a first and a last frame, from 1 to {shot.length}.")
+  plan = chosen else return :refused(
+    "List drawings from 1 to {max_drawing}, as in “1-4” or “1 3 5”, and give each 1 to {max_frames} frames."
+  )
+  wording.rehearse(shot, it => it.fill(index, frames, plan))
+}
