@@ -8,6 +8,7 @@ import ./views/help { Help }
 import ./views/toolbar { Toolbar, TopBar }
 import ./state/project
 import ./state/selection
+import ./views/retime_form { RetimeForm }
 import ./views/sheet { Sheet }
 import ./views/status_bar { StatusBar }
 
@@ -41,6 +42,7 @@ view OpenDialog() {
       on.run={commands.run(value)}
       on.close={commands.close_dialog()}
     />
+    :retime => if selection.layers is some((first, last)) { <RetimeForm first_layer={first} last_layer={last}/> }
     :cycle => if selection.layers is some((first, _)) { <CycleForm index={first}/> }
     :help => <Help/>
   }

@@ -6,6 +6,7 @@ import ./selection
 import ./typing
 
 pub table Action | label: Str                  | keys: Str {
+  retime | "Retime the selection" | "r"
   cycle          | "Fill with a cycle"         | "c"
   pin            | "Pin or unpin the pose"     | "p"
   cross          | "Empty the layer from here" | "x"
@@ -17,7 +18,7 @@ pub table Action | label: Str                  | keys: Str {
   help           | "Help"                      | "?"
 }
 
-pub type Dialog = cycle | palette | help
+pub type Dialog = retime | cycle | palette | help
 
 pub var dialog: Dialog? = none
 
@@ -42,7 +43,7 @@ pub live is_on_pin = selection.layer is some(index)
 
 pub fn is_available(id: Action) -> Bool {
   match id {
-    :cycle => selection.layers is not none
+    :retime | :cycle => selection.layers is not none
     :pin | :cross => selection.layer is not none
     :undo => project.can_undo
     :redo => project.can_redo
@@ -52,6 +53,7 @@ pub fn is_available(id: Action) -> Bool {
 
 pub fn run(id: Action) {
   match id {
+    :retime => @dialog = :retime
     :cycle => @dialog = :cycle
     :pin => toggle_pin()
     :cross => if typing.write(selection.cursor, "x") { typing.step_down() }

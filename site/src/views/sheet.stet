@@ -54,7 +54,7 @@ fn press_key(event: KeyEvent) {
 fn starts_typing(event: KeyEvent) -> Bool {
   is_shortcut = event.meta or (event.ctrl and not event.alt)
   if is_shortcut or event.key.char_count() != 1 or event.key == " " { return false }
-  selection.layer is none or event.key[0].is_digit()
+  selection.layers is none or event.key[0].is_digit()
 }
 
 view Headings(layers: [Layer]) {
@@ -134,6 +134,7 @@ view Square(frame: Size, column: Size?, children: view(), ...div) {
     }
     on.dblclick={if column is not none { typing.begin(none) }}
     on.pointerenter={selection.drag_to(frame, column)}
+    // allow(a11y): The grid has the focus and hears the keys, on behalf of its cells.
     on.click={if event.touch { tap(frame, column) }}
     ...
   >

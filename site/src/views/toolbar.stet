@@ -21,6 +21,7 @@ pub view TopBar() {
 
 pub view Toolbar() {
   <div class="toolbar" role="group" aria-label="Tools">
+    <Tool id={:retime}><Icon name={icons.unfold_vertical}/>"Retime"</Tool>
     <Tool id={:cycle}><Icon name={icons.repeat}/>"Cycle"</Tool>
     <Tool id={:pin}>
       if commands.is_on_pin {

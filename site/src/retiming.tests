@@ -1,0 +1,58 @@
+import test_tabs { css }
+import ./reading { column_text, last_toast, open_shot, problem, runs, select, selected }
+
+with test_tabs
+
+test "a range is stretched around its pin, as the form said it would be" {
+  tab = open_shot(12, ["1 2 3* 4 5 6"])
+  select(tab, 1, 1, 5)
+  tab.click("Retime")
+  tab.type("New last frame", "8")
+  expect runs(tab, "Mouth before").last() == "Drawing 6, frames 6–12"
+  expect runs(tab, "Mouth after")[2..] == [
+    "Drawing 3, frames 3–4",
+    "Drawing 4, frames 5–6",
+    "Drawing 5, frames 7–8",
+    "Drawing 6, frames 9–12",
+  ]
+  tab.click("Apply")
+  expect column_text(tab, 1, 12) == "1 2 3* | 4 | 5 | 6 | | |"
+  expect column_text(tab, 0, 4) == ". . la ."
+  expect selected(tab) == "Mouth · frames 1–8 · 0.33 s"
+}
+
+test "the form refuses to drop a drawing or to move a pin, on any selected layer" {
+  tab = open_shot(12, ["1 . 2*", "1 2 3 4 5"])
+  select(tab, -1, 1, 6)
+  tab.press("r")
+  tab.type("New last frame", "4")
+  expect problem(tab) == "Body needs 5 frames to keep its drawings, and would have only frames 1–4."
+  tab.type("New last frame", "2")
+  expect problem(tab) == "That would move the pose that Mouth has pinned on frame 3."
+  tab.press("enter")
+  expect tab.is_disabled("Apply")
+  tab.type("New last frame", "")
+  expect problem(tab) == "Give the new first and last frames, from 1 to 1440."
+  tab.press("escape")
+  expect tab.is_disabled("Undo")
+}
+
+test "doubling the whole shot makes it longer, and Undo takes that back" {
+  tab = open_shot(4, ["1 2 3 4", "5 . 6"])
+  tab.press("ctrl+a")
+  tab.press("r")
+  tab.click("200%")
+  tab.click("Apply")
+  expect column_text(tab, 1, 8) == "1 | 2 | 3 | 4 |" and column_text(tab, 2, 8) == "5 | | | 6 | | |"
+  expect last_toast(tab) == "The shot has grown to 8 frames."
+  tab.click("Undo")
+  expect tab.texts(css("hgroup p")) == ["4 frames at 24 a second"]
+  expect selected(tab) == "Mouth, Body, Background · frames 1–4 · 0.17 s"
+}
+
+test "the dialogue can't be retimed" {
+  tab = open_shot(4, [])
+  expect tab.is_enabled("Retime")
+  select(tab, 0, 1, 3)
+  expect tab.is_disabled("Retime")
+}
