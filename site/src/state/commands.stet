@@ -2,11 +2,14 @@
 import widgets/shortcuts { Command, Keys }
 import ../rules/entry
 import ./project
+import ./retiming
 import ./selection
 import ./typing
 
 pub table Action | label: Str                  | keys: Str {
   retime | "Retime the selection" | "r"
+  stretch | "Stretch by a frame" | "alt+down"
+  squeeze | "Squeeze by a frame" | "alt+up"
   cycle          | "Fill with a cycle"         | "c"
   pin            | "Pin or unpin the pose"     | "p"
   cross          | "Empty the layer from here" | "x"
@@ -43,7 +46,7 @@ pub live is_on_pin = selection.layer is some(index)
 
 pub fn is_available(id: Action) -> Bool {
   match id {
-    :retime | :cycle => selection.layers is not none
+    :retime | :stretch | :squeeze | :cycle => selection.layers is not none
     :pin | :cross => selection.layer is not none
     :undo => project.can_undo
     :redo => project.can_redo
@@ -54,6 +57,8 @@ pub fn is_available(id: Action) -> Bool {
 pub fn run(id: Action) {
   match id {
     :retime => @dialog = :retime
+    :stretch => retiming.nudge_end(1)
+    :squeeze => retiming.nudge_end(-1)
     :cycle => @dialog = :cycle
     :pin => toggle_pin()
     :cross => if typing.write(selection.cursor, "x") { typing.step_down() }

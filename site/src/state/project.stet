@@ -26,7 +26,7 @@ pub live is_unreadable = @store.is_unreadable
 
 // Makes the whole change, as one step to undo, or else makes none of it and says why.
 pub fn change(make_change: fn(edit Shot) fails Refusal) -> ignorable Bool {
-  @store.read_again()
+  catch_up()
   var changed = copy @shot
   @history.change(edit changed, it => make_change(edit it)) catch refusal {
     toasts.show(wording.explain(refusal), kind: :error)
@@ -38,16 +38,19 @@ pub fn change(make_change: fn(edit Shot) fails Refusal) -> ignorable Bool {
 }
 
 pub fn undo() {
-  @store.read_again()
+  catch_up()
   var earlier = copy @shot
   if @history.undo(edit earlier) { @store.set(earlier) }
 }
 
 pub fn redo() {
-  @store.read_again()
+  catch_up()
   var later = copy @shot
   if @history.redo(edit later) { @store.set(later) }
 }
+
+// Another tab may have saved something that this one hasn't heard of yet.
+pub fn catch_up() { @store.read_again() }
 
 // Otherwise Undo would erase the other tab's work.
 fn forget_history() {

@@ -29,3 +29,35 @@
   text-align: center;
   pointer-events: auto;
 }
+
+.refused { --primary: var(--destructive); background: color-mix(in srgb, var(--primary) 25%, transparent); }
+
+/* The part that can be grabbed is larger than the grip that's drawn. */
+.handle {
+  position: absolute;
+  left: calc(50% - 28px);
+  z-index: 2;
+  width: 56px;
+  height: 14px;
+  outline: none;
+  cursor: ns-resize;
+  pointer-events: auto;
+}
+
+.at-start { top: -8px; }
+.at-end { bottom: -8px; }
+
+.handle::before {
+  content: "";
+  position: absolute;
+  inset: 2px 8px;
+  border: 1px solid var(--paper);
+  border-radius: 5px;
+  background: var(--primary);
+}
+
+.handle:is(:hover, :focus-visible)::before { inset: 0 2px; }
+
+@media (pointer: coarse) {
+  .handle::after { content: ""; position: absolute; inset: -8px 0; }
+}

@@ -1,6 +1,10 @@
 // What lies over the sheet's rows. Only the rows in view are drawn, so whatever has to outlast a
 // scroll is here and not in a row.
 import extra/data_table/cells { Block }
+import extra/panes/divider { Divider }
+import page
+import ../rules/frames { max_frames }
+import ../state/retiming { Edge }
 import ../state/selection
 import ../state/typing { Draft }
 
@@ -9,11 +13,55 @@ const row_height = 24
 
 pub view Overlay() {
   <div class="overlay">
-    <Area class="selection" block={selection.block}/>
     <Area id="cursor" block={Block.between(selection.cursor, selection.cursor)}/>
+    <Selection/>
     if typing.draft is some(draft) { <Editor key={draft.cell} draft={draft}/> }
   </div>
 }
+
+view Selection() {
+  live span = retiming.dragged?.to else selection.span
+  live block = Block { ..selection.block, top: @span.start, bottom: @span.end - 1 }
+
+  <Area class="selection" class.refused={retiming.outcome is some(:refused(_))} block={@block}>
+    if selection.layers is not none and selection.span.length() > 1 {
+      <Handle edge={:start} label="Start of the range" frame={@span.start + 1}/>
+      <Handle edge={:end} label="End of the range" frame={@span.end}/>
+    }
+  </Area>
+}
+
+view Handle(edge: Edge, label: Str, frame: Int) {
+  var top_at_grab = 0.0
+
+  fn grab() {
+    @top_at_grab = top_of_rows()
+    retiming.grab()
+  }
+
+  // The sheet may be scrolled during the drag. No distance at all is how Escape is reported.
+  fn follow(pixels: Int) {
+    scrolled = if pixels == 0 { 0.0 } else { @top_at_grab - top_of_rows() }
+    rows = (F64(pixels) + scrolled) / F64(row_height)
+    retiming.drag(edge, rows.round().to_int_clamped(-max_frames, max_frames))
+  }
+
+  <Divider
+    class="handle at-{edge.name}"
+    label={label}
+    size={frame}
+    least={1}
+    most={max_frames}
+    is_stacked={true}
+    step={row_height}
+    on.grab={grab()}
+    on.move={follow(value)}
+    on.release={retiming.release()}
+    on.pointerup={Window.focus("sheet")}
+  />
+}
+
+fn top_of_rows() -> F64 { page.rect(".frames")?.y else 0.0 }
 
 view Editor(draft: Draft) {
   is_dialogue = draft.cell.column == 0

@@ -4,12 +4,13 @@ import extra/data_table/cells
 import ../rules/marks { Mark }
 import ../rules/shot { Layer, Shot }
 import ../state/project
+import ../state/retiming
 import ../state/selection
 import ../state/typing
 import ./overlay { Overlay }
 
 pub view Sheet() {
-  live shot = project.shot
+  live shot = retiming.shown_shot
   live columns = @shot.layers.map(layer => marks.marks_of(layer.track, @shot.length))
 
   <div
@@ -36,7 +37,7 @@ pub view Sheet() {
 
 // Any key that isn't used here goes on to the page's shortcuts.
 fn press_key(event: KeyEvent) {
-  if cells.move_for(event.key, event.ctrl or event.meta, false) is some(step) {
+  if not event.alt and cells.move_for(event.key, event.ctrl or event.meta, false) is some(step) {
     selection.move(step, extend: event.shift)
   } else if event.key is "Enter" | "F2" {
     typing.begin(none)
@@ -126,6 +127,7 @@ view MarkSquare(frame: Size, column: Size, layer: Layer, mark: Mark) {
 
 // A mouse selects as soon as it's pressed. A finger may be about to scroll, so it has to tap.
 view Square(frame: Size, column: Size?, children: view(), ...div) {
+  // allow(a11y): The grid has the focus and hears the keys, on behalf of its cells.
   <div
     on.pointerdown={
       if event.touch or event.button != 0 { return }
@@ -134,7 +136,6 @@ view Square(frame: Size, column: Size?, children: view(), ...div) {
     }
     on.dblclick={if column is not none { typing.begin(none) }}
     on.pointerenter={selection.drag_to(frame, column)}
-    // allow(a11y): The grid has the focus and hears the keys, on behalf of its cells.
     on.click={if event.touch { tap(frame, column) }}
     ...
   >

@@ -1,16 +1,34 @@
-// The line under the sheet, which says what's selected.
+// The line under the sheet, which says what's selected, or what a drag would do.
+import ../rules/frames { Span }
 import ../state/project
+import ../state/retiming
 import ../state/selection
 
 pub view StatusBar() {
-  live seconds = F64(selection.span.length()) / F64(project.shot.frame_rate)
-  live names = ["Dialogue"] + project.shot.layers.map(layer => layer.name)
-  live columns = @names[selection.block.left..selection.block.right + 1].join(", ")
-
   <footer class="status-bar">
-    <span id="selected">
-      "{@columns} · {selection.span.label()}"
-      if selection.span.length() > 1 { " · {@seconds.to_fixed(2)} s" }
-    </span>
+    if retiming.outcome is some(:refused(reason)) {
+      <span id="selected" class="danger">{reason}</span>
+    } else if retiming.dragged is some(request) {
+      <span id="selected">"Retiming {request.from.label()} to {describe(request.to)}"</span>
+    } else {
+      <span id="selected">"{selected_columns()} · {describe(selection.span)}"</span>
+      <span class="muted wide-only">{hint()}</span>
+    }
   </footer>
+}
+
+fn selected_columns() -> Text {
+  names = ["Dialogue"] + project.shot.layers.map(layer => layer.name)
+  names[selection.block.left..selection.block.right + 1].join(", ")
+}
+
+fn describe(span: Span) -> Text {
+  seconds = F64(span.length()) / F64(project.shot.frame_rate)
+  if span.length() == 1 { span.label() } else { "{span.label()} · {seconds.to_fixed(2)} s" }
+}
+
+fn hint() -> Text {
+  if selection.layers is none { return "Type a syllable where it's heard" }
+  if selection.span.length() > 1 { return "Pull a handle to retime the range" }
+  "Type a drawing number, or drag to select a range"
 }

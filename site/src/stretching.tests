@@ -1,0 +1,103 @@
+import test_tabs { BrowserTab, css }
+import ./reading { cell, column_text, last_toast, open_shot, press_keys, select, selected }
+
+with test_tabs
+
+const end = "End of the range"
+
+// Holds a handle, and moves it to the bottom of a frame's row.
+fn pull(tab: BrowserTab, handle: Str, frame: Int) {
+  tab.hover(handle)
+  tab.pointer_down()
+  tab.point_at(cell(1, frame), 20.0, 23.0)
+}
+
+test "a drag shows the new timing as it goes, and is one step to undo" {
+  tab = open_shot(16, ["1 2 3* 4 5 6"])
+  select(tab, 1, 1, 5)
+  pull(tab, end, 11)
+  expect column_text(tab, 1, 12) == "1 2 3* | | 4 | | 5 | | 6"
+  tab.point_at(cell(1, 8), 20.0, 23.0)
+  expect selected(tab) == "Retiming frames 1–5 to frames 1–8 · 0.33 s"
+  tab.pointer_up()
+  expect column_text(tab, 1, 10) == "1 2 3* | 4 | 5 | 6 |"
+  tab.press("ctrl+z")
+  expect column_text(tab, 1, 7) == "1 2 3* 4 5 6 |" and tab.is_disabled("Undo")
+}
+
+test "the start of a range can be pulled too" {
+  tab = open_shot(12, ["9 . . . 1 2 3* 4"])
+  select(tab, 1, 5, 8)
+  pull(tab, "Start of the range", 2)
+  tab.pointer_up()
+  expect column_text(tab, 1, 8) == "9 | 1 | 2 | 3* 4"
+}
+
+test "a drag past a pin says why it won't work, and is refused when it's let go" {
+  tab = open_shot(12, ["1 2 . . . 3*"])
+  select(tab, 1, 1, 2)
+  pull(tab, end, 7)
+  reason = "That would move the pose that Mouth has pinned on frame 6."
+  expect selected(tab) == reason and tab.is_visible(css(".selection.refused"))
+  tab.pointer_up()
+  expect last_toast(tab) == reason and tab.is_disabled("Undo")
+  expect selected(tab) == "Mouth · frames 1–2 · 0.08 s"
+}
+
+test "a drag that's interrupted changes nothing" {
+  key = each("escape", "ctrl+a")
+  tab = open_shot(12, ["1 2 3"])
+  select(tab, 1, 1, 2)
+  pull(tab, end, 6)
+  tab.press(key)
+  tab.pointer_up()
+  expect column_text(tab, 1, 4) == "1 2 3 |" and tab.is_disabled("Undo")
+}
+
+test "the keys still move the cursor after a drag" {
+  tab = open_shot(12, ["1 2 3"])
+  select(tab, 1, 1, 2)
+  pull(tab, end, 4)
+  tab.pointer_up()
+  tab.press("down")
+  expect selected(tab) == "Mouth · frame 2"
+}
+
+test "a handle follows the pointer when the sheet is scrolled under it" {
+  tab = open_shot(100, ["1 2"])
+  select(tab, 1, 1, 2)
+  pull(tab, end, 10)
+  tab.scroll_by(cell(1, 10), 0.0, 240.0)
+  tab.point_at(cell(1, 30), 20.0, 23.0)
+  expect selected(tab) == "Retiming frames 1–2 to frames 1–30 · 1.25 s"
+}
+
+test "the keys stretch and squeeze a frame at a time" {
+  tab = open_shot(8, ["1 2 3"])
+  press_keys(tab, "shift+down alt+down alt+down")
+  expect column_text(tab, 1, 6) == "1 | 2 | 3 |"
+  tab.press_in(end, "up")
+  press_keys(tab, "up alt+up")
+  expect column_text(tab, 1, 4) == "1 2 3 |"
+  expect last_toast(tab)
+    == "Mouth needs 2 frames to keep its drawings, and would have only frame 1."
+}
+
+test "pulling a handle back restores the drawings that it had pushed together" {
+  tab = open_shot(12, ["1 2 3 . . 4 . . 5*"])
+  select(tab, 1, 1, 2)
+  pull(tab, end, 6)
+  tab.pointer_up()
+  expect column_text(tab, 1, 9) == "1 | | 2 | | 3 4 5*"
+  pull(tab, end, 2)
+  tab.pointer_up()
+  expect column_text(tab, 1, 9) == "1 2 3 | | 4 | | 5*"
+}
+
+test "an edit between two retimes is kept" {
+  tab = open_shot(12, ["1 2"])
+  press_keys(tab, "shift+down alt+down right 7 enter")
+  select(tab, 1, 1, 3)
+  tab.press("alt+down")
+  expect column_text(tab, 2, 2) == "7 |"
+}
