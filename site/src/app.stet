@@ -5,18 +5,18 @@ import widgets/tooltips
 import ./state/commands
 import ./views/cycle_form { CycleForm }
 import ./views/help { Help }
-import ./views/toolbar { Toolbar, TopBar }
+import ./views/toolbar { TopBar }
+import ./views/workspace { Workspace }
 import ./state/project
 import ./state/selection
 import ./views/retime_form { RetimeForm }
-import ./views/sheet { Sheet }
-import ./views/status_bar { StatusBar }
 
 view Page() {
   var listener = shortcuts.Listener()
 
   fn press_key(event: KeyEvent) {
-    if event.in_text_field { return }
+    // Space belongs to whichever button or checkbox has the focus.
+    if event.in_text_field or (event.key == " " and not event.target_is_self) { return }
     id = @listener.press(event, commands.available + commands.aliases) else return
     commands.run(id)
   }
@@ -24,9 +24,7 @@ view Page() {
   <main class="desk" on.keydown={press_key(event)}>
     <TopBar/>
     <StorageWarning/>
-    <Toolbar/>
-    <Sheet/>
-    <StatusBar/>
+    <Workspace/>
     <OpenDialog/>
     <toasts.ToastList/>
     <tooltips.Tooltips/>
@@ -42,7 +40,9 @@ view OpenDialog() {
       on.run={commands.run(value)}
       on.close={commands.close_dialog()}
     />
-    :retime => if selection.layers is some((first, last)) { <RetimeForm first_layer={first} last_layer={last}/> }
+    :retime => if selection.layers is some((first, last)) {
+      <RetimeForm first_layer={first} last_layer={last}/>
+    }
     :cycle => if selection.layers is some((first, _)) { <CycleForm index={first}/> }
     :help => <Help/>
   }

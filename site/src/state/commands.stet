@@ -1,15 +1,17 @@
 // Everything that a key, a button or the command palette can ask for.
 import widgets/shortcuts { Command, Keys }
 import ../rules/entry
+import ./playback
 import ./project
 import ./retiming
 import ./selection
 import ./typing
 
 pub table Action | label: Str                  | keys: Str {
-  retime | "Retime the selection" | "r"
-  stretch | "Stretch by a frame" | "alt+down"
-  squeeze | "Squeeze by a frame" | "alt+up"
+  play           | "Play or pause"             | "space"
+  retime         | "Retime the selection"      | "r"
+  stretch        | "Stretch by a frame"        | "alt+down"
+  squeeze        | "Squeeze by a frame"        | "alt+up"
   cycle          | "Fill with a cycle"         | "c"
   pin            | "Pin or unpin the pose"     | "p"
   cross          | "Empty the layer from here" | "x"
@@ -56,6 +58,7 @@ pub fn is_available(id: Action) -> Bool {
 
 pub fn run(id: Action) {
   match id {
+    :play => playback.toggle()
     :retime => @dialog = :retime
     :stretch => retiming.nudge_end(1)
     :squeeze => retiming.nudge_end(-1)

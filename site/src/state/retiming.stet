@@ -27,7 +27,9 @@ task drop_stale_drag {
   @dragged = none
 }
 
-pub fn grab() { @dragged = Retime { from: selection.span, to: selection.span } }
+pub fn grab() {
+  @dragged = Retime { from: selection.span, to: selection.span }
+}
 
 pub fn drag(edge: Edge, frames: Int) {
   if edit @dragged is some(request) { request.to = with_edge_moved(request.from, edge, frames) }
@@ -72,7 +74,10 @@ pub fn apply(request: Retime) {
 // Each retime rounds to whole frames. So that this doesn't build up, one that carries on from the
 // last starts again from the same timing as that did.
 fn source_for(span: Span, layers: (Size, Size)) -> Source {
-  if @latest is some(latest) and latest.span == span and latest.source.layers == layers and latest.shot == project.shot {
+  if @latest is some(latest)
+      and latest.span == span
+      and latest.source.layers == layers
+      and latest.shot == project.shot {
     return latest.source
   }
 

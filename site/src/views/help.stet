@@ -18,7 +18,10 @@ pub view Help() {
           <b>"Pin the poses that matter. "</b>
           "Write each syllable on the frame where it's heard, and pin a pose beside it. It stays there until you unpin it."
         </p>
-        <p><b>"Retime by dragging. "</b>"Select a range, and pull the handle on either end. Its drawings spread out between the pins, and later ones slide along as far as the next pin. If a pin would move or a drawing would be lost, nothing changes."</p>
+        <p>
+          <b>"Retime by dragging. "</b>
+          "Select a range, and pull the handle on either end. Its drawings spread out between the pins, and later ones slide along as far as the next pin. If a pin would move or a drawing would be lost, nothing changes."
+        </p>
       </div>
       <shortcuts.Sheet commands={commands.all}/>
     </div>

@@ -4,17 +4,18 @@
   display: grid;
   grid-template-columns: var(--columns);
   pointer-events: none;
+  --accent-line: light-dark(#4338ca, #a5b4fc);
 }
 
 .overlay > div { position: absolute; inset-inline: 0; }
 
 .selection {
-  background: color-mix(in srgb, var(--primary) 11%, transparent);
-  box-shadow: inset 0 0 0 1px var(--primary);
+  background: color-mix(in srgb, var(--accent-line) 11%, transparent);
+  box-shadow: inset 0 0 0 1px var(--accent-line);
 }
 
 #cursor { border-radius: 2px; outline: 2px solid var(--muted-foreground); }
-:global(#sheet:focus-within) #cursor { outline-color: var(--primary); }
+:global(#sheet:focus-within) #cursor { outline-color: var(--accent-line); }
 
 #editor {
   display: block;
@@ -30,7 +31,7 @@
   pointer-events: auto;
 }
 
-.refused { --primary: var(--destructive); background: color-mix(in srgb, var(--primary) 25%, transparent); }
+.refused { --accent-line: var(--destructive); background: color-mix(in srgb, var(--accent-line) 25%, transparent); }
 
 /* The part that can be grabbed is larger than the grip that's drawn. */
 .handle {
@@ -53,11 +54,18 @@
   inset: 2px 8px;
   border: 1px solid var(--paper);
   border-radius: 5px;
-  background: var(--primary);
+  background: var(--accent-line);
 }
 
 .handle:is(:hover, :focus-visible)::before { inset: 0 2px; }
 
 @media (pointer: coarse) {
   .handle::after { content: ""; position: absolute; inset: -8px 0; }
+}
+
+#playhead {
+  grid-column: 1 / -1;
+  height: var(--row);
+  border-left: 4px solid #f59e0b;
+  background: #f59e0b44;
 }

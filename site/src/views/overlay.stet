@@ -1,9 +1,10 @@
 // What lies over the sheet's rows. Only the rows in view are drawn, so whatever has to outlast a
 // scroll is here and not in a row.
+import page
 import extra/data_table/cells { Block }
 import extra/panes/divider { Divider }
-import page
 import ../rules/frames { max_frames }
+import ../state/playback
 import ../state/retiming { Edge }
 import ../state/selection
 import ../state/typing { Draft }
@@ -15,6 +16,9 @@ pub view Overlay() {
   <div class="overlay">
     <Area id="cursor" block={Block.between(selection.cursor, selection.cursor)}/>
     <Selection/>
+    if playback.is_playing {
+      <div id="playhead" style.top="{playback.frame * row_height}px"></div>
+    }
     if typing.draft is some(draft) { <Editor key={draft.cell} draft={draft}/> }
   </div>
 }

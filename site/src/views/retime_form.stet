@@ -39,7 +39,12 @@ pub view RetimeForm(first_layer: Size, last_layer: Size) {
     commands.close_dialog()
   }
 
-  <FormDialog title="Retime a range" accept="Apply" can_accept={@outcome is :done(_)} on.accept={accept()}>
+  <FormDialog
+    title="Retime a range"
+    accept="Apply"
+    can_accept={@outcome is :done(_)}
+    on.accept={accept()}
+  >
     <div class="row">
       <NumberField label="From frame" number={edit @old_first}/>
       <NumberField label="To frame" number={edit @old_last}/>

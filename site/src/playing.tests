@@ -1,0 +1,58 @@
+import test_tabs { BrowserTab, css, open_tab, wait }
+import ./reading { cell, open_shot, select, selected }
+
+with test_tabs
+
+fn cards(tab: BrowserTab) -> List<Text> { tab.texts(css(".cel")) }
+
+fn frame_shown(tab: BrowserTab) -> Int {
+  tab.value(css("input[type=range]")).to_int() else panic("a slider holds a number")
+}
+
+test "the cards show what each layer has on the cursor's frame, with the first in front" {
+  tab = open_shot(8, ["1 . 2", "7 . . x", ". 9"])
+  expect cards(tab) == ["Mouth 1", "Body 7", "Background –"]
+  tab.click(cell(1, 2))
+  expect tab.texts(css(".stand-in text:last-child")) == ["9", "7", "1"]
+  tab.type(css("input[type=range]"), "5")
+  expect cards(tab) == ["Mouth 2", "Body –", "Background 9"]
+  expect selected(tab) == "Mouth · frame 5" and tab.texts(css("#counter")) == ["5 / 8"]
+}
+
+test "each syllable lights up on its own frame" {
+  tab = open_tab("/")
+  expect tab.texts(css(".subtitle")) == ["Hel-lo, won-der-ful world!"]
+  tab.click(cell(1, 12))
+  expect tab.texts(css(".spoken")) == ["Hel-"]
+  tab.press("down")
+  expect tab.texts(css(".spoken")) == ["Hel-", "lo,"]
+  expect tab.texts(css(".cel.pinned")) == ["Mouth 3", "Body 5"]
+}
+
+// Playing starts on the screen's next frame, so the count can be a little behind.
+test "the shot plays at its own rate, loops, and leaves the cursor where it's paused" {
+  tab = open_shot(36, ["1"])
+  tab.click("Play")
+  wait(1s)
+  expect 23 <= frame_shown(tab) <= 26
+  wait(1s)
+  tab.press("space")
+  paused_at = frame_shown(tab)
+  wait(1s)
+  expect 11 <= paused_at <= 15 and selected(tab) == "Mouth · frame {paused_at}"
+}
+
+test "a selected range loops by itself, until the cursor is moved" {
+  tab = open_shot(36, ["1"])
+  select(tab, 1, 5, 9)
+  tab.press("space")
+  var seen = Set<Int>()
+  for _ in 0..20 {
+    wait(25ms)
+    seen.add(frame_shown(tab))
+  }
+
+  expect seen == Set.of([5, 6, 7, 8, 9])
+  tab.click(cell(1, 2))
+  expect tab.is_visible("Play") and frame_shown(tab) == 2
+}

@@ -1,0 +1,56 @@
+// Playing the shot. When it's stopped, the preview shows the cursor's frame.
+import ../rules/frames { Frame }
+import ./project
+import ./retiming
+import ./selection
+
+var playhead: Frame? = none
+
+pub live is_playing = @playhead is not none
+pub live frame: Frame = min(@playhead else selection.cursor.line, retiming.shown_shot.length - 1)
+
+// A selected range plays by itself, even while it's being stretched.
+live is_looping_range = selection.span.length() > 1
+
+live range = if @is_looping_range {
+  retiming.dragged?.to else selection.span
+} else {
+  project.shot.whole()
+}
+
+pub fn toggle() {
+  if not @is_playing {
+    @playhead = if @is_looping_range { @range.start } else { @frame }
+    return
+  }
+
+  if not @is_looping_range { selection.go_to_frame(@frame) }
+  @playhead = none
+}
+
+task stop_when_the_cursor_moves {
+  restart on selection.cursor
+
+  @playhead = none
+}
+
+// It goes by the time that has passed, so a slow screen skips frames and doesn't slow the shot.
+task play {
+  run while @is_playing
+
+  var last_time = await Window.next_frame(), frames_due = 0.0
+  loop {
+    now = await Window.next_frame()
+    frames_due += min(now - last_time, 250.0) / 1000.0 * F64(project.shot.frame_rate)
+    last_time = now
+    whole_frames = frames_due.floor().to_int_clamped(0, 60)
+    frames_due -= F64(whole_frames)
+    if whole_frames > 0 { advance(whole_frames) }
+  }
+}
+
+fn advance(count: Int) {
+  current = @playhead else return
+  @playhead = @range.start + (current + count - @range.start).floor_mod(@range.length())
+  if retiming.dragged is none { Window.scroll_into_view("playhead") }
+}

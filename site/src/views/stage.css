@@ -1,0 +1,4 @@
+#stage { display: block; width: 100%; }
+.pegs { fill: #3a342d; }
+.stand-in rect { fill: color-mix(in srgb, var(--pencil) 8%, #fffdf6e6); stroke: var(--pencil); stroke-width: 2; }
+.stand-in text { fill: var(--pencil); font-family: var(--font-script); font-variant-numeric: lining-nums; text-anchor: middle; }
