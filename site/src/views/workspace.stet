@@ -1,9 +1,10 @@
-// Lays out the sheet, with the preview beside it.
+// Lays out the sheet, with the preview and the work list beside it.
 import extra/panes { Pane, Panes }
 import ./preview { Preview }
 import ./sheet { Sheet }
 import ./status_bar { StatusBar }
 import ./toolbar { Toolbar }
+import ./work_list { WorkList }
 
 const layout = [
   Pane { label: "Sheet", least: 400 },
@@ -15,7 +16,7 @@ pub view Workspace() {
     <Panes panes={layout}>
       view pane(index) {
         <div class="column">
-          if index == 0 { <Toolbar/> <Sheet/> <StatusBar/> } else { <Preview/> }
+          if index == 0 { <Toolbar/> <Sheet/> <StatusBar/> } else { <Preview/> <WorkList/> }
         </div>
       }
     </Panes>
