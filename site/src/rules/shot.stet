@@ -3,6 +3,7 @@ import json { Json }
 import ./cycle { Cycle }
 import ./frames { Frame, FrameCount, Span }
 import ./retime { CannotRetime, Retime }
+import ./sketch { Sketch, Stroke }
 import ./track { Drawing, Exposure, Track }
 
 pub const max_layers = 8
@@ -19,6 +20,7 @@ pub data Layer is Json {
   name: Name,
   track: Track = Track.empty(),
   made: Set<Drawing> = Set(),
+  sketches: Map<Drawing, Sketch> = Map(),
 }
 
 pub type Refusal =
@@ -182,4 +184,17 @@ pub fn Shot.set_made(edit self, index: Size, drawing: Drawing, is_made: Bool) {
   require index < @layers.size
 
   if is_made { @layers[index].made.add(drawing) } else { @layers[index].made.swap_remove(drawing) }
+}
+
+pub fn Shot.add_stroke(edit self, index: Size, drawing: Drawing, take stroke: Stroke) {
+  require index < @layers.size
+
+  earlier = @layers[index].sketches.get(drawing)?.value else []
+  @layers[index].sketches[drawing] = Frozen.of(earlier + [stroke])
+}
+
+pub fn Shot.wipe_sketch(edit self, index: Size, drawing: Drawing) {
+  require index < @layers.size
+
+  _ = @layers[index].sketches.swap_remove(drawing)
 }

@@ -50,6 +50,16 @@ pub fn Track.end_of(self, index: Size, shot_length: FrameCount) -> Int {
   @exposures.get(index + 1)?.frame else shot_length
 }
 
+// The other drawings that come just before and just after the one that's on screen at a frame.
+pub fn Track.neighbors(self, frame: Int) -> List<Drawing> {
+  shown = @drawing_at(frame)
+  before = @exposures.last_where(it => it.frame < frame and it.drawing != shown)?.drawing
+  after = @exposures.first_where(it => it.frame > frame and it.drawing != shown)?.drawing
+  var drawings = [before, after].filter_map(drawing => drawing)
+  drawings.dedup()
+  drawings
+}
+
 pub fn Track.within(self, span: Span) -> List<Exposure> {
   @exposures.filter(exposure => span.has(exposure.frame))
 }

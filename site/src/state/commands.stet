@@ -5,6 +5,7 @@ import ./playback
 import ./project
 import ./retiming
 import ./selection
+import ./sketching
 import ./typing
 
 pub table Action | label: Str                  | keys: Str {
@@ -16,6 +17,7 @@ pub table Action | label: Str                  | keys: Str {
   pin            | "Pin or unpin the pose"     | "p"
   cross          | "Empty the layer from here" | "x"
   clear          | "Rub out the selection"     | "delete"
+  sketch | "Pick up or put down the pencil" | "s"
   select_all     | "Select everything"         | "mod+a"
   undo           | "Undo"                      | "mod+z"
   redo           | "Redo"                      | "mod+shift+z"
@@ -66,6 +68,7 @@ pub fn run(id: Action) {
     :pin => toggle_pin()
     :cross => if typing.write(selection.cursor, "x") { typing.step_down() }
     :clear => clear()
+    :sketch => sketching.toggle_pencil()
     :select_all => selection.select(project.shot.whole(), 0, project.shot.layers.size)
     :undo => project.undo()
     :redo => project.redo()

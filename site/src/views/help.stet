@@ -22,6 +22,7 @@ pub view Help() {
           <b>"Retime by dragging. "</b>
           "Select a range, and pull the handle on either end. Its drawings spread out between the pins, and later ones slide along as far as the next pin. If a pin would move or a drawing would be lost, nothing changes."
         </p>
+        <p><b>"Watch it. "</b>"Play loops the selection, or the whole shot. Each drawing is a numbered card until you sketch it."</p>
       </div>
       <shortcuts.Sheet commands={commands.all}/>
     </div>

@@ -32,6 +32,17 @@
   white-space: nowrap;
 }
 
+.pencil-bar {
+  display: flex;
+  align-items: center;
+  justify-content: space-between;
+  height: 2.1rem;
+  padding-inline: 0.6rem 0.25rem;
+  background: #f5efe0;
+  color: var(--foreground);
+  font-size: 0.85rem;
+}
+
 .spoken { color: #9a3412; text-decoration: underline 2px; text-underline-offset: 4px; }
 
 /* The cards take their height from the paper, and scroll if there are too many. */

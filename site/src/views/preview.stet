@@ -5,8 +5,10 @@ import ../rules/shot { Layer, Shot }
 import ../rules/subtitle
 import ../state/commands
 import ../state/playback
+import ../state/project
 import ../state/retiming
 import ../state/selection
+import ../state/sketching
 import ./stage { Stage }
 
 pub view Preview() {
@@ -16,7 +18,7 @@ pub view Preview() {
     <div class="screen">
       <div class="paper">
         <Stage shot={@shot} frame={playback.frame}/>
-        <Subtitle shot={@shot} frame={playback.frame}/>
+        if sketching.is_sketching { <PencilBar/> } else { <Subtitle shot={@shot} frame={playback.frame}/> }
       </div>
       <ul class="cards" aria-label="Drawings on this frame">
         for layer in @shot.layers { <Card layer={layer} frame={playback.frame}/> }
@@ -33,6 +35,17 @@ view Subtitle(shot: Shot, frame: Frame) {
       if not syllable.text.ends_with("-") { " " }
     }
   </p>
+}
+
+view PencilBar() {
+  <div class="pencil-bar light">
+    if sketching.target is some(target) and project.shot.layers.get(target.layer) is some(layer) {
+      <span>"Sketching " <b>"{layer.name} {target.drawing}"</b></span>
+      <button class="small" disabled={not layer.sketches.has(target.drawing)} on.click={sketching.wipe()}>"Wipe"</button>
+    } else {
+      <span>"Put the cursor on a drawing to sketch it."</span>
+    }
+  </div>
 }
 
 view Card(layer: Layer, frame: Frame) {
@@ -73,5 +86,8 @@ view Transport(shot: Shot) {
       on.input={selection.go_to_frame(value - 1)}
     />
     <span id="counter">"{playback.frame + 1} / {shot.length}"</span>
+    <button aria-pressed={sketching.has_pencil} data-tip="Draw on the paper" data-tip-keys="S" on.click={commands.run(:sketch)}>
+      <Icon name={icons.pencil}/>"Sketch"
+    </button>
   </div>
 }

@@ -38,3 +38,5 @@ ul {
 .tile b { font-size: 1rem; line-height: 1.1; }
 .tile small { font-size: 0.68rem; }
 .tile input { position: absolute; top: 0.3rem; right: 0.3rem; margin: 0; }
+.tile svg { position: absolute; inset: 4px 2px auto; width: calc(100% - 4px); height: 2.6rem; }
+.tile .thumbnail { stroke: var(--ink); stroke-width: 0.8px; vector-effect: non-scaling-stroke; }

@@ -1,10 +1,12 @@
 // The distinct drawings that the shot calls for, to be ticked off as they're made.
 import extra/data_table/cells { Cell }
 import ../rules/shot { Layer }
+import ../rules/sketch
 import ../rules/work { Item }
 import ../state/playback
 import ../state/project
 import ../state/selection
+import ./stage { Lines }
 
 pub view WorkList() {
   var shows_made = false
@@ -71,6 +73,9 @@ view Tile(index: Size, layer: Layer, item: Item, is_showing: Bool) {
       data-tip="Used {item.uses.with_noun("time", "times")}, from frame {item.first_frame + 1}"
       on.click={find()}
     >
+      <svg viewBox="0 0 {sketch.width} {sketch.height}" aria-hidden="true">
+        <Lines layer={layer} drawing={item.drawing} class="thumbnail"/>
+      </svg>
       <b>"{item.drawing} "</b>
       <small>{item.frames.with_noun("frame", "frames")}</small>
     </button>
