@@ -2,7 +2,10 @@
 import ../rules/cycle { Cycle }
 import ../rules/frames { Frame, Span }
 import ../rules/shot { Shot }
+import ../rules/sketch { Stroke }
 import ../rules/track { Drawing, Exposure }
+import ../rules/work
+import ./frog
 
 const mouth = 0
 const body = 1
@@ -34,6 +37,9 @@ const pins: List<(Size, Frame)> = [
 pub fn hello_frog() -> Shot {
   var shot = Shot("Hello, frog", 72)
   plan(edit shot) catch _ { panic("the example breaks the sheet's rules") }
+  add_sketches(edit shot, mouth, frog.mouth)
+  add_sketches(edit shot, body, frog.body)
+  add_sketches(edit shot, background, frog.pond)
   shot
 }
 
@@ -51,4 +57,10 @@ fn plan(edit shot: Shot) {
 
 fn exposures_of(timing: [(Frame, Drawing)]) -> List<Exposure> {
   timing.map(((frame, drawing)) => Exposure { frame, drawing })
+}
+
+fn add_sketches(edit shot: Shot, layer: Size, draw: fn(Drawing) -> List<Stroke>) {
+  for drawing in work.distinct_drawings(shot.layers[layer].track) {
+    for stroke in draw(drawing) { shot.add_stroke(layer, drawing, stroke) }
+  }
 }

@@ -18,7 +18,10 @@ pub fn point_at(x: F64, y: F64) -> Point {
 
 // Points that are very close together would only take up storage.
 pub fn extend(edit stroke: Stroke, point: Point) {
-  if stroke.last() is some(last) and (point.0 - last.0).abs() + (point.1 - last.1).abs() < 4 { return }
+  if stroke.last() is some(last) and (point.0 - last.0).abs() + (point.1 - last.1).abs() < 4 {
+    return
+  }
+
   stroke.push(point)
 }
 
@@ -40,5 +43,14 @@ pub fn path_of(strokes: [Stroke]) -> Text {
   path
 }
 
+// An SVG viewBox that's just round these strokes, for a thumbnail.
+pub fn view_box_of(strokes: [Stroke]) -> Text {
+  (xs, ys) =
+    (strokes.flatten().map(point => Int(point.0)), strokes.flatten().map(point => Int(point.1)))
+  (left, top) = ((xs.min() else 0) - 5, (ys.min() else 0) - 5)
+  "{left} {top} {(xs.max() else 0) + 5 - left} {(ys.max() else 0) + 5 - top}"
+}
+
+expect view_box_of([[(10, 20)], [(50, 30)]]) == "5 15 50 20"
 expect point_at(-5.0, 999.0) == (0, height)
 expect path_of([[], [(3, 4)]]) == "M3 4L3 4"

@@ -42,7 +42,7 @@ fn point_of(event: PointerEvent) -> Point {
 }
 
 // A drawing's sketch, if it has one.
-pub view Lines(layer: Layer, drawing: Drawing, ...path) {
+view Lines(layer: Layer, drawing: Drawing, ...path) {
   live path = layer.sketches.get(drawing).map(strokes => sketch.path_of(strokes.value))
 
   if @path is some(outline) { <path class="pencil ink-{layer.id}" d={outline} .../> }

@@ -1,6 +1,6 @@
 .work-list { display: flex; flex: 1; flex-direction: column; min-height: 12rem; outline: none; }
 header { display: flex; align-items: center; gap: 1rem; padding: 0.6rem 1rem; }
-h2 { font: 700 1.1rem var(--font-script); white-space: nowrap; }
+h2 { margin: 0; font: 700 1.1rem var(--font-script); white-space: nowrap; }
 progress { flex: 1; min-width: 0; }
 .segmented { flex: none; }
 
@@ -38,5 +38,5 @@ ul {
 .tile b { font-size: 1rem; line-height: 1.1; }
 .tile small { font-size: 0.68rem; }
 .tile input { position: absolute; top: 0.3rem; right: 0.3rem; margin: 0; }
-.tile svg { position: absolute; inset: 4px 2px auto; width: calc(100% - 4px); height: 2.6rem; }
-.tile .thumbnail { stroke: var(--ink); stroke-width: 0.8px; vector-effect: non-scaling-stroke; }
+.thumbnail { position: absolute; top: 0.75rem; left: 1.15rem; width: calc(100% - 2.45rem); height: 2rem; }
+.thumbnail path { fill: none; stroke: var(--ink); stroke-linecap: round; vector-effect: non-scaling-stroke; }

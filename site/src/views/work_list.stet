@@ -1,12 +1,11 @@
 // The distinct drawings that the shot calls for, to be ticked off as they're made.
 import extra/data_table/cells { Cell }
 import ../rules/shot { Layer }
-import ../rules/sketch
+import ../rules/sketch { Sketch }
 import ../rules/work { Item }
 import ../state/playback
 import ../state/project
 import ../state/selection
-import ./stage { Lines }
 
 pub view WorkList() {
   var shows_made = false
@@ -73,12 +72,16 @@ view Tile(index: Size, layer: Layer, item: Item, is_showing: Bool) {
       data-tip="Used {item.uses.with_noun("time", "times")}, from frame {item.first_frame + 1}"
       on.click={find()}
     >
-      <svg viewBox="0 0 {sketch.width} {sketch.height}" aria-hidden="true">
-        <Lines layer={layer} drawing={item.drawing} class="thumbnail"/>
-      </svg>
+      if layer.sketches.get(item.drawing) is some(strokes) { <Thumbnail strokes={strokes}/> }
       <b>"{item.drawing} "</b>
       <small>{item.frames.with_noun("frame", "frames")}</small>
     </button>
     <input type="checkbox" aria-label="{name} is made" checked={item.is_made} on.change={set_made(checked)}/>
   </li>
+}
+
+view Thumbnail(strokes: Sketch) {
+  <svg class="thumbnail" viewBox={sketch.view_box_of(strokes.value)} aria-hidden="true">
+    <path d={sketch.path_of(strokes.value)}/>
+  </svg>
 }
