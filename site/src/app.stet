@@ -1,4 +1,5 @@
 // An exposure sheet, on which an animator times a shot's drawings against its dialogue.
+import widgets/dialog
 import widgets/shortcuts
 import widgets/toasts
 import widgets/tooltips
@@ -9,7 +10,9 @@ import ./views/toolbar { TopBar }
 import ./views/workspace { Workspace }
 import ./state/project
 import ./state/selection
+import ./views/layers_dialog { LayersDialog }
 import ./views/retime_form { RetimeForm }
+import ./views/settings_form { SettingsForm }
 
 view Page() {
   var listener = shortcuts.Listener()
@@ -26,6 +29,7 @@ view Page() {
     <StorageWarning/>
     <Workspace/>
     <OpenDialog/>
+    <dialog.ConfirmDialog/>
     <toasts.ToastList/>
     <tooltips.Tooltips/>
   </main>
@@ -44,6 +48,8 @@ view OpenDialog() {
       <RetimeForm first_layer={first} last_layer={last}/>
     }
     :cycle => if selection.layers is some((first, _)) { <CycleForm index={first}/> }
+    :layers => <LayersDialog/>
+    :settings => <SettingsForm/>
     :help => <Help/>
   }
 }

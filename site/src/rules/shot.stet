@@ -198,3 +198,34 @@ pub fn Shot.wipe_sketch(edit self, index: Size, drawing: Drawing) {
 
   _ = @layers[index].sketches.swap_remove(drawing)
 }
+
+// A new layer goes in front of the others.
+pub fn Shot.add_layer(edit self) {
+  id = List.filled_by(max_layers, id => LayerId(id)).first_where(id => @layers.all(layer => layer.id != id))
+    else return
+
+  if @layers.size < max_layers { @layers.insert(0, Layer { id, name: "Layer {id + 1}" }) }
+}
+
+// The last layer stays.
+pub fn Shot.remove_layer(edit self, index: Size) {
+  require index < @layers.size
+
+  if @layers.size > 1 { @layers.remove(index) }
+}
+
+pub fn Shot.move_layer(edit self, from: Size, to: Size) {
+  require from < @layers.size and to < @layers.size
+  claim is_permutation(@layers, old @layers)
+
+  var layers: List<Layer> = @layers
+  layer = layers.remove(from)
+  layers.insert(to, layer)
+  @layers = layers
+}
+
+pub fn Shot.rename_layer(edit self, index: Size, take name: Name) {
+  require index < @layers.size
+
+  @layers[index].name = name
+}

@@ -18,6 +18,8 @@ pub table Action | label: Str                  | keys: Str {
   cross          | "Empty the layer from here" | "x"
   clear          | "Rub out the selection"     | "delete"
   sketch | "Pick up or put down the pencil" | "s"
+  layers | "Layers" | "l"
+  settings | "Title, length and frame rate" | ""
   select_all     | "Select everything"         | "mod+a"
   undo           | "Undo"                      | "mod+z"
   redo           | "Redo"                      | "mod+shift+z"
@@ -25,7 +27,7 @@ pub table Action | label: Str                  | keys: Str {
   help           | "Help"                      | "?"
 }
 
-pub type Dialog = retime | cycle | palette | help
+pub type Dialog = retime | cycle | layers | settings | palette | help
 
 pub var dialog: Dialog? = none
 
@@ -72,6 +74,8 @@ pub fn run(id: Action) {
     :select_all => selection.select(project.shot.whole(), 0, project.shot.layers.size)
     :undo => project.undo()
     :redo => project.redo()
+    :layers => @dialog = :layers
+    :settings => @dialog = :settings
     :palette => @dialog = :palette
     :help => @dialog = :help
   }

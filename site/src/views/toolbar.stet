@@ -15,6 +15,7 @@ pub view TopBar() {
     </hgroup>
     <Tool id={:undo} class="icon" aria-label="Undo"><Icon name={icons.undo_2}/></Tool>
     <Tool id={:redo} class="icon" aria-label="Redo"><Icon name={icons.redo_2}/></Tool>
+    <Tool id={:settings} class="icon" aria-label="Shot settings"><Icon name={icons.settings_2}/></Tool>
     <Tool id={:help} class="icon" aria-label="Help"><Icon name={icons.circle_question_mark}/></Tool>
   </header>
 }
@@ -32,6 +33,7 @@ pub view Toolbar() {
     </Tool>
     <Tool id={:cross}><Icon name={icons.x}/>"Empty"</Tool>
     <Tool id={:clear}><Icon name={icons.eraser}/>"Rub out"</Tool>
+    <Tool id={:layers}><Icon name={icons.layers}/>"Layers"</Tool>
     <select
       aria-label="Typing step"
       data-tip="How far Enter moves down"
