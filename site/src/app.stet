@@ -3,6 +3,7 @@ import widgets/dialog
 import widgets/shortcuts
 import widgets/toasts
 import widgets/tooltips
+import ./state/clipboard
 import ./state/commands
 import ./views/cycle_form { CycleForm }
 import ./views/help { Help }
@@ -24,7 +25,7 @@ view Page() {
     commands.run(id)
   }
 
-  <main class="desk" on.keydown={press_key(event)}>
+  <main class="desk" on.keydown={press_key(event)} on.paste={if not event.in_text_field and commands.dialog is none { clipboard.paste(event.text) }}>
     <TopBar/>
     <StorageWarning/>
     <Workspace/>

@@ -13,6 +13,28 @@ pub fn texts_of(shot: Shot, column: Size) -> List<Text> {
   marks.marks_of(shot.layers[column - 1].track, shot.length).map(mark => mark.text())
 }
 
+// A hold that comes in from above is written out, so that the block makes sense by itself.
+pub fn rows_of(shot: Shot, left: Size, right: Size, span: Span) -> List<List<Text>> {
+  var rows = List.filled(span.length(), List<Text>())
+  for column in left..=right {
+    for i, text in texts_of(shot, column)[span.start..span.end] { rows[i].push(text) }
+    if column > 0 and shot.layers[column - 1].track.drawing_at(span.start) is some(drawing) {
+      rows[0][column - left] = "{drawing}"
+    }
+  }
+
+  rows
+}
+
+// The shot grows if the rows run past its end.
+pub fn paste(edit shot: Shot, left: Size, start: Frame, rows: [List<Text>]) {
+  width = rows.map(row => row.size).max() else return
+  span = Span.between(start, start + rows.size) else fail Refusal.does_not_fit
+  if left + width > shot.layers.size + 1 { fail Refusal.does_not_fit }
+  shot.set_length(max(shot.length, span.end))
+  for i in 0..width { enter(edit shot, left + i, start, rows.map(row => row.get(i) else "")) }
+}
+
 // Writes texts down a column, from a frame on. A blank one rubs its cell out.
 pub fn enter(edit shot: Shot, column: Size, start: Frame, texts: [Text]) {
   require column <= shot.layers.size and 1 <= texts.size <= shot.length - start

@@ -30,6 +30,7 @@ pub type Refusal =
   | no_drawing(layer: Text, frame: Frame)
   | not_a_drawing(text: Text)
   | too_much_text
+  | does_not_fit
 
 pub type Layers = List<Layer> where 1 <= it.size <= max_layers
 

@@ -19,6 +19,7 @@ pub fn explain(refusal: Refusal) -> Text {
     :no_syllable(frame) => "Poses are pinned to syllables, and frame {frame + 1} has none."
     :no_drawing(layer, frame) => "{layer} has no drawing to pin on frame {frame + 1}."
     :not_a_drawing(text) => "“{text.first_bytes(30)}” isn't a drawing number. Use 1 to {max_drawing}, or x for an empty frame."
+    :does_not_fit => "Those cells would run off the edge of the sheet."
     :too_much_text => "That's too much text for one cell."
   }
 }

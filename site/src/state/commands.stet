@@ -1,6 +1,7 @@
 // Everything that a key, a button or the command palette can ask for.
 import widgets/shortcuts { Command, Keys }
 import ../rules/entry
+import ./clipboard
 import ./playback
 import ./project
 import ./retiming
@@ -17,6 +18,7 @@ pub table Action | label: Str                  | keys: Str {
   pin            | "Pin or unpin the pose"     | "p"
   cross          | "Empty the layer from here" | "x"
   clear          | "Rub out the selection"     | "delete"
+  copy_block | "Copy the selection" | "mod+c"
   sketch | "Pick up or put down the pencil" | "s"
   layers | "Layers" | "l"
   settings | "Title, length and frame rate" | ""
@@ -70,6 +72,7 @@ pub fn run(id: Action) {
     :pin => toggle_pin()
     :cross => if typing.write(selection.cursor, "x") { typing.step_down() }
     :clear => clear()
+    :copy_block => clipboard.copy_block()
     :sketch => sketching.toggle_pencil()
     :select_all => selection.select(project.shot.whole(), 0, project.shot.layers.size)
     :undo => project.undo()

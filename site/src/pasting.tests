@@ -1,0 +1,41 @@
+import test_tabs
+import ./reading { cell, column_text, last_toast, open_shot, select, selected }
+
+with test_tabs
+
+const sheet = "Exposure sheet"
+
+test "a copy starts with the drawing that's held, and leaves its pins behind" {
+  tab = open_shot(6, ["1 . 2* x"])
+  select(tab, 1, 2, 5)
+  tab.press("ctrl+c")
+  tab.click(cell(2, 4))
+  tab.paste(sheet, tab.copied() else "")
+  expect column_text(tab, 2, 7) == ". . . 1 2 x ."
+  expect selected(tab) == "Body · frames 4–7 · 0.17 s"
+}
+
+test "cells from a spreadsheet fill the dialogue and the layers" {
+  tab = open_shot(4, ["9 9 9 9"])
+  tab.click(cell(0, 1))
+  tab.paste(sheet, "Hi\t1\t5\r\n\r\nthere\t2\r\n")
+  expect column_text(tab, 0, 4) == "Hi . there ."
+  expect column_text(tab, 1, 4) == "1 | 2 9" and column_text(tab, 2, 4) == "5 | | |"
+}
+
+test "none of a paste goes in if any of it is refused" {
+  tab = open_shot(4, ["", "", ". 1*"])
+  tab.paste(sheet, "1\ttwo")
+  expect last_toast(tab).starts_with("“two” isn't a drawing number.")
+  tab.paste(sheet, "1\t2\t3\n4\t5\t6")
+  expect last_toast(tab) == "Background has a pose pinned on frame 2. Unpin it first."
+  tab.paste(sheet, "1\t2\t3\t4")
+  expect last_toast(tab) == "Those cells would run off the edge of the sheet."
+  expect column_text(tab, 1, 2) == ". ." and tab.is_disabled("Undo")
+}
+
+test "pasting nothing, as when the clipboard has a picture, rubs nothing out" {
+  tab = open_shot(4, ["1"])
+  tab.paste(sheet, "")
+  expect column_text(tab, 1, 2) == "1 |"
+}
