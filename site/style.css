@@ -26,3 +26,8 @@
   flex-direction: column;
   height: 100dvh;
 }
+
+/* A phone has its tabs where the toasts would be. */
+@media (width < 760px) {
+  .toasts { --toasts-inset: auto 0.5rem 5rem auto; }
+}

@@ -25,7 +25,13 @@ view Page() {
     commands.run(id)
   }
 
-  <main class="desk" on.keydown={press_key(event)} on.paste={if not event.in_text_field and commands.dialog is none { clipboard.paste(event.text) }}>
+  <main
+    class="desk"
+    on.keydown={press_key(event)}
+    on.paste={
+      if not event.in_text_field and commands.dialog is none { clipboard.paste(event.text) }
+    }
+  >
     <TopBar/>
     <StorageWarning/>
     <Workspace/>
@@ -57,7 +63,9 @@ view OpenDialog() {
 
 view StorageWarning() {
   if project.has_save_failed {
-    <p class="alert danger" role="alert">"This browser couldn't save your latest changes."</p>
+    <p class="alert danger" role="alert">
+      "This browser couldn't save your latest changes. To keep them, save the shot as a file."
+    </p>
   } else if project.is_unreadable {
     <p class="alert warning" role="alert">
       "The saved shot couldn't be read, so this is the example."

@@ -1,5 +1,5 @@
-import test_tabs { css, open_tab }
-import ./reading { column_text }
+import test_tabs { css, open_tab, role }
+import ./reading { cell, column_text }
 
 with test_tabs
 
@@ -16,4 +16,19 @@ test "every drawing of the example has a sketch" {
   tab = open_tab("/")
   expect tab.count(css("#stage .current")) == 3
   expect tab.is_visible("15 to make") and tab.count(css(".tile .thumbnail")) == 15
+}
+
+test "on a phone, the sheet and the preview take turns, and both fit" {
+  tab = open_tab("/")
+  tab.resize(390, 800)
+  tab.tap(cell(1, 13))
+  expect not tab.overflows_horizontally(css("html, #sheet"))
+  tab.click(role(:tab, "Preview and work list"))
+  expect tab.texts(css(".cel")) == ["Mouth 3", "Body 5", "Background 4"]
+  expect not tab.overflows_horizontally(css("html, .half"))
+}
+
+test "nothing that's done at random breaks the page" {
+  set_time_limit(120s)
+  open_tab("/").run_random_steps(80)
 }

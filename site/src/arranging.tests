@@ -50,7 +50,8 @@ test "deleting a layer that has work on it asks first, and the last layer stays"
 
 test "the title, length and rate can be changed, but a pin can't be cut off" {
   tab = open_shot(24, ["1 . . 2* . 3"])
-  tab.click("Shot settings")
+  tab.click("Shot")
+  tab.click("Title, length and rate…")
   tab.type("Length in frames", "3")
   expect problem(tab) == "Mouth has a pose pinned on frame 4. Unpin it first."
   tab.type("Length in frames", "5")

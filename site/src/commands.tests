@@ -58,7 +58,6 @@ test "Undo can't erase what another tab has done" {
 test "the typing step can be changed" {
   tab = open_shot(8, [])
   tab.type("Typing step", "On threes")
-  tab.click(cell(1, 1))
   press_keys(tab, "1 enter 2 enter 3 enter")
   expect column_text(tab, 1, 8) == "1 | | 2 | | 3 |"
 }

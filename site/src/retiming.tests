@@ -1,5 +1,5 @@
 import test_tabs { css }
-import ./reading { column_text, last_toast, open_shot, problem, runs, select, selected }
+import ./reading { column_text, last_toast, open_shot, press_keys, problem, runs, select, selected }
 
 with test_tabs
 
@@ -55,4 +55,10 @@ test "the dialogue can't be retimed" {
   expect tab.is_enabled("Retime")
   select(tab, 0, 1, 3)
   expect tab.is_disabled("Retime")
+}
+
+test "typing replaces the suggested frame, and Enter applies it" {
+  tab = open_shot(8, ["1 2"])
+  press_keys(tab, "shift+down r 6 enter")
+  expect column_text(tab, 1, 6) == "1 | | 2 | |"
 }

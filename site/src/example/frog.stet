@@ -8,7 +8,10 @@ pub fn mouth(drawing: Drawing) -> List<Stroke> {
     1 => [arc((320, 160), (62, 24), 15, 165)]
     2 => grin(56, 22)
     3 => [oval((320, 178), (22, 24)), arc((320, 200), (14, 10), 200, 340)]
-    4 => [oval((320, 178), (9, 9)), arc((320, 178), (20, 16), -40, 40), arc((320, 178), (20, 16), 140, 220)]
+    4 => [
+      oval((320, 178), (9, 9)), arc((320, 178), (20, 16), -40, 40),
+      arc((320, 178), (20, 16), 140, 220),
+    ]
     5 => grin(60, 42) + [arc((320, 208), (28, 20), 195, 345)]
     6 => grin(44, 30) + [curve([(306, 192), (310, 168), (330, 168), (334, 192)])]
     else => [arc((320, 164), (48, 12), 10, 170), arc((320, 180), (20, 9), 20, 160)]
@@ -23,13 +26,13 @@ type Eyes = ahead | aside | shut | happy
 
 // An arm is drawn on the right of the paper, and mirrored for the left.
 table Arm | elbow: Spot | hand: Spot | degrees: F64 {
-  down    | (404, 244) | (402, 278) | 90
-  tucked  | (412, 262) | (362, 258) | 190
-  low     | (410, 242) | (436, 270) | 50
-  out     | (412, 252) | (458, 240) | -20
-  wide    | (436, 240) | (482, 188) | -45
-  high    | (448, 228) | (472, 152) | -75
-  inward  | (466, 218) | (446, 142) | -110
+  down    | (404, 244)  | (402, 278) | 90
+  tucked  | (412, 262)  | (362, 258) | 190
+  low     | (410, 242)  | (436, 270) | 50
+  out     | (412, 252)  | (458, 240) | -20
+  wide    | (436, 240)  | (482, 188) | -45
+  high    | (448, 228)  | (472, 152) | -75
+  inward  | (466, 218)  | (446, 142) | -110
 }
 
 table pose(drawing: Drawing) -> (Arm, Arm, Eyes) {
@@ -46,16 +49,27 @@ table pose(drawing: Drawing) -> (Arm, Arm, Eyes) {
 
 pub fn body(drawing: Drawing) -> List<Stroke> {
   (left, right, eyes) = pose(drawing)
-  head: List<Stroke> = [arc((320, 160), (98, 60), -42, 222), curve([(298, 102), (320, 98), (342, 102)])]
+  head: List<Stroke> = [
+    arc((320, 160), (98, 60), -42, 222),
+    curve([(298, 102), (320, 98), (342, 102)]),
+  ]
   side: List<Stroke> = [
     oval((368, 96), (27, 27)),
     curve([(328, 138), (330, 141)]),
     curve([(362, 215), (384, 256), (372, 298), (320, 304)]),
-    curve([(366, 292), (404, 298), (422, 312), (398, 310), (404, 324), (380, 314), (372, 326), (346, 303)]),
+    curve([
+      (366, 292), (404, 298), (422, 312), (398, 310), (404, 324), (380, 314), (372, 326),
+      (346, 303),
+    ]),
   ]
 
   belly = arc((320, 258), (34, 32), -30, 210)
-  head + on_both_sides(side) + [belly] + mirrored(arm(left)) + arm(right) + [eye(272, eyes), eye(368, eyes)]
+  head
+    + on_both_sides(side)
+    + [belly]
+    + mirrored(arm(left))
+    + arm(right)
+    + [eye(272, eyes), eye(368, eyes)]
 }
 
 fn eye(x: F64, eyes: Eyes) -> Stroke {

@@ -14,7 +14,9 @@ pub fn toward(from: Spot, degrees: F64, radii: Spot) -> Spot {
 
 pub fn arc(center: Spot, radii: Spot, from: F64, to: F64) -> Stroke {
   steps = (radii.0 / 6.0).to_int_clamped(12, 24)
-  curve(List.filled_by(steps + 1, i => toward(center, from + (to - from) * F64(i) / F64(steps), radii)))
+  curve(
+    List.filled_by(steps + 1, i => toward(center, from + (to - from) * F64(i) / F64(steps), radii))
+  )
 }
 
 // It overlaps itself a little, as one that's drawn by hand does.

@@ -32,7 +32,9 @@ pub fn paste(edit shot: Shot, left: Size, start: Frame, rows: [List<Text>]) {
   span = Span.between(start, start + rows.size) else fail Refusal.does_not_fit
   if left + width > shot.layers.size + 1 { fail Refusal.does_not_fit }
   shot.set_length(max(shot.length, span.end))
-  for i in 0..width { enter(edit shot, left + i, start, rows.map(row => row.get(i) else "")) }
+  for i in 0..width {
+    enter(edit shot, left + i, start, rows.map(row => row.get(i) else ""))
+  }
 }
 
 // Writes texts down a column, from a frame on. A blank one rubs its cell out.

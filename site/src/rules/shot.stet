@@ -202,7 +202,9 @@ pub fn Shot.wipe_sketch(edit self, index: Size, drawing: Drawing) {
 
 // A new layer goes in front of the others.
 pub fn Shot.add_layer(edit self) {
-  id = List.filled_by(max_layers, id => LayerId(id)).first_where(id => @layers.all(layer => layer.id != id))
+  id = List
+      .filled_by(max_layers, id => LayerId(id))
+      .first_where(id => @layers.all(layer => layer.id != id))
     else return
 
   if @layers.size < max_layers { @layers.insert(0, Layer { id, name: "Layer {id + 1}" }) }

@@ -9,24 +9,24 @@ import ./selection
 import ./sketching
 import ./typing
 
-pub table Action | label: Str                  | keys: Str {
-  play           | "Play or pause"             | "space"
-  retime         | "Retime the selection"      | "r"
-  stretch        | "Stretch by a frame"        | "alt+down"
-  squeeze        | "Squeeze by a frame"        | "alt+up"
-  cycle          | "Fill with a cycle"         | "c"
-  pin            | "Pin or unpin the pose"     | "p"
-  cross          | "Empty the layer from here" | "x"
-  clear          | "Rub out the selection"     | "delete"
-  copy_block | "Copy the selection" | "mod+c"
-  sketch | "Pick up or put down the pencil" | "s"
-  layers | "Layers" | "l"
-  settings | "Title, length and frame rate" | ""
-  select_all     | "Select everything"         | "mod+a"
-  undo           | "Undo"                      | "mod+z"
-  redo           | "Redo"                      | "mod+shift+z"
-  palette        | "Find a command"            | "mod+k"
-  help           | "Help"                      | "?"
+pub table Action | label: Str                       | keys: Str {
+  play           | "Play or pause"                  | "space"
+  retime         | "Retime the selection"           | "r"
+  stretch        | "Stretch by a frame"             | "alt+down"
+  squeeze        | "Squeeze by a frame"             | "alt+up"
+  cycle          | "Fill with a cycle"              | "c"
+  pin            | "Pin or unpin the pose"          | "p"
+  cross          | "Empty the layer from here"      | "x"
+  clear          | "Rub out the selection"          | "delete"
+  copy_block     | "Copy the selection"             | "mod+c"
+  sketch         | "Pick up or put down the pencil" | "s"
+  layers         | "Layers"                         | "l"
+  settings       | "Title, length and frame rate"   | ""
+  select_all     | "Select everything"              | "mod+a"
+  undo           | "Undo"                           | "mod+z"
+  redo           | "Redo"                           | "mod+shift+z"
+  palette        | "Find a command"                 | "mod+k"
+  help           | "Help"                           | "?"
 }
 
 pub type Dialog = retime | cycle | layers | settings | palette | help

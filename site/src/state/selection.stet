@@ -38,6 +38,11 @@ pub fn go_to_frame(frame: Size) {
   reveal_cursor()
 }
 
+pub fn go_to_top() {
+  go_to(Cell { line: 0, column: 1 })
+  reveal_cursor()
+}
+
 pub fn move(step: Move, extend: Bool = false) {
   go_to(@cursor.after(step, @last_cell, project.shot.frame_rate), extend: extend)
   reveal_cursor()

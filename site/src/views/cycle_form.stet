@@ -9,6 +9,9 @@ import ../state/selection
 import ../state/typing
 import ./form_parts { FormDialog, NumberField, Problem, Strip }
 
+// With more frames than this, the strip's numbers couldn't be read.
+const longest_strip = 48
+
 pub view CycleForm(index: Size) {
   var first: Int? = selection.span.start + 1
   var last: Int? = suggested_end()
@@ -49,7 +52,8 @@ pub view CycleForm(index: Size) {
       <NumberField label="Frames each" number={edit @hold}/>
     </div>
     match @outcome {
-      :done(shot) => if @span is some(window) {
+      :done(shot) => if @span is some(span) {
+        window = Span { ..span, end: min(span.end, span.start + longest_strip) }
         <Strip shot={shot} index={index} window={window} aria-label="The cycle"/>
       }
       :refused(reason) => <Problem reason={reason}/>

@@ -1,4 +1,5 @@
 // The pieces that the forms share.
+import browser
 import widgets/dialog
 import ../rules/frames { Span }
 import ../rules/marks
@@ -20,8 +21,19 @@ pub view FormDialog(title: Str, accept: Str, can_accept: Bool, children: view(),
 
 pub view NumberField(label: Str, edit number: Int?, ...input) {
   <label class="number-field">
-    {label} <input type="number" min="1" value={edit @number} .../>
+    {label} <input
+      type="number"
+      min="1"
+      value={edit @number}
+      on.focus={select_text(event.handle)}
+      ...
+    />
   </label>
+}
+
+// The number that's there is only a suggestion, so typing replaces it.
+fn select_text(handle: EventHandle) {
+  if browser.event_of(handle)?.target?.as<HTMLInputElement>() is some(field) { field.select() }
 }
 
 pub view Problem(reason: Str) {

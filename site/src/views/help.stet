@@ -22,7 +22,18 @@ pub view Help() {
           <b>"Retime by dragging. "</b>
           "Select a range, and pull the handle on either end. Its drawings spread out between the pins, and later ones slide along as far as the next pin. If a pin would move or a drawing would be lost, nothing changes."
         </p>
-        <p><b>"Watch it. "</b>"Play loops the selection, or the whole shot. Each drawing is a numbered card until you sketch it."</p>
+        <p>
+          <b>"Watch it. "</b>
+          "Play loops the selection, or the whole shot. Each drawing is a numbered card until you sketch it."
+        </p>
+        <p>
+          <b>"Loop a few drawings. "</b>
+          "Cycle fills a range with them, over and over or back and forth."
+        </p>
+        <p>
+          <b>"Tick them off. "</b>
+          "The work list has each of a layer's drawings once, however often it's used."
+        </p>
       </div>
       <shortcuts.Sheet commands={commands.all}/>
     </div>

@@ -1,7 +1,7 @@
 // Adding, naming, ordering and deleting layers. Each change is made at once.
-import extra/sortable { Sortable }
 import icons { Icon }
 import unicode
+import extra/sortable { Sortable }
 import widgets/dialog
 import widgets/toasts
 import ../rules/shot { Layer, LayerId, Name, max_layers }
@@ -23,7 +23,10 @@ pub view LayersDialog() {
       view row(layer) { <LayerRow layer={layer}/> }
     </Sortable>
     <footer class="row">
-      <button disabled={project.shot.layers.size == max_layers} on.click={project.change(shot => shot.add_layer())}>
+      <button
+        disabled={project.shot.layers.size == max_layers}
+        on.click={project.change(shot => shot.add_layer())}
+      >
         <Icon name={icons.plus}/>"Add a layer"
       </button>
       <button class="primary end" on.click={commands.close_dialog()}>"Done"</button>
@@ -40,7 +43,12 @@ view LayerRow(layer: Layer) {
       value={Text(layer.name)}
       on.change={rename(layer.id, value)}
     />
-    <button class="ghost icon" aria-label="Delete {layer.name}" disabled={project.shot.layers.size == 1} on.click={remove(layer.id)}>
+    <button
+      class="ghost icon"
+      aria-label="Delete {layer.name}"
+      disabled={project.shot.layers.size == 1}
+      on.click={remove(layer.id)}
+    >
       <Icon name={icons.trash}/>
     </button>
   </div>
@@ -60,7 +68,14 @@ action remove(id: LayerId) {
   layer = copy project.shot.layers[index_of(id) else return]
   if not layer.track.exposures.is_empty() or not layer.sketches.is_empty() {
     detail = "Its timing, pins and sketches go with it."
-    if not await dialog.confirm("Delete {layer.name}?", detail: detail, accept: "Delete", is_destructive: true) { return }
+    if not await dialog.confirm(
+      "Delete {layer.name}?",
+      detail: detail,
+      accept: "Delete",
+      is_destructive: true,
+    ) {
+      return
+    }
   }
 
   index = index_of(id) else return

@@ -1,6 +1,7 @@
 .preview {
   display: grid;
   flex: none;
+  grid-template-columns: minmax(0, 1fr);
   gap: 0.75rem;
   padding: 1rem 1rem 0.75rem;
   background: radial-gradient(ellipse at 42% 40%, #4b4238, #201d1a 75%);
@@ -81,6 +82,7 @@
 
 .transport { display: flex; align-items: center; gap: 0.6rem; }
 .transport .primary { flex: none; width: 5.75rem; }
+.transport [aria-pressed=true] { background: #ffe9b8; color: #201d1a; }
 .transport input { flex: 1; min-width: 3rem; }
 #counter { min-width: 3.6rem; font-size: 0.85rem; font-variant-numeric: tabular-nums; text-align: right; white-space: nowrap; }
 

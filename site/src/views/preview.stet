@@ -18,7 +18,11 @@ pub view Preview() {
     <div class="screen">
       <div class="paper">
         <Stage shot={@shot} frame={playback.frame}/>
-        if sketching.is_sketching { <PencilBar/> } else { <Subtitle shot={@shot} frame={playback.frame}/> }
+        if sketching.is_sketching {
+          <PencilBar/>
+        } else {
+          <Subtitle shot={@shot} frame={playback.frame}/>
+        }
       </div>
       <ul class="cards" aria-label="Drawings on this frame">
         for layer in @shot.layers { <Card layer={layer} frame={playback.frame}/> }
@@ -41,7 +45,13 @@ view PencilBar() {
   <div class="pencil-bar light">
     if sketching.target is some(target) and project.shot.layers.get(target.layer) is some(layer) {
       <span>"Sketching " <b>"{layer.name} {target.drawing}"</b></span>
-      <button class="small" disabled={not layer.sketches.has(target.drawing)} on.click={sketching.wipe()}>"Wipe"</button>
+      <button
+        class="small"
+        disabled={not layer.sketches.has(target.drawing)}
+        on.click={sketching.wipe()}
+      >
+        "Wipe"
+      </button>
     } else {
       <span>"Put the cursor on a drawing to sketch it."</span>
     }
@@ -84,9 +94,15 @@ view Transport(shot: Shot) {
       max={shot.length}
       value={Int(playback.frame + 1)}
       on.input={selection.go_to_frame(value - 1)}
+      on.keydown.space.prevent={playback.toggle()}
     />
     <span id="counter">"{playback.frame + 1} / {shot.length}"</span>
-    <button aria-pressed={sketching.has_pencil} data-tip="Draw on the paper" data-tip-keys="S" on.click={commands.run(:sketch)}>
+    <button
+      aria-pressed={sketching.has_pencil}
+      data-tip="Draw on the paper"
+      data-tip-keys="S"
+      on.click={commands.run(:sketch)}
+    >
       <Icon name={icons.pencil}/>"Sketch"
     </button>
   </div>

@@ -19,7 +19,12 @@ pub view SettingsForm() {
     commands.close_dialog()
   }
 
-  <FormDialog title="Shot settings" accept="Apply" can_accept={@outcome is :done(_)} on.accept={accept()}>
+  <FormDialog
+    title="Shot settings"
+    accept="Apply"
+    can_accept={@outcome is :done(_)}
+    on.accept={accept()}
+  >
     <label>"Title" <input autocomplete="off" maxlength="40" value={edit @title}/></label>
     <div class="row">
       <NumberField label="Length in frames" number={edit @length}/>

@@ -14,6 +14,9 @@ pub view Sheet() {
   live shot = retiming.shown_shot
   live columns = @shot.layers.map(layer => marks.marks_of(layer.track, @shot.length))
 
+  // On a phone, the cursor may have been moved while the other tab was open.
+  task show_cursor { selection.reveal_cursor() }
+
   <div
     id="sheet"
     role="grid"

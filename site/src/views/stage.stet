@@ -28,9 +28,18 @@ pub view Stage(shot: Shot, frame: Frame) {
         <Lines layer={layer} drawing={drawing} class="current"/>
         <path class="pencil ink-{layer.id}" d={sketch.path_of([sketching.stroke])}/>
       } else if layer.sketches.has(drawing) {
-        <Lines layer={layer} drawing={drawing} class="current" class.faint={sketching.target is not none}/>
+        <Lines
+          layer={layer}
+          drawing={drawing}
+          class="current"
+          class.faint={sketching.target is not none}
+        />
       } else if sketching.target is none {
-        <StandIn layer={layer} drawing={drawing} place={(F64(index) + 1.0) / (F64(shot.layers.size) + 1.0)}/>
+        <StandIn
+          layer={layer}
+          drawing={drawing}
+          place={(F64(index) + 1.0) / (F64(shot.layers.size) + 1.0)}
+        />
       }
     }
   </svg>
@@ -50,7 +59,9 @@ view Lines(layer: Layer, drawing: Drawing, ...path) {
 
 // The drawings before and after show through, as a guide for one that goes between them.
 view OnionSkin(layer: Layer, frame: Frame) {
-  for drawing in layer.track.neighbors(frame) { <Lines layer={layer} drawing={drawing} class="onion"/> }
+  for drawing in layer.track.neighbors(frame) {
+    <Lines layer={layer} drawing={drawing} class="onion"/>
+  }
 }
 
 view PegHoles() {
@@ -67,7 +78,10 @@ view StandIn(layer: Layer, drawing: Drawing, place: F64) {
   swing = (F64(drawing) * 0.8).sin()
   rise = (F64(drawing) * 0.8).cos()
 
-  <g class="stand-in ink-{layer.id}" transform="translate({place * F64(width)} {195.0 - rise * 40.0}) rotate({swing * 9.0})">
+  <g
+    class="stand-in ink-{layer.id}"
+    transform="translate({place * F64(width)} {195.0 - rise * 40.0}) rotate({swing * 9.0})"
+  >
     <rect x="-65" y="-80" width="130" height="160" rx="8"/>
     <text y="-50" font-size="17">{layer.name.first_bytes(12)}</text>
     <text y="40" font-size="70" font-weight="700">"{drawing}"</text>

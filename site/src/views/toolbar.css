@@ -8,6 +8,15 @@
 
 .top-bar > :global(svg) { flex: none; width: 1.6rem; height: 1.6rem; color: var(--primary-text); }
 
+.brand-name {
+  margin-inline: 0.25rem 0.4rem;
+  padding-right: 0.8rem;
+  border-right: 1px solid var(--border);
+  color: var(--primary-text);
+  font-weight: 600;
+  white-space: nowrap;
+}
+
 hgroup {
   display: flex;
   flex: 1;
@@ -40,3 +49,11 @@ hgroup p { margin: 0; color: var(--muted-foreground); font-size: 0.8rem; }
 .toolbar > * { flex: none; }
 .toolbar button { padding-inline: 0.6rem; }
 .toolbar select { width: auto; margin-left: auto; }
+
+@media (width < 760px) {
+  .top-bar { gap: 0; padding-inline: 0.25rem; }
+  .top-bar > :global(svg), hgroup p { display: none; }
+  .toolbar { gap: 0; padding: 0.2rem 0.25rem; }
+  .toolbar button { flex: 1 0 auto; flex-direction: column; gap: 0; height: auto; padding: 0.2rem 0.25rem; font-size: 0.7rem; }
+  .toolbar select { padding-inline: 0.4rem 1.6rem; font-size: 0.8rem; }
+}

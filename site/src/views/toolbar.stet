@@ -1,5 +1,10 @@
 // The bar along the top of the page, and the tools above the sheet.
 import icons { Icon }
+import uploads
+import widgets/menus
+import ../example/example
+import ../rules/shot { Shot }
+import ../state/files
 import ../state/commands { Action }
 import ../state/project
 import ../state/typing
@@ -7,6 +12,7 @@ import ../state/typing
 pub view TopBar() {
   <header class="top-bar">
     <Icon name={icons.clapperboard}/>
+    <span class="brand-name wide-only">"Exposure Sheet"</span>
     <hgroup>
       <h1>{project.shot.title}</h1>
       <p>
@@ -15,9 +21,32 @@ pub view TopBar() {
     </hgroup>
     <Tool id={:undo} class="icon" aria-label="Undo"><Icon name={icons.undo_2}/></Tool>
     <Tool id={:redo} class="icon" aria-label="Redo"><Icon name={icons.redo_2}/></Tool>
-    <Tool id={:settings} class="icon" aria-label="Shot settings"><Icon name={icons.settings_2}/></Tool>
+    <FileButtons/>
     <Tool id={:help} class="icon" aria-label="Help"><Icon name={icons.circle_question_mark}/></Tool>
   </header>
+}
+
+view FileButtons() {
+  <uploads.FileButton
+    class="ghost icon"
+    aria-label="Open a file"
+    data-tip="Open a saved shot"
+    accept=".json"
+    multiple={false}
+    on.files={for file in value { files.open(file) }}
+  >
+    <Icon name={icons.folder_open}/>
+  </uploads.FileButton>
+  <menus.Menu class="ghost" aria-label="Shot">
+    view label() { "Shot" <Icon name={icons.chevron_down}/> }
+    <menus.MenuItem on.click={commands.run(:settings)}>"Title, length and rate…"</menus.MenuItem>
+    <menus.MenuItem on.click={files.save()}>"Save as a file"</menus.MenuItem>
+    <menus.MenuItem on.click={files.export_csv()}>"Export for a spreadsheet"</menus.MenuItem>
+    <menus.MenuItem on.click={files.start(Shot("Untitled shot", 72))}>
+      "Start a blank shot"
+    </menus.MenuItem>
+    <menus.MenuItem on.click={files.start(example.hello_frog())}>"Load the example"</menus.MenuItem>
+  </menus.Menu>
 }
 
 pub view Toolbar() {
@@ -38,7 +67,10 @@ pub view Toolbar() {
       aria-label="Typing step"
       data-tip="How far Enter moves down"
       value={typing.step}
-      on.change={typing.set_step(value)}
+      on.change={
+        typing.set_step(value)
+        Window.focus("sheet")
+      }
     >
       <option value="1">"On ones"</option>
       <option value="2">"On twos"</option>

@@ -20,8 +20,12 @@ pub view WorkList() {
       <h2>"Work list"</h2>
       <progress aria-label="Drawings made" max={max(@total, 1)} value={@made}></progress>
       <div class="segmented" role="group" aria-label="Which drawings">
-        <button class="small" aria-pressed={not @shows_made} on.click={@shows_made = false}>"{@to_make} to make"</button>
-        <button class="small" aria-pressed={@shows_made} on.click={@shows_made = true}>"{@made} made"</button>
+        <button class="small" aria-pressed={not @shows_made} on.click={@shows_made = false}>
+          "{@to_make} to make"
+        </button>
+        <button class="small" aria-pressed={@shows_made} on.click={@shows_made = true}>
+          "{@made} made"
+        </button>
       </div>
     </header>
     <div class="groups">
@@ -57,6 +61,7 @@ view Tile(index: Size, layer: Layer, item: Item, is_showing: Bool) {
   fn find() {
     selection.go_to(Cell { line: item.first_frame, column: index + 1 })
     selection.reveal_cursor()
+    Window.focus("sheet")
   }
 
   fn set_made(is_made: Bool) {
@@ -76,7 +81,12 @@ view Tile(index: Size, layer: Layer, item: Item, is_showing: Bool) {
       <b>"{item.drawing} "</b>
       <small>{item.frames.with_noun("frame", "frames")}</small>
     </button>
-    <input type="checkbox" aria-label="{name} is made" checked={item.is_made} on.change={set_made(checked)}/>
+    <input
+      type="checkbox"
+      aria-label="{name} is made"
+      checked={item.is_made}
+      on.change={set_made(checked)}
+    />
   </li>
 }
 

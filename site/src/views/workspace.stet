@@ -1,5 +1,6 @@
-// Lays out the sheet, with the preview and the work list beside it.
+// Lays out the sheet beside the preview and the work list, or on a phone as two tabs.
 import extra/panes { Pane, Panes }
+import widgets/tabs
 import ./preview { Preview }
 import ./sheet { Sheet }
 import ./status_bar { StatusBar }
@@ -11,14 +12,43 @@ const layout = [
   Pane { label: "Preview and work list", least: 340 },
 ]
 
+var is_narrow = has_narrow_window()
+
+task follow_window {
+  loop {
+    await Window.wait_for(["resize"])
+    @is_narrow = has_narrow_window()
+  }
+}
+
+fn has_narrow_window() -> Bool { Window.size().0 < 760 }
+
 pub view Workspace() {
+  var open_tab = 0
+
   <div class="workspace">
-    <Panes panes={layout}>
-      view pane(index) {
-        <div class="column">
-          if index == 0 { <Toolbar/> <Sheet/> <StatusBar/> } else { <Preview/> <WorkList/> }
-        </div>
-      }
-    </Panes>
+    if @is_narrow {
+      <tabs.Panel id="halves" class="panel"><Half index={@open_tab}/></tabs.Panel>
+      <tabs.Tabs
+        id="halves"
+        class="switcher"
+        aria-label="Show"
+        items={[0, 1]}
+        selected={@open_tab}
+        on.select={@open_tab = value}
+      >
+        view label(index) { {layout[index].label} }
+      </tabs.Tabs>
+    } else {
+      <Panes panes={layout}>
+        view pane(index) { <Half index={index}/> }
+      </Panes>
+    }
+  </div>
+}
+
+view Half(index: Int) {
+  <div class="half">
+    if index == 0 { <Toolbar/> <Sheet/> <StatusBar/> } else { <Preview/> <WorkList/> }
   </div>
 }

@@ -1,0 +1,55 @@
+import test_tabs { BrowserTab, css, open_tab }
+import ./reading { column_text, last_toast, open_shot }
+
+with test_tabs
+
+fn choose(tab: BrowserTab, item: Str) {
+  tab.click("Shot")
+  tab.click(item)
+}
+
+fn open_file(tab: BrowserTab, contents: [u8]) {
+  tab.add_file("shot.json", "application/json", contents)
+  tab.type(css("input[type=file]"), "shot.json")
+}
+
+test "a shot that's saved as a file comes back whole" {
+  tab = open_tab("/")
+  before = tab.screen()
+  choose(tab, "Save as a file")
+  [saved] = tab.downloads() else panic("one file was saved")
+  expect saved.name == "Hello, frog.json"
+  choose(tab, "Start a blank shot")
+  tab.click("Replace")
+  expect tab.is_visible("0 to make") and column_text(tab, 1, 2) == ". ."
+  open_file(tab, saved.body)
+  tab.click("Replace")
+  expect tab.screen() == before.replace("[Undo, disabled]", "[Undo]")
+}
+
+test "replacing a shot can be turned down, or undone" {
+  tab = open_shot(4, ["7"])
+  choose(tab, "Load the example")
+  tab.click("Cancel")
+  expect tab.is_disabled("Undo")
+  choose(tab, "Load the example")
+  tab.click("Replace")
+  expect tab.texts(css("h1")) == ["Hello, frog"]
+  tab.press("ctrl+z")
+  expect column_text(tab, 1, 4) == "7 | | |"
+}
+
+test "a file that breaks the sheet's rules is refused" {
+  tab = open_shot(4, ["1 . . 2"])
+  saved = tab.stored(:local, "shot") else ""
+  open_file(tab, saved.replace(`"length":4`, `"length":3`).bytes)
+  expect last_toast(tab) == "That file isn't a shot that this page saved."
+  expect tab.is_disabled("Undo")
+}
+
+test "the export has a row for each frame" {
+  tab = open_shot(3, ["1 2* x", "", "4"])
+  choose(tab, "Export for a spreadsheet")
+  expect tab.downloads().map(file => file.body.utf8_lossy().replace("\r\n", "/"))
+    == ["\u{feff}Frame,Dialogue,Mouth,Body,Background/1,,1,,4/2,la,2*,,/3,,x,,/"]
+}

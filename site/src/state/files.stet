@@ -1,0 +1,67 @@
+// Starting another shot, and keeping shots as files.
+import browser
+import csv
+import json
+import widgets/dialog
+import widgets/toasts
+import ../rules/entry
+import ../rules/shot { Shot }
+import ./project
+import ./selection
+
+pub fn save() {
+  Files.download(File([json.encode(project.shot)], "{project.shot.title}.json"))
+}
+
+// Without the byte-order mark, Excel garbles any accents in the dialogue.
+pub fn export_csv() {
+  Files.download(File(["\u{feff}{csv_of(project.shot)}"], "{project.shot.title}.csv"))
+}
+
+pub action open(file: File) {
+  skip if running
+
+  text = (await Files.read_text(file)) else ""
+  shot = json.try_decode<Shot>(text)
+    else return toasts.show("That file isn't a shot that this page saved.", kind: :error)
+
+  await replace_shot(shot)
+}
+
+pub action start(shot: Shot) {
+  skip if running
+
+  await replace_shot(shot)
+}
+
+fn replace_shot(next: Shot) {
+  detail = "This browser keeps one shot at a time. Undo brings this one back until the page is closed, so save it as a file if you need it after that."
+  if not await dialog.confirm(
+    "Replace “{project.shot.title}”?",
+    detail: detail,
+    accept: "Replace",
+  ) {
+    return
+  }
+
+  project.change(shot => shot = next)
+  selection.go_to_top()
+  Window.focus("sheet")
+}
+
+// A hold is a blank cell, as it is on paper, and a star marks a pin.
+fn csv_of(shot: Shot) -> Text {
+  columns = List.filled_by(shot.layers.size + 1, column => entry.texts_of(shot, column))
+  var out = csv.Writer.for_people(',')
+  out.write_row(["Frame", "Dialogue"] + shot.layers.map(layer => Text(layer.name)))
+  for frame in 0..shot.length {
+    var row: List<Text> = ["{frame + 1}", columns[0][frame]]
+    for i, layer in shot.layers {
+      row.push(columns[i + 1][frame] + if layer.track.is_pinned_at(frame) { "*" } else { "" })
+    }
+
+    out.write_row(row)
+  }
+
+  out.take_text()
+}
