@@ -1,0 +1,39 @@
+import json
+import test_tabs { css, open_blank_tab, wait }
+import ./reading { cell, press_keys, select, selected }
+import ./rules/cycle { Cycle }
+import ./rules/frames { max_frames }
+import ./rules/shot { Shot, max_layers }
+import ./rules/track { Drawing }
+
+with test_tabs
+
+// Every layer has a hundred drawings, on twos.
+fn largest_shot() -> Shot {
+  var shot = Shot("Marathon", max_frames)
+  while shot.layers.size < max_layers { shot.add_layer() }
+  walk = Cycle { drawings: List.filled_by(100, i => Drawing(i + 1)), pattern: :repeat, hold: 2 }
+  for layer in 0..max_layers {
+    shot.fill(layer, shot.whole(), walk) catch _ { panic("it has no pins") }
+  }
+
+  shot
+}
+
+test "the largest shot can be typed in, retimed and played" {
+  set_time_limit(120s)
+  tab = open_blank_tab()
+  tab.store(:local, "shot", json.encode(largest_shot()))
+  tab.visit("/")
+  expect tab.is_visible("800 to make")
+  press_keys(tab, "down 2 0 0 enter")
+  expect tab.is_visible("801 to make")
+
+  select(tab, -1, 1, 8)
+  press_keys(tab, "alt+down alt+down ctrl+down")
+  expect selected(tab) == "Layer 8 · frame 1440"
+  expect tab.texts(cell(1, 1440)) == ["20"]
+  tab.press("space")
+  wait(1s)
+  expect tab.is_visible("Pause") and tab.count(css("[data-frame]")) < 200
+}
