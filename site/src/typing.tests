@@ -1,5 +1,7 @@
+import json
 import test_tabs { css, open_blank_tab, open_tab }
 import ./reading { cell, column_text, last_toast, open_shot, press_keys, selected }
+import ./rules/notation { shot_of }
 
 with test_tabs
 
@@ -84,4 +86,12 @@ test "the page says when what was saved can't be read" {
   tab.store(:local, "shot", "\{")
   tab.visit("/")
   expect tab.has_text(css(".alert"), "couldn't be read")
+}
+
+test "a tab that has missed another's change doesn't write over it" {
+  tab = open_shot(4, ["1"])
+  tab.store(:local, "shot", json.encode(shot_of(4, [". 5"])), is_heard: false)
+  press_keys(tab, "down 2 enter")
+  expect last_toast(tab).starts_with("Another tab has changed the shot.")
+  expect column_text(tab, 1, 4) == ". 5 | |"
 }

@@ -26,7 +26,7 @@ pub live is_unreadable = @store.is_unreadable
 
 // Makes the whole change, as one step to undo, or else makes none of it and says why.
 pub fn change(make_change: fn(edit Shot) fails Refusal) -> ignorable Bool {
-  catch_up()
+  if not is_up_to_date() { return false }
   var changed = copy @shot
   @history.change(edit changed, it => make_change(edit it)) catch refusal {
     toasts.show(wording.explain(refusal), kind: :error)
@@ -38,19 +38,26 @@ pub fn change(make_change: fn(edit Shot) fails Refusal) -> ignorable Bool {
 }
 
 pub fn undo() {
-  catch_up()
+  if not is_up_to_date() { return }
   var earlier = copy @shot
   if @history.undo(edit earlier) { @store.set(earlier) }
 }
 
 pub fn redo() {
-  catch_up()
+  if not is_up_to_date() { return }
   var later = copy @shot
   if @history.redo(edit later) { @store.set(later) }
 }
 
-// Another tab may have saved something that this one hasn't heard of yet.
-pub fn catch_up() { @store.read_again() }
+// A tab that has been asleep may not have heard of another's changes. What was asked for here was
+// then meant for a sheet that's no longer there.
+fn is_up_to_date() -> Bool {
+  seen = copy @shot
+  @store.read_again()
+  if @shot == seen { return true }
+  toasts.show("Another tab has changed the shot. Have a look, and try again.", kind: :warning)
+  false
+}
 
 // Otherwise Undo would erase the other tab's work.
 fn forget_history() {

@@ -59,7 +59,6 @@ pub fn rehearse(request: Retime) -> Outcome {
 
 // The selection follows the drawings, so that they can be retimed again.
 pub fn apply(request: Retime) {
-  project.catch_up()
   layers = selection.layers else return
   source = source_for(request.from, layers)
   length_before = project.shot.length

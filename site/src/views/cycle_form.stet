@@ -27,6 +27,7 @@ pub view CycleForm(index: Size) {
     (some(frames), some(plan)) = (@span, @chosen) else return
     project.change(shot => shot.fill(index, frames, plan))
     selection.select(frames, index + 1, index + 1)
+    selection.reveal_cursor()
     commands.close_dialog()
   }
 

@@ -36,6 +36,7 @@ pub view RetimeForm(first_layer: Size, last_layer: Size) {
 
   fn accept() {
     retiming.apply(@request else return)
+    selection.reveal_cursor()
     commands.close_dialog()
   }
 
