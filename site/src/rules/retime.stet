@@ -94,3 +94,16 @@ fn scaled_between_pins(frame: Frame, request: Retime, pins: [Exposure]) -> Int {
   new_length = (below else to.end) - new_start
   new_start + ((frame - old_start) * new_length + old_length / 2) / old_length
 }
+
+// The harm to avoid is a mouth that's out of step with its voice. On the frame of a pinned
+// syllable, the audience sees the same drawing after a retime as before it.
+pub proof fn lip_sync_survives(before: Track, after: Track, request: Retime, index: Size) {
+  require is_retimed(before, after, request)
+  require index < before.exposures.size and before.exposures[index].is_pinned
+
+  spec frame = before.exposures[index].frame
+  claim after.drawing_at(frame) == before.drawing_at(frame)
+
+  track.every_exposure_is_seen(before, index)
+  track.every_exposure_is_seen(after, index)
+}

@@ -105,3 +105,9 @@ fn Track.spliced(self, span: Span, written: [Exposure]) -> Track {
   below = @exposures.filter(exposure => exposure.frame >= span.end)
   Track { exposures: above + written + below }
 }
+
+// No drawing is hidden by a neighbor: each is what's on screen on the frame where it's written.
+pub proof fn every_exposure_is_seen(track: Track, index: Size) {
+  require index < track.exposures.size
+  claim track.drawing_at(track.exposures[index].frame) == track.exposures[index].drawing
+}
