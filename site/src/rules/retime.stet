@@ -104,6 +104,9 @@ pub proof fn lip_sync_survives(before: Track, after: Track, request: Retime, ind
   spec frame = before.exposures[index].frame
   claim after.drawing_at(frame) == before.drawing_at(frame)
 
+  // The pose is written on that frame in both tracks, and what's written is what's seen.
   track.every_exposure_is_seen(before, index)
+
+  // This is the same, for the retimed track.
   track.every_exposure_is_seen(after, index)
 }

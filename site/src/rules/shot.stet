@@ -177,6 +177,14 @@ pub fn Shot.set_length(edit self, length: FrameCount) {
 
   dropped = Span { start: length, end: @length }
   @layers = @layers.map(layer => Layer { ..layer, track: layer.overwritten(dropped, []) })
+
+  // The pins that are left are all inside the shorter shot, so their syllables stay too.
+  prove every layer in @layers {
+    every exposure in layer.track.exposures {
+      exposure.frame < length and (not exposure.is_pinned or @dialogue.has(exposure.frame))
+    }
+  }
+
   @dialogue.retain((frame, _) => frame < length)
   @length = length
 }

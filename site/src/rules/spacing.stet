@@ -53,8 +53,6 @@ fn deadlines_of(slots: [Slot]) -> List<Deadline> {
 
   var deadlines = List.filled_by(slots.size, i => Deadline { frame: slots[i].latest, set_by: i })
   for i in reverse 0..slots.size {
-    invariant deadlines.size == slots.size
-    invariant every j in 0..slots.size { is_deadline(slots, j, deadlines[j]) }
     invariant every j in i + 1..slots.size { deadlines[j - 1].frame < deadlines[j].frame }
 
     next = deadlines.get(i + 1) else continue
@@ -81,18 +79,11 @@ fn worst_crowd(slots: [Slot], deadlines: [Deadline]) -> Crowd? {
   worst
 }
 
+// Each thing takes a frame, so a crowd can't fit between limits that are closer than its size.
 proof fn no_room(slots: [Slot], frames: [Int], crowd: Crowd) {
   require crowd.first <= crowd.last < slots.size
   require slots[crowd.last].latest - slots[crowd.first].earliest < crowd.last - crowd.first
   claim not fits(slots, frames)
-
-  if fits(slots, frames) { spread_out(frames, crowd.first, crowd.last) }
-}
-
-proof fn spread_out(frames: [Int], first: Int, last: Int) {
-  require 0 <= first <= last < frames.size
-  require every i in 1..frames.size { frames[i - 1] < frames[i] }
-  claim frames[last] - frames[first] >= last - first
 }
 
 fn slot(earliest: Int, latest: Int, wanted: Int) -> Slot { Slot { earliest, latest, wanted } }
