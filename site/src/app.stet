@@ -1,4 +1,5 @@
 // An exposure sheet, on which an animator times a shot's drawings against its dialogue.
+import browser
 import widgets/dialog
 import widgets/shortcuts
 import widgets/toasts
@@ -19,9 +20,9 @@ view Page() {
   var listener = shortcuts.Listener()
 
   fn press_key(event: KeyEvent) {
-    // Space belongs to whichever button or checkbox has the focus.
-    if event.in_text_field or (event.key == " " and not event.target_is_self) { return }
+    if event.in_text_field or presses_a_control(event) { return }
     id = @listener.press(event, commands.available + commands.aliases) else return
+    if event.repeat and id is :play | :pin | :sketch { return }
     commands.run(id)
   }
 
@@ -40,6 +41,12 @@ view Page() {
     <toasts.ToastList/>
     <tooltips.Tooltips/>
   </main>
+}
+
+// Space belongs to a button or a checkbox that has the focus.
+fn presses_a_control(event: KeyEvent) -> Bool {
+  target = browser.event_of(event.handle)?.target?.as<Element>() else return false
+  event.key == " " and target.matches("button, [type=checkbox]")
 }
 
 view OpenDialog() {

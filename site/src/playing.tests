@@ -56,3 +56,14 @@ test "a selected range loops by itself, until the cursor is moved" {
   tab.click(cell(1, 2))
   expect tab.is_visible("Play") and frame_shown(tab) == 2
 }
+
+test "Space plays from anywhere but a button, and holding it down doesn't stutter" {
+  tab = open_shot(36, ["1"])
+  tab.click(css("h2"))
+  tab.key_down("space")
+  tab.key_repeat("space")
+  tab.key_up("space")
+  expect tab.is_visible("Pause")
+  tab.press_in(css("input[type=range]"), "space")
+  expect tab.is_visible("Play")
+}

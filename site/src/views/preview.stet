@@ -94,7 +94,6 @@ view Transport(shot: Shot) {
       max={shot.length}
       value={Int(playback.frame + 1)}
       on.input={selection.go_to_frame(value - 1)}
-      on.keydown.space.prevent={playback.toggle()}
     />
     <span id="counter">"{playback.frame + 1} / {shot.length}"</span>
     <button

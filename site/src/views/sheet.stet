@@ -3,7 +3,6 @@ import icons { Icon }
 import extra/data_table/cells
 import ../rules/marks { Mark }
 import ../rules/shot { Layer, Shot }
-import ../state/playback
 import ../state/project
 import ../state/retiming
 import ../state/selection
@@ -45,8 +44,6 @@ fn press_key(event: KeyEvent) {
     selection.move(step, extend: event.shift)
   } else if event.key is "Enter" | "F2" {
     typing.begin(none)
-  } else if event.key == " " {
-    if not event.repeat { playback.toggle() }
   } else if starts_typing(event) {
     typing.begin(event.key)
   } else {
@@ -60,7 +57,7 @@ fn press_key(event: KeyEvent) {
 // A layer takes only digits, which leaves the letters free for shortcuts.
 fn starts_typing(event: KeyEvent) -> Bool {
   is_shortcut = event.meta or (event.ctrl and not event.alt)
-  if is_shortcut or event.key.char_count() != 1 { return false }
+  if is_shortcut or event.key.char_count() != 1 or event.key == " " { return false }
   selection.layers is none or event.key[0].is_digit()
 }
 
