@@ -6,15 +6,15 @@ import widgets/toasts
 import widgets/tooltips
 import ./state/clipboard
 import ./state/commands
-import ./views/cycle_form { CycleForm }
-import ./views/help { Help }
-import ./views/toolbar { TopBar }
-import ./views/workspace { Workspace }
 import ./state/project
 import ./state/selection
+import ./views/cycle_form { CycleForm }
+import ./views/help { Help }
 import ./views/layers_dialog { LayersDialog }
 import ./views/retime_form { RetimeForm }
 import ./views/settings_form { SettingsForm }
+import ./views/toolbar { TopBar }
+import ./views/workspace { Workspace }
 
 view Page() {
   var listener = shortcuts.Listener()

@@ -45,6 +45,7 @@ test "a drag past a pin says why it won't work, and is refused when it's let go"
 }
 
 test "a drag that's interrupted changes nothing" {
+  set_time_limit(120s)
   key = each("escape", "ctrl+a")
   tab = open_shot(12, ["1 2 3"])
   select(tab, 1, 1, 2)

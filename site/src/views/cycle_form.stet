@@ -1,3 +1,4 @@
+// The form that fills a range with a cycle.
 import ../rules/cycle { Cycle, Pattern }
 import ../rules/frames { FrameCount, Span, max_frames }
 import ../rules/shot { Shot }

@@ -1,3 +1,4 @@
+// The dialog that explains the sheet, and lists its shortcuts.
 import widgets/dialog
 import widgets/shortcuts
 import ../state/commands

@@ -31,7 +31,10 @@
   pointer-events: auto;
 }
 
-.refused { --accent-line: var(--destructive); background: color-mix(in srgb, var(--accent-line) 25%, transparent); }
+.refused {
+  --accent-line: var(--destructive);
+  background: color-mix(in srgb, var(--accent-line) 25%, transparent);
+}
 
 /* The part that can be grabbed is larger than the grip that's drawn. */
 .handle {

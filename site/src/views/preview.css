@@ -74,9 +74,26 @@
   container-type: size;
 }
 
-.cel small { max-width: 95cqw; overflow: hidden; color: inherit; font-size: 0.7rem; text-overflow: ellipsis; white-space: nowrap; }
+.cel small {
+  max-width: 95cqw;
+  overflow: hidden;
+  color: inherit;
+  font-size: 0.7rem;
+  text-overflow: ellipsis;
+  white-space: nowrap;
+}
+
 .cel b { font: 700 min(52cqh, 48cqw) / 1 var(--font-script); font-variant-numeric: lining-nums; }
-.cel :global(svg) { position: absolute; top: 2px; right: 4px; width: 14px; height: 14px; fill: currentColor; }
+
+.cel :global(svg) {
+  position: absolute;
+  top: 2px;
+  right: 4px;
+  width: 14px;
+  height: 14px;
+  fill: currentColor;
+}
+
 .cel.pinned { background: var(--pencil); color: #fffdf6; }
 .cel.bare { opacity: 0.55; }
 
@@ -84,7 +101,14 @@
 .transport .primary { flex: none; width: 5.75rem; }
 .transport [aria-pressed=true] { background: #ffe9b8; color: #201d1a; }
 .transport input { flex: 1; min-width: 3rem; }
-#counter { min-width: 3.6rem; font-size: 0.85rem; font-variant-numeric: tabular-nums; text-align: right; white-space: nowrap; }
+
+#counter {
+  min-width: 3.6rem;
+  font-size: 0.85rem;
+  font-variant-numeric: tabular-nums;
+  text-align: right;
+  white-space: nowrap;
+}
 
 @container (width < 26rem) {
   .screen { flex-direction: column; }

@@ -1,3 +1,4 @@
+// The form that retimes a range, and shows the result before it's applied.
 import ../rules/frames { Span, max_frames }
 import ../rules/retime { Retime }
 import ../rules/shot { Shot }

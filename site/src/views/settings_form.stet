@@ -1,3 +1,4 @@
+// The form for the shot's title, length and frame rate.
 import unicode
 import ../rules/frames { FrameCount, max_frames }
 import ../rules/shot { FrameRate, Name, Shot }

@@ -59,7 +59,13 @@
   font-size: 0.75rem;
 }
 
-.frame-number small { margin-right: auto; color: var(--foreground); font-size: inherit; font-weight: 700; }
+.frame-number small {
+  margin-right: auto;
+  color: var(--foreground);
+  font-size: inherit;
+  font-weight: 700;
+}
+
 .syllable { justify-content: center; font: italic 600 1rem/1 var(--font-script); }
 .mark { justify-content: center; color: var(--ink); }
 .held { background: color-mix(in srgb, var(--ink) 5%, transparent); }
@@ -75,4 +81,11 @@
 }
 
 .pinned { background: var(--ink); color: var(--paper); }
-.pinned :global(svg) { position: absolute; right: 0.4rem; width: 14px; height: 14px; fill: currentColor; }
+
+.pinned :global(svg) {
+  position: absolute;
+  right: 0.4rem;
+  width: 14px;
+  height: 14px;
+  fill: currentColor;
+}

@@ -54,6 +54,15 @@ hgroup p { margin: 0; color: var(--muted-foreground); font-size: 0.8rem; }
   .top-bar { gap: 0; padding-inline: 0.25rem; }
   .top-bar > :global(svg), hgroup p { display: none; }
   .toolbar { gap: 0; padding: 0.2rem 0.25rem; }
-  .toolbar button { flex: 1 0 auto; flex-direction: column; gap: 0; height: auto; padding: 0.2rem 0.25rem; font-size: 0.7rem; }
+
+  .toolbar button {
+    flex: 1 0 auto;
+    flex-direction: column;
+    gap: 0;
+    height: auto;
+    padding: 0.2rem 0.25rem;
+    font-size: 0.7rem;
+  }
+
   .toolbar select { padding-inline: 0.4rem 1.6rem; font-size: 0.8rem; }
 }

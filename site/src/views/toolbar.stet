@@ -4,8 +4,8 @@ import uploads
 import widgets/menus
 import ../example/example
 import ../rules/shot { Shot }
-import ../state/files
 import ../state/commands { Action }
+import ../state/files
 import ../state/project
 import ../state/typing
 

@@ -38,5 +38,18 @@ ul {
 .tile b { font-size: 1rem; line-height: 1.1; }
 .tile small { font-size: 0.68rem; }
 .tile input { position: absolute; top: 0.3rem; right: 0.3rem; margin: 0; }
-.thumbnail { position: absolute; top: 0.75rem; left: 1.15rem; width: calc(100% - 2.45rem); height: 2rem; }
-.thumbnail path { fill: none; stroke: var(--ink); stroke-linecap: round; vector-effect: non-scaling-stroke; }
+
+.thumbnail {
+  position: absolute;
+  top: 0.75rem;
+  left: 1.15rem;
+  width: calc(100% - 2.45rem);
+  height: 2rem;
+}
+
+.thumbnail path {
+  fill: none;
+  stroke: var(--ink);
+  stroke-linecap: round;
+  vector-effect: non-scaling-stroke;
+}
