@@ -67,3 +67,17 @@ test "Space plays from anywhere but a button, and holding it down doesn't stutte
   tab.press_in(css("input[type=range]"), "space")
   expect tab.is_visible("Play")
 }
+
+test "the frame rate sets the speed, the seconds that are marked and a range's duration" {
+  tab = open_shot(24, ["1"])
+  tab.click("Shot")
+  tab.click("Title, length and rate…")
+  tab.type("Frames a second", "10")
+  tab.click("Apply")
+  expect tab.texts(css(".ends-second .frame-number")) == ["1s 10", "2s 20"]
+  select(tab, 1, 1, 15)
+  expect selected(tab) == "Mouth · frames 1–15 · 1.50 s"
+  tab.press("space")
+  wait(1s)
+  expect 10 <= frame_shown(tab) <= 11
+}
