@@ -67,6 +67,7 @@
 }
 
 #playhead {
+  z-index: 2;
   grid-column: 1 / -1;
   height: var(--row);
   border-left: 4px solid #f59e0b;

@@ -5,7 +5,7 @@
   flex: 1;
   min-height: 0;
   overflow: auto;
-  scroll-padding-block: 60px 24px;
+  scroll-padding: 60px 0 24px 4rem;
   background: var(--paper);
   font-variant-numeric: tabular-nums;
   user-select: none;
@@ -35,6 +35,7 @@
   white-space: nowrap;
 }
 
+.line > :first-child { position: sticky; left: 0; z-index: 1; background: var(--paper-shade); }
 .line span { overflow: hidden; text-overflow: ellipsis; }
 .ends-second > div { border-bottom: 2px solid var(--rule-second); }
 

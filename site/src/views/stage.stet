@@ -35,11 +35,7 @@ pub view Stage(shot: Shot, frame: Frame) {
           class.faint={sketching.target is not none}
         />
       } else if sketching.target is none {
-        <StandIn
-          layer={layer}
-          drawing={drawing}
-          place={(F64(index) + 1.0) / (F64(shot.layers.size) + 1.0)}
-        />
+        <StandIn layer={layer} drawing={drawing} index={index} count={shot.layers.size}/>
       }
     }
   </svg>
@@ -74,13 +70,14 @@ view PegHoles() {
 
 // A numbered card stands in for a drawing that has no sketch. Each number has its own tilt and
 // height, so that its timing reads as motion.
-view StandIn(layer: Layer, drawing: Drawing, place: F64) {
+view StandIn(layer: Layer, drawing: Drawing, index: Size, count: Size) {
+  room = F64(width) / (F64(count) + 1.0)
   swing = (F64(drawing) * 0.8).sin()
   rise = (F64(drawing) * 0.8).cos()
 
   <g
     class="stand-in ink-{layer.id}"
-    transform="translate({place * F64(width)} {195.0 - rise * 40.0}) rotate({swing * 9.0})"
+    transform="translate({room * F64(index + 1)} {195.0 - rise * 40.0}) rotate({swing * 9.0}) scale({min(room / 140.0, 1.0)})"
   >
     <rect x="-65" y="-80" width="130" height="160" rx="8"/>
     <text y="-50" font-size="17">{layer.name.first_bytes(12)}</text>

@@ -39,10 +39,10 @@ hgroup p { margin: 0; color: var(--muted-foreground); font-size: 0.8rem; }
 .toolbar {
   display: flex;
   flex: none;
+  flex-wrap: wrap;
   align-items: center;
   gap: 2px;
   padding: 0.35rem 0.5rem;
-  overflow-x: auto;
   border-bottom: 1px solid var(--border);
 }
 
