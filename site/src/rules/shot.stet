@@ -82,26 +82,66 @@ pub spec fn has_same_pins(before: Shot, after: Shot) -> Bool {
   }
 }
 
+// Every layer has the name, the ticks and the sketches that it had. Only its track may differ.
+pub spec fn has_same_artwork(before: Shot, after: Shot) -> Bool {
+  after.layers.size == before.layers.size and every i in 0..before.layers.size {
+    after.layers[i] == Layer { ..before.layers[i], track: after.layers[i].track }
+  }
+}
+
+pub spec fn has_same_settings(before: Shot, after: Shot) -> Bool {
+  after.title == before.title and after.frame_rate == before.frame_rate
+}
+
+// The layers from `first` to `last` are retimed, and nothing else differs but the shot's length.
+pub spec fn is_retimed(
+  before: Shot,
+  after: Shot,
+  first: Size,
+  last: Size,
+  request: Retime,
+) -> Bool {
+  has_same_settings(before, after)
+    and after.dialogue == before.dialogue
+    and has_same_artwork(before, after)
+    and every i in 0..before.layers.size {
+      if first <= i <= last {
+        retime.is_retimed(before.layers[i].track, after.layers[i].track, request)
+      } else {
+        after.layers[i].track == before.layers[i].track
+      }
+    }
+}
+
+// One of the layers from `first` to `last` has no timing at all that would meet the request.
+pub spec fn is_impossible(shot: Shot, first: Size, last: Size, request: Retime) -> Bool {
+  any i in 0..shot.layers.size {
+    first <= i <= last
+      and every other: Track { not retime.is_retimed(shot.layers[i].track, other, request) }
+  }
+}
+
+// The shot has `least` frames, unless it needs more for the last thing that's written on it.
+pub spec fn is_just_long_enough(shot: Shot, least: Int) -> Bool {
+  shot.length == least
+    or (shot.length > least and any layer in shot.layers {
+      any exposure in layer.track.exposures { exposure.frame == shot.length - 1 }
+    })
+}
+
 // Retimes the layers from `first` to `last` together, or else none of them. The dialogue is a
 // recording, so it stays as it is. If drawings go past the end of the shot, the shot grows.
 pub fn Shot.retime(edit self, first: Size, last: Size, request: Retime) {
   require first <= last < @layers.size
-  claim if fails { identical(self, old self) }
-  claim identical(@dialogue, old @dialogue) and @layers.size == old @layers.size
-  claim if succeeds {
-    every i in 0..@layers.size {
-      if first <= i <= last {
-        retime.is_retimed((old @layers)[i].track, @layers[i].track, request)
-      } else {
-        identical(@layers[i], (old @layers)[i])
-      }
-    }
+  claim if fails {
+    identical(self, old self) and is_impossible(self, first, last, request)
   }
 
-  claim if fails {
-    any i in first..=last {
-      every other: Track { not retime.is_retimed(@layers[i].track, other, request) }
-    }
+  claim if succeeds { is_retimed(old self, self, first, last, request) }
+  claim if succeeds { is_just_long_enough(self, max(old @length, request.to.end)) }
+  claim identical(@dialogue, old @dialogue)
+  claim every i in 0..@layers.size {
+    first <= i <= last or identical(@layers[i], (old @layers)[i])
   }
 
   var layers = @layers, length = max(@length, request.to.end)

@@ -27,6 +27,21 @@ test "the shot grows to hold what's stretched or pushed past its end" {
   expect (shot.length, tracks(shot)[0]) == (11, "1 . . . . . 2 . 3 . 4")
 }
 
+test "a retime keeps the ticks and the sketches" {
+  var shot = shot_of(4, ["1 2", "3 4"])
+  shot.set_made(0, 2, true)
+  shot.add_stroke(1, 3, [(5, 6)])
+  shot.retime(0, 1, stretch(2, 4))
+  expect shot.layers[0].made == Set.of([2])
+  expect shot.layers[1].sketches.get(3)?.value == some([[(5, 6)]])
+}
+
+test "a squeeze doesn't shorten the shot" {
+  var shot = shot_of(8, ["1 . 2 . 3 . 4"])
+  shot.retime(0, 0, stretch(8, 4))
+  expect (shot.length, tracks(shot)[0]) == (8, "1 2 3 4")
+}
+
 test "a pin needs both a syllable and a drawing" {
   var shot = shot_of(12, ["1"])
   expect shot.set_pin(0, 3, true) fails Refusal.no_syllable(3)
