@@ -93,6 +93,17 @@ pub spec fn has_same_settings(before: Shot, after: Shot) -> Bool {
   after.title == before.title and after.frame_rate == before.frame_rate
 }
 
+// Nothing differs but what's written down one layer's column.
+pub spec fn differs_only_in_track(before: Shot, after: Shot, index: Size) -> Bool {
+  has_same_settings(before, after)
+    and after.length == before.length
+    and after.dialogue == before.dialogue
+    and has_same_artwork(before, after)
+    and every i in 0..before.layers.size {
+      i == index or after.layers[i].track == before.layers[i].track
+    }
+}
+
 // The layers from `first` to `last` are retimed, and nothing else differs but the shot's length.
 pub spec fn is_retimed(
   before: Shot,
@@ -164,7 +175,14 @@ pub fn Shot.write(edit self, index: Size, span: Span, written: [Exposure]) {
   require index < @layers.size and span.end <= @length
   require track.is_in_order(written)
   require every exposure in written { span.has(exposure.frame) and not exposure.is_pinned }
-  claim has_same_pins(old self, self)
+  spec was = (old @layers)[index].track
+  claim has_same_pins(old self, self) and differs_only_in_track(old self, self, index)
+  claim fails == track.has_pin_in(was, span)
+  claim if fails {
+    identical(self, old self)
+  } else {
+    track.is_overwritten(was, @layers[index].track, span, written)
+  }
 
   @layers[index].track = @layers[index].overwritten(span, written)
 }
@@ -181,6 +199,24 @@ pub fn Shot.fill(edit self, index: Size, span: Span, pattern: Cycle) {
 
 pub fn Shot.set_pin(edit self, index: Size, frame: Frame, is_pinned: Bool) {
   require index < @layers.size
+  spec was = (old @layers)[index].track
+  claim differs_only_in_track(old self, self, index)
+  claim fails == (is_pinned and (not (old @dialogue).has(frame) or was.drawing_at(frame) is none))
+  claim if fails {
+    identical(self, old self)
+  } else {
+    @layers[index].track.is_pinned_at(frame) == is_pinned
+  }
+
+  // Every other cell stays, pinned or not, and the audience sees no difference on any frame.
+  claim every exposure: Exposure {
+    exposure.frame == frame
+      or @layers[index].track.exposures.has(exposure) == was.exposures.has(exposure)
+  }
+
+  claim every other: Frame {
+    @layers[index].track.drawing_at(other) == was.drawing_at(other)
+  }
 
   layer = @layers[index]
   if is_pinned and not @dialogue.has(frame) { fail Refusal.no_syllable(frame) }
@@ -194,7 +230,13 @@ pub fn Shot.set_pin(edit self, index: Size, frame: Frame, is_pinned: Bool) {
 // A syllable can be respelled at any time, but only rubbed out if nothing is pinned to it.
 pub fn Shot.set_syllable(edit self, frame: Frame, take syllable: Name?) {
   require frame < @length
-  claim identical(@layers, old @layers)
+  claim identical(@layers, old @layers) and @length == old @length
+  claim has_same_settings(old self, self)
+  claim fails == (old syllable is none and any layer in @layers { layer.track.is_pinned_at(frame) })
+  claim if fails { identical(self, old self) } else { @dialogue.get(frame) == old syllable }
+  claim every other: Frame {
+    other == frame or @dialogue.get(other) == (old @dialogue).get(other)
+  }
 
   if syllable is some(text) {
     @dialogue[frame] = text
@@ -208,7 +250,19 @@ pub fn Shot.set_syllable(edit self, frame: Frame, take syllable: Name?) {
 // Shortening a shot drops what's past its new end, unless that has a pin.
 pub fn Shot.set_length(edit self, length: FrameCount) {
   claim has_same_pins(old self, self)
+  claim has_same_artwork(old self, self) and has_same_settings(old self, self)
+  claim fails == any layer in old @layers {
+    any exposure in layer.track.exposures { exposure.is_pinned and exposure.frame >= length }
+  }
+
   claim if fails { identical(self, old self) } else { @length == length }
+  claim every frame in 0..@length { @dialogue.get(frame) == (old @dialogue).get(frame) }
+  claim every i in 0..@layers.size {
+    every exposure: Exposure {
+      @layers[i].track.exposures.has(exposure)
+        == (exposure.frame < @length and (old @layers)[i].track.exposures.has(exposure))
+    }
+  }
 
   if length >= @length {
     @length = length

@@ -40,6 +40,13 @@ pub fn Track.new(take exposures: List<Exposure>) -> Track {
 
 // The exposure that's on screen at a frame, whether it's written there or held from above.
 pub fn Track.exposure_at(self, frame: Int) -> Exposure? {
+  claim (result is none) == every exposure in @exposures { exposure.frame > frame }
+  claim if result is some(shown) {
+    @exposures.has(shown)
+      and shown.frame <= frame
+      and every other in @exposures { other.frame <= shown.frame or other.frame > frame }
+  }
+
   @exposures.last_where(exposure => exposure.frame <= frame)
 }
 
@@ -67,20 +74,33 @@ pub fn Track.within(self, span: Span) -> List<Exposure> {
 pub fn Track.pins(self) -> List<Exposure> { @exposures.filter(exposure => exposure.is_pinned) }
 
 pub fn Track.is_pinned_at(self, frame: Int) -> Bool {
+  claim result == any exposure in @exposures { exposure.is_pinned and exposure.frame == frame }
+
   @exposures.any(exposure => exposure.is_pinned and exposure.frame == frame)
+}
+
+pub spec fn has_pin_in(track: Track, span: Span) -> Bool {
+  any exposure in track.exposures { exposure.is_pinned and span.has(exposure.frame) }
+}
+
+// Inside the span there's just what's `written`, and outside it just what there was before.
+pub spec fn is_overwritten(before: Track, after: Track, span: Span, written: [Exposure]) -> Bool {
+  every exposure: Exposure {
+    after.exposures.has(exposure)
+      == if span.has(exposure.frame) {
+        written.has(exposure)
+      } else {
+        before.exposures.has(exposure)
+      }
+  }
 }
 
 // Rubs out a span, and writes these exposures there instead. It's refused if the span has a pin.
 pub fn Track.overwritten(self, span: Span, written: [Exposure]) -> Track {
   require is_in_order(written)
   require every exposure in written { span.has(exposure.frame) }
-  claim fails == any exposure in @exposures { exposure.is_pinned and span.has(exposure.frame) }
-  claim if succeeds {
-    every exposure: Exposure {
-      result.exposures.has(exposure)
-        == if span.has(exposure.frame) { written.has(exposure) } else { @exposures.has(exposure) }
-    }
-  }
+  claim fails == has_pin_in(self, span)
+  claim if succeeds { is_overwritten(self, result, span, written) }
 
   if @within(span).first_where(exposure => exposure.is_pinned) is some(pin) {
     fail Pinned { frame: pin.frame }
@@ -92,6 +112,13 @@ pub fn Track.overwritten(self, span: Span, written: [Exposure]) -> Track {
 // Pins or unpins the drawing that's on screen at a frame. If it's only held there, its number is
 // written again, so that the pin has a cell of its own.
 pub fn Track.with_pin(self, frame: Frame, is_pinned: Bool) -> Track {
+  claim result.is_pinned_at(frame) == (is_pinned and @drawing_at(frame) is not none)
+  claim every exposure: Exposure {
+    exposure.frame == frame or result.exposures.has(exposure) == @exposures.has(exposure)
+  }
+
+  claim every other: Frame { result.drawing_at(other) == @drawing_at(other) }
+
   drawing = @drawing_at(frame) else return self
   if @is_pinned_at(frame) == is_pinned { return self }
   @spliced(Span.single(frame), [Exposure { frame, drawing, is_pinned }])
