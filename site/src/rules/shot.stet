@@ -177,7 +177,7 @@ pub fn Shot.write(edit self, index: Size, span: Span, written: [Exposure]) {
   require every exposure in written { span.has(exposure.frame) and not exposure.is_pinned }
   spec was = (old @layers)[index].track
   claim has_same_pins(old self, self) and differs_only_in_track(old self, self, index)
-  claim fails == track.has_pin_in(was, span)
+  claim fails == was.has_pin_in(span)
   claim if fails {
     identical(self, old self)
   } else {
@@ -189,7 +189,15 @@ pub fn Shot.write(edit self, index: Size, span: Span, written: [Exposure]) {
 
 pub fn Shot.fill(edit self, index: Size, span: Span, pattern: Cycle) {
   require index < @layers.size and span.end <= @length
-  claim has_same_pins(old self, self)
+  spec was = (old @layers)[index].track
+  claim has_same_pins(old self, self) and differs_only_in_track(old self, self, index)
+  claim fails == was.has_pin_in(span)
+  claim if fails {
+    identical(self, old self)
+  } else {
+    cycle.plays(@layers[index].track, span, pattern)
+      and cycle.spares_the_rest(was, @layers[index].track, span, @length)
+  }
 
   layer = @layers[index]
   @layers[index].track = cycle.filled(layer.track, span, pattern, @length) catch pin {

@@ -42,6 +42,16 @@ test "a squeeze doesn't shorten the shot" {
   expect (shot.length, tracks(shot)[0]) == (8, "1 2 3 4")
 }
 
+test "a cycle and a typed drawing keep the layer's ticks and sketches" {
+  var shot = shot_of(4, ["1 2"])
+  shot.set_made(0, 2, true)
+  shot.add_stroke(0, 1, [(5, 6)])
+  shot.fill(0, shot.whole(), Cycle { drawings: [3, 4], pattern: :repeat, hold: 1 })
+  shot.write(0, Span.single(0), [Exposure { frame: 0, drawing: 7 }])
+  expect tracks(shot) == ["7 4 3 4", "", ""]
+  expect shot.layers[0].made == Set.of([2]) and shot.layers[0].sketches.keys() == [1]
+}
+
 test "a pin needs both a syllable and a drawing" {
   var shot = shot_of(12, ["1"])
   expect shot.set_pin(0, 3, true) fails Refusal.no_syllable(3)

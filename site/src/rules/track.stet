@@ -1,6 +1,6 @@
 // What's written down one layer's column of the sheet.
 import json { Json }
-import ./frames { Frame, FrameCount, Span }
+import ./frames { Frame, FrameCount, Span, max_frames }
 
 pub const max_drawing = 999
 
@@ -79,8 +79,8 @@ pub fn Track.is_pinned_at(self, frame: Int) -> Bool {
   @exposures.any(exposure => exposure.is_pinned and exposure.frame == frame)
 }
 
-pub spec fn has_pin_in(track: Track, span: Span) -> Bool {
-  any exposure in track.exposures { exposure.is_pinned and span.has(exposure.frame) }
+pub spec fn Track.has_pin_in(self, span: Span) -> Bool {
+  any exposure in @exposures { exposure.is_pinned and span.has(exposure.frame) }
 }
 
 // Inside the span there's just what's `written`, and outside it just what there was before.
@@ -99,7 +99,7 @@ pub spec fn is_overwritten(before: Track, after: Track, span: Span, written: [Ex
 pub fn Track.overwritten(self, span: Span, written: [Exposure]) -> Track {
   require is_in_order(written)
   require every exposure in written { span.has(exposure.frame) }
-  claim fails == has_pin_in(self, span)
+  claim fails == @has_pin_in(span)
   claim if succeeds { is_overwritten(self, result, span, written) }
 
   if @within(span).first_where(exposure => exposure.is_pinned) is some(pin) {
@@ -124,6 +124,50 @@ pub fn Track.with_pin(self, frame: Frame, is_pinned: Bool) -> Track {
   @spliced(Span.single(frame), [Exposure { frame, drawing, is_pinned }])
 }
 
+// From a frame on, the track shows what the original did. If a hold was cut, it's written again.
+pub fn Track.resumed(self, original: Track, from: Frame) -> Track {
+  proved require every exposure: Exposure {
+    exposure.frame < from or @exposures.has(exposure) == original.exposures.has(exposure)
+  }
+
+  claim every frame: Frame {
+    result.drawing_at(frame)
+      == if frame < from { @drawing_at(frame) } else { original.drawing_at(frame) }
+  }
+
+  claim every exposure in @exposures { result.exposures.has(exposure) }
+  claim every exposure in result.exposures {
+    @exposures.has(exposure) or (exposure.frame == from and not exposure.is_pinned)
+  }
+
+  drawing = original.drawing_at(from)
+  prove every exposure in @exposures {
+    if exposure.frame == from { @drawing_at(from) == drawing }
+  } by {
+    is_held(self, exposure, from)
+    is_held(original, exposure, from)
+  }
+
+  mended = if @drawing_at(from) == drawing {
+    self
+  } else {
+    @spliced(Span.single(from), [Exposure { frame: from, drawing }])
+  }
+
+  prove mended.drawing_at(from) == drawing
+  prove every frame in 0..from { mended.drawing_at(frame) == @drawing_at(frame) } by {
+    stay_in_step(mended, self, -1, frame)
+  }
+
+  prove every frame in from..max_frames {
+    mended.drawing_at(frame) == original.drawing_at(frame)
+  } by {
+    stay_in_step(mended, original, from, frame)
+  }
+
+  mended
+}
+
 fn Track.spliced(self, span: Span, written: [Exposure]) -> Track {
   require is_in_order(written)
   require every exposure in written { span.has(exposure.frame) }
@@ -137,4 +181,22 @@ fn Track.spliced(self, span: Span, written: [Exposure]) -> Track {
 pub proof fn every_exposure_is_seen(track: Track, index: Size) {
   require index < track.exposures.size
   claim track.drawing_at(track.exposures[index].frame) == track.exposures[index].drawing
+}
+
+// An exposure is on screen until another is written.
+pub proof fn is_held(track: Track, exposure: Exposure, frame: Int) {
+  require track.exposures.has(exposure) and exposure.frame <= frame
+  require every other in track.exposures { other.frame <= exposure.frame or other.frame > frame }
+  claim track.drawing_at(frame) == exposure.drawing
+}
+
+// Two tracks that show the same on one frame go on doing so, for as long as their cells agree.
+pub proof fn stay_in_step(one: Track, other: Track, from: Int, to: Int) {
+  require from <= to and one.drawing_at(from) == other.drawing_at(from)
+  require every exposure: Exposure {
+    not (from < exposure.frame <= to)
+      or one.exposures.has(exposure) == other.exposures.has(exposure)
+  }
+
+  claim one.drawing_at(to) == other.drawing_at(to)
 }
