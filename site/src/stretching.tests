@@ -102,3 +102,19 @@ test "an edit between two retimes is kept" {
   tab.press("alt+down")
   expect column_text(tab, 2, 2) == "7 |"
 }
+
+test "a retime of one layer doesn't carry on from a retime of another" {
+  tab = open_shot(8, ["1 2", "3 . 4 5"])
+  press_keys(tab, "shift+down alt+down alt+down")
+  select(tab, 2, 1, 4)
+  tab.press("alt+up")
+  expect column_text(tab, 1, 4) == "1 | 2 |" and column_text(tab, 2, 4) == "3 4 5 |"
+}
+
+test "a retime after Undo starts from what's on screen" {
+  tab = open_shot(8, ["1 2 3 4"])
+  press_keys(tab, "shift+down alt+down ctrl+z")
+  select(tab, 1, 1, 3)
+  press_keys(tab, "alt+down alt+down alt+down")
+  expect column_text(tab, 1, 8) == "1 | 2 | 3 | 4 |"
+}

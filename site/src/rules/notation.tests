@@ -1,6 +1,7 @@
 // Tests write a track as a word for each frame: a number, "." for a blank cell, and "x" for a
 // cross. A star marks a pin, as in "1 . 2* . x".
-import ./frames { FrameCount }
+import ./frames { FrameCount, Span }
+import ./retime { Retime }
 import ./shot { Shot }
 import ./track { Drawing, Exposure, Track }
 
@@ -29,9 +30,9 @@ pub fn notation_of(track: Track) -> Text {
 }
 
 // The tracks are those of Mouth, Body and Background. Each pin gets the syllable "la".
-pub fn shot_of(length: FrameCount, tracks: [Str]) -> Shot {
+pub fn shot_of(length: FrameCount, notations: [Str]) -> Shot {
   var shot = Shot("Test", length)
-  for i, notation in tracks {
+  for i, notation in notations {
     written = track_of(notation)
     unpinned = written.exposures.map(exposure => Exposure { ..exposure, is_pinned: false })
     shot.write(i, shot.whole(), unpinned) catch _ { panic("a new shot has no pins") }
@@ -42,4 +43,11 @@ pub fn shot_of(length: FrameCount, tracks: [Str]) -> Shot {
   }
 
   shot
+}
+
+pub fn tracks(shot: Shot) -> List<Text> { shot.layers.map(layer => notation_of(layer.track)) }
+
+// A retime of the first frames of a shot.
+pub fn stretch(from_end: FrameCount, to_end: FrameCount) -> Retime {
+  Retime { from: Span { start: 0, end: from_end }, to: Span { start: 0, end: to_end } }
 }

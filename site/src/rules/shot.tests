@@ -1,10 +1,4 @@
-import ./notation { notation_of, shot_of }
-
-fn tracks(shot: Shot) -> List<Text> { shot.layers.map(layer => notation_of(layer.track)) }
-
-fn stretch(from_end: FrameCount, to_end: FrameCount) -> Retime {
-  Retime { from: Span { start: 0, end: from_end }, to: Span { start: 0, end: to_end } }
-}
+import ./notation { shot_of, stretch, tracks }
 
 test "only the chosen layers are retimed" {
   var shot = shot_of(12, ["1 2 3", "4 5* 6", "7 8 9"])

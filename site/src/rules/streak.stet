@@ -1,0 +1,94 @@
+// Each retime rounds to whole frames. So that this doesn't build up, one that carries on from the
+// last starts again from the same timing as that did. The claims here tie what comes of that
+// earlier timing to the shot that's on screen.
+import ./frames { Span }
+import ./retime { Retime }
+import ./shot { Shot, is_impossible, is_just_long_enough, is_retimed }
+
+// Some retimes in a row, of the layers from `first` to `last`. Together they've turned `source`
+// into `latest`, just as the one request `overall` would.
+pub type Streak { source: Shot, latest: Shot, first: Size, last: Size, overall: Retime }
+  claim @first <= @last < @source.layers.size
+  claim is_retimed(@source, @latest, @first, @last, @overall)
+  claim @source.length <= @latest.length
+
+// A retime carries on if it's of the same layers, and the range and the shot are as they were left.
+pub spec fn carries_on(streak: Streak, shot: Shot, first: Size, last: Size, from: Span) -> Bool {
+  streak.first == first
+    and streak.last == last
+    and streak.overall.to == from
+    and streak.latest == shot
+}
+
+// The shot that a retime takes its timing from.
+pub spec fn source_of(previous: Streak?, shot: Shot, first: Size, last: Size, from: Span) -> Shot {
+  if previous is some(streak) and carries_on(streak, shot, first, last, from) {
+    streak.source
+  } else {
+    shot
+  }
+}
+
+// Retimes the shot, and returns the streak to pass to the next retime.
+pub fn retime(
+  edit shot: Shot,
+  first: Size,
+  last: Size,
+  request: Retime,
+  previous: Streak?,
+) -> Streak {
+  require first <= last < shot.layers.size
+  spec source = source_of(previous, old shot, first, last, request.from)
+
+  // Whatever came before, the rules hold between the shot that was passed in and the new one.
+  claim if fails {
+    identical(shot, old shot) and is_impossible(shot, first, last, request)
+  }
+
+  claim if succeeds { is_retimed(old shot, shot, first, last, request) }
+
+  // The only frames that it takes off the shot are those that the streak had added.
+  claim if succeeds {
+    is_just_long_enough(shot, max(source.length, request.to.end))
+  }
+
+  claim if succeeds {
+    carries_on(result, shot, first, last, request.to) and identical(result.source, source)
+  }
+
+  (start, from) = if previous is some(streak)
+      and (streak.first, streak.last, streak.overall.to) == (first, last, request.from)
+      and streak.latest == shot {
+    (streak.source, streak.overall.from)
+  } else {
+    (shot, request.from)
+  }
+
+  overall = Retime { from, to: request.to }
+  var latest = copy start
+  latest.retime(first, last, overall)
+
+  // What's on screen came from the same source, so the result is a retime of that too.
+  if previous is some(streak) {
+    prove if carries_on(streak, shot, first, last, request.from) {
+      is_retimed(shot, latest, first, last, request)
+    } by {
+      follows_latest(streak, shot, latest, request)
+    }
+  }
+
+  shot = copy latest
+  Streak { source: start, latest, first, last, overall }
+}
+
+proof fn follows_latest(streak: Streak, shot: Shot, next: Shot, request: Retime) {
+  require streak.latest == shot and streak.overall.to == request.from
+  require is_retimed(streak.source, next, streak.first, streak.last, Retime {
+    ..streak.overall,
+    to: request.to,
+  })
+
+  claim is_retimed(shot, next, streak.first, streak.last, request)
+
+  prove is_retimed(streak.latest, next, streak.first, streak.last, request)
+}
