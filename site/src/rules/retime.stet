@@ -25,8 +25,25 @@ pub spec fn is_moved_fairly(was: Exposure, now: Exposure, request: Retime) -> Bo
     and (was.frame >= request.from.end) == (now.frame >= request.to.end)
 }
 
+// The pin stands between this frame and the span that's being retimed.
+pub spec fn shelters(pin: Frame, frame: Frame, from: Span) -> Bool {
+  frame < pin < from.start or from.end <= pin < frame
+}
+
+pub spec fn is_sheltered(track: Track, from: Span, frame: Frame) -> Bool {
+  any pin in track.exposures { pin.is_pinned and shelters(pin.frame, frame, from) }
+}
+
+pub spec fn stops_at_pins(before: Track, after: Track, from: Span) -> Bool {
+  after.exposures.size == before.exposures.size and every i, was in before.exposures {
+    not is_sheltered(before, from, was.frame) or after.exposures[i] == was
+  }
+}
+
 pub fn retimed(track: Track, request: Retime) -> Track {
   claim if succeeds { is_retimed(track, result, request) }
+  claim if succeeds { stops_at_pins(track, result, request.from) }
+  claim if request.from == request.to { succeeds and result == track }
 
   // A request is only refused if there's no way at all to meet it.
   claim if fails {
@@ -48,6 +65,7 @@ pub fn retimed(track: Track, request: Retime) -> Track {
     fail CannotRetime.crowded(crowd.last - crowd.first + 1, first.earliest, last.latest)
   }
 
+  proof nothing_pushes_past_a_pin(track, request, slots, frames)
   Track(List.filled_by(frames.size, i => Exposure { ..track.exposures[i], frame: frames[i] }))
 }
 
@@ -65,6 +83,12 @@ fn has_room_for(request: Retime, pinned_frame: Frame) -> Bool {
 }
 
 fn slot_for(exposure: Exposure, request: Retime, pins: [Exposure]) -> Slot {
+  claim if request.from == request.to or any pin in pins {
+    has_room_for(request, pin.frame) and shelters(pin.frame, exposure.frame, request.from)
+  } {
+    wants_to_stay(result, exposure.frame)
+  }
+
   frame = exposure.frame
   if exposure.is_pinned {
     return Slot { earliest: frame, latest: frame, wanted: frame }
@@ -74,7 +98,8 @@ fn slot_for(exposure: Exposure, request: Retime, pins: [Exposure]) -> Slot {
   Slot { earliest, latest, wanted: wanted_frame(frame, request, pins) }
 }
 
-// Where a drawing would go if it had no neighbors. No rule depends on this, only good timing.
+// Where a drawing would go if it had no neighbors. Good timing depends on this, but the pins and
+// the order don't.
 fn wanted_frame(frame: Frame, request: Retime, pins: [Exposure]) -> Int {
   if frame < request.from.start { return frame }
   if frame < request.from.end { return scaled_between_pins(frame, request, pins) }
@@ -86,6 +111,8 @@ fn wanted_frame(frame: Frame, request: Retime, pins: [Exposure]) -> Int {
 
 // The pins cut the span into pieces, and each piece is scaled by itself.
 fn scaled_between_pins(frame: Frame, request: Retime, pins: [Exposure]) -> Int {
+  claim if request.from == request.to and request.from.has(frame) { result == frame }
+
   (from, to) = (request.from, request.to)
   above = pins.last_where(pin => from.start <= pin.frame <= frame)?.frame
   below = pins.first_where(pin => frame < pin.frame < from.end)?.frame
@@ -93,6 +120,86 @@ fn scaled_between_pins(frame: Frame, request: Retime, pins: [Exposure]) -> Int {
   old_length = (below else from.end) - old_start
   new_length = (below else to.end) - new_start
   new_start + ((frame - old_start) * new_length + old_length / 2) / old_length
+}
+
+spec fn wants_to_stay(slot: Slot, frame: Frame) -> Bool {
+  slot.wanted == frame and 0 <= slot.earliest <= frame <= slot.latest
+}
+
+// A pin can't be pushed, so the drawings beyond it get the frames that they want, which they had.
+proof fn nothing_pushes_past_a_pin(track: Track, request: Retime, slots: [Slot], frames: [Int]) {
+  require slots.size == track.exposures.size
+  require spacing.fits(slots, frames) and spacing.is_snug(slots, frames)
+  require every i, it in track.exposures {
+    if it.is_pinned {
+      slots[i] == Slot { earliest: it.frame, latest: it.frame, wanted: it.frame }
+    }
+  }
+
+  require every i, it in track.exposures {
+    if request.from == request.to or is_sheltered(track, request.from, it.frame) {
+      wants_to_stay(slots[i], it.frame)
+    }
+  }
+
+  claim every i, it in track.exposures {
+    if request.from == request.to or is_sheltered(track, request.from, it.frame) {
+      frames[i] == it.frame
+    }
+  }
+
+  prove every i in 0..slots.size {
+    every j in 0..i { track.exposures[j].frame < track.exposures[i].frame }
+  }
+
+  if request.from == request.to and slots.size > 0 {
+    spacing.unpushed(slots, frames, 0, slots.size - 1)
+  }
+
+  prove every p, pin in track.exposures {
+    if pin.is_pinned and pin.frame < request.from.start {
+      every i in 0..=p { frames[i] == track.exposures[i].frame }
+    }
+  } by {
+    prove every i in 0..p { is_sheltered(track, request.from, track.exposures[i].frame) }
+    spacing.unpushed(slots, frames, 0, p)
+  }
+
+  prove every p, pin in track.exposures {
+    if pin.is_pinned and pin.frame >= request.from.end {
+      every i in p..slots.size { frames[i] == track.exposures[i].frame }
+    }
+  } by {
+    prove every i in p + 1..slots.size {
+      is_sheltered(track, request.from, track.exposures[i].frame)
+    }
+
+    spacing.unpushed(slots, frames, p, slots.size - 1)
+  }
+}
+
+// Of two retimes of one span, the second keeps the rules as a retime of the first.
+pub proof fn one_follows_the_other(
+  source: Track,
+  one: Track,
+  other: Track,
+  from: Span,
+  onward: Retime,
+) {
+  require is_retimed(source, one, Retime { from, to: onward.from })
+    and stops_at_pins(source, one, from)
+  require is_retimed(source, other, Retime { from, to: onward.to })
+    and stops_at_pins(source, other, from)
+  claim is_retimed(one, other, onward) and stops_at_pins(one, other, onward.from)
+
+  prove every i, it in one.exposures {
+    every p, pin in one.exposures {
+      if pin.is_pinned and shelters(pin.frame, it.frame, onward.from) {
+        source.exposures[p].is_pinned
+          and shelters(source.exposures[p].frame, source.exposures[i].frame, from)
+      }
+    }
+  }
 }
 
 // The harm to avoid is a mouth that's out of step with its voice. On the frame of a pinned

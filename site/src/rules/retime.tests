@@ -105,3 +105,41 @@ test "nothing moves beyond the nearest pin on either side" (
     if is_sheltered { expect after.exposures[i] == was }
   }
 }
+
+// Where a drawing would go if frames could be split. The span's ends and its pins are the knots of
+// a piece of elastic, and what's below the span is pulled along as far as the next pin.
+fn exact_place(track: Track, request: Retime, frame: Int) -> F64 {
+  (from, to) = (request.from, request.to)
+  pins = track.pins().map(pin => Int(pin.frame))
+  if frame < from.start or pins.any(pin => from.end <= pin <= frame) { return F64(frame) }
+  if frame >= from.end { return F64(frame - from.end + to.end) }
+  var knots: List<(Int, Int)> = [(from.start, to.start)]
+  for pin in pins {
+    if from.start <= pin < from.end { knots.push((pin, pin)) }
+  }
+
+  knots.push((from.end, to.end))
+  below = knots.count(knot => knot.0 <= frame)
+  ((old_top, new_top), (old_bottom, new_bottom)) = (knots[below - 1], knots[below])
+  F64(new_top) + F64((frame - old_top) * (new_bottom - new_top)) / F64(old_bottom - old_top)
+}
+
+test "each drawing goes to the frame nearest its exact place, unless it's pushed" (
+  words: List<Word>,
+  start: Small,
+  extra: Small,
+  reach: (Small, Small),
+) {
+  before = track_from(List.filled(6, Word.blank) + words)
+  from = Span { start: 6 + start, end: 7 + start + extra }
+  to = Span.between(from.start - reach.0 / 2 + 2, from.end + reach.1 - 4) else return
+  after = retimed(before, Retime { from, to }) catch _ { return }
+  taken = after.exposures.map(exposure => Int(exposure.frame))
+  for i, was in before.exposures {
+    (now, exact) = (taken[i], exact_place(before, Retime { from, to }, was.frame))
+    if F64(now) > exact + 0.5 { expect taken.has(now - 1) }
+    if F64(now) < exact - 0.5 {
+      expect taken.has(now + 1) or now + 1 == to.start or now + 1 == to.end
+    }
+  }
+}

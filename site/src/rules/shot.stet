@@ -124,6 +124,12 @@ pub spec fn is_retimed(
     }
 }
 
+pub spec fn stops_at_pins(before: Shot, after: Shot, from: Span) -> Bool {
+  after.layers.size == before.layers.size and every i in 0..before.layers.size {
+    retime.stops_at_pins(before.layers[i].track, after.layers[i].track, from)
+  }
+}
+
 // One of the layers from `first` to `last` has no timing at all that would meet the request.
 pub spec fn is_impossible(shot: Shot, first: Size, last: Size, request: Retime) -> Bool {
   any i in 0..shot.layers.size {
@@ -150,6 +156,11 @@ pub fn Shot.retime(edit self, first: Size, last: Size, request: Retime) {
 
   claim if succeeds { is_retimed(old self, self, first, last, request) }
   claim if succeeds { is_just_long_enough(self, max(old @length, request.to.end)) }
+  claim if succeeds { stops_at_pins(old self, self, request.from) }
+  claim if request.from == request.to and request.to.end <= old @length {
+    succeeds and self == old self
+  }
+
   claim identical(@dialogue, old @dialogue)
   claim every i in 0..@layers.size {
     first <= i <= last or identical(@layers[i], (old @layers)[i])

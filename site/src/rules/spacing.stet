@@ -12,9 +12,26 @@ pub spec fn fits(slots: [Slot], frames: [Int]) -> Bool {
     and every i in 1..frames.size { frames[i - 1] < frames[i] }
 }
 
+// A thing is only later than it wanted if it's at its limit, or right behind the one before.
+pub spec fn is_no_later_than_needed(slots: [Slot], frames: [Int], i: Size) -> Bool {
+  frames[i] <= max(slots[i].wanted, slots[i].earliest)
+    or frames[i] == if i == 0 { 0 } else { frames[i - 1] + 1 }
+}
+
+pub spec fn is_no_earlier_than_needed(slots: [Slot], frames: [Int], i: Size) -> Bool {
+  frames[i] >= min(slots[i].wanted, slots[i].latest)
+    or (i + 1 < frames.size and frames[i + 1] == frames[i] + 1)
+}
+
+pub spec fn is_snug(slots: [Slot], frames: [Int]) -> Bool {
+  frames.size == slots.size and every i in 0..slots.size {
+    is_no_later_than_needed(slots, frames, i) and is_no_earlier_than_needed(slots, frames, i)
+  }
+}
+
 // Each thing goes as near to its wanted frame as it can, while leaving room for those after it.
 pub fn place(slots: [Slot]) -> List<Int> {
-  claim if succeeds { fits(slots, result) }
+  claim if succeeds { fits(slots, result) and is_snug(slots, result) }
   claim if fails {
     every frames: List<Int> { not fits(slots, frames) }
   }
@@ -29,6 +46,10 @@ pub fn place(slots: [Slot]) -> List<Int> {
   for i, slot in slots {
     invariant frames.size == i and fits(slots[..i], frames)
     invariant i == 0 or frames[i - 1] <= deadlines[i - 1].frame
+    invariant every j in 0..i { is_no_later_than_needed(slots, frames, j) }
+    invariant every j in 0..i {
+      frames[j] <= deadlines[j].frame and frames[j] >= min(slots[j].wanted, deadlines[j].frame)
+    }
 
     first_free = if i == 0 { 0 } else { frames[i - 1] + 1 }
     frames.push(slot.wanted.clamp(max(slot.earliest, first_free), deadlines[i].frame))
@@ -50,10 +71,18 @@ fn deadlines_of(slots: [Slot]) -> List<Deadline> {
   claim result.size == slots.size
   claim every i in 0..slots.size { is_deadline(slots, i, result[i]) }
   claim every i in 1..slots.size { result[i - 1].frame < result[i].frame }
+  claim every i in 0..slots.size {
+    result[i].frame == slots[i].latest
+      or (i + 1 < slots.size and result[i + 1].frame == result[i].frame + 1)
+  }
 
   var deadlines = List.filled_by(slots.size, i => Deadline { frame: slots[i].latest, set_by: i })
   for i in reverse 0..slots.size {
     invariant every j in i + 1..slots.size { deadlines[j - 1].frame < deadlines[j].frame }
+    invariant every j in 0..slots.size {
+      deadlines[j].frame == slots[j].latest
+        or (i <= j and j + 1 < slots.size and deadlines[j + 1].frame == deadlines[j].frame + 1)
+    }
 
     next = deadlines.get(i + 1) else continue
     if next.frame <= deadlines[i].frame {
@@ -84,6 +113,24 @@ proof fn no_room(slots: [Slot], frames: [Int], crowd: Crowd) {
   require crowd.first <= crowd.last < slots.size
   require slots[crowd.last].latest - slots[crowd.first].earliest < crowd.last - crowd.first
   claim not fits(slots, frames)
+}
+
+// Things that don't get in each other's way have the frames that they want, so long as nothing
+// pushes on the first of them or on the last.
+pub proof fn unpushed(slots: [Slot], frames: [Int], first: Size, last: Size) {
+  require is_snug(slots, frames) and first <= last < slots.size
+  require every i in first..=last { 0 <= slots[i].earliest <= slots[i].wanted <= slots[i].latest }
+  require every i in first..last { slots[i].wanted < slots[i + 1].wanted }
+  require first == 0 or frames[first] == slots[first].wanted
+  require last == slots.size - 1 or frames[last] == slots[last].wanted
+  claim every i in first..=last { frames[i] == slots[i].wanted }
+
+  prove every i in first..=last { frames[i] <= slots[i].wanted }
+  prove every i in 0..=last - first { frames[last - i] >= slots[last - i].wanted }
+  prove every i in first..=last { frames[i] >= slots[i].wanted } by {
+    spec back = last - i
+    prove frames[last - back] >= slots[last - back].wanted
+  }
 }
 
 fn slot(earliest: Int, latest: Int, wanted: Int) -> Slot { Slot { earliest, latest, wanted } }

@@ -3,13 +3,14 @@
 // earlier timing to the shot that's on screen.
 import ./frames { Span }
 import ./retime { Retime }
-import ./shot { Shot, is_impossible, is_just_long_enough, is_retimed }
+import ./shot { Shot, is_impossible, is_just_long_enough, is_retimed, stops_at_pins }
 
 // Some retimes in a row, of the layers from `first` to `last`. Together they've turned `source`
 // into `latest`, just as the one request `overall` would.
 pub type Streak { source: Shot, latest: Shot, first: Size, last: Size, overall: Retime }
   claim @first <= @last < @source.layers.size
   claim is_retimed(@source, @latest, @first, @last, @overall)
+  claim stops_at_pins(@source, @latest, @overall.from)
   claim @source.length <= @latest.length
 
 // A retime carries on if it's of the same layers, and the range and the shot are as they were left.
@@ -30,7 +31,7 @@ pub spec fn source_of(previous: Streak?, shot: Shot, first: Size, last: Size, fr
 }
 
 // Retimes the shot, and returns the streak to pass to the next retime.
-pub fn retime(
+pub fn carry_on(
   edit shot: Shot,
   first: Size,
   last: Size,
@@ -46,6 +47,15 @@ pub fn retime(
   }
 
   claim if succeeds { is_retimed(old shot, shot, first, last, request) }
+  claim if succeeds { stops_at_pins(old shot, shot, request.from) }
+
+  // Pulling the range back to where the streak began restores the shot as it was then.
+  claim if previous is some(streak)
+      and carries_on(streak, old shot, first, last, request.from)
+      and request.to == streak.overall.from
+      and request.to.end <= source.length {
+    succeeds and shot == source
+  }
 
   // The only frames that it takes off the shot are those that the streak had added.
   claim if succeeds {
@@ -71,7 +81,7 @@ pub fn retime(
   // What's on screen came from the same source, so the result is a retime of that too.
   if previous is some(streak) {
     prove if carries_on(streak, shot, first, last, request.from) {
-      is_retimed(shot, latest, first, last, request)
+      is_retimed(shot, latest, first, last, request) and stops_at_pins(shot, latest, request.from)
     } by {
       follows_latest(streak, shot, latest, request)
     }
@@ -88,7 +98,25 @@ proof fn follows_latest(streak: Streak, shot: Shot, next: Shot, request: Retime)
     to: request.to,
   })
 
+  require stops_at_pins(streak.source, next, streak.overall.from)
   claim is_retimed(shot, next, streak.first, streak.last, request)
+  claim stops_at_pins(shot, next, request.from)
+
+  prove every i in 0..shot.layers.size {
+    if streak.first <= i <= streak.last {
+      retime.is_retimed(shot.layers[i].track, next.layers[i].track, request)
+        and retime.stops_at_pins(shot.layers[i].track, next.layers[i].track, request.from)
+    }
+  } by {
+    prove shot.layers[i].track == streak.latest.layers[i].track
+    retime.one_follows_the_other(
+      streak.source.layers[i].track,
+      shot.layers[i].track,
+      next.layers[i].track,
+      streak.overall.from,
+      request,
+    )
+  }
 
   prove is_retimed(streak.latest, next, streak.first, streak.last, request)
 }

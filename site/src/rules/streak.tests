@@ -1,9 +1,10 @@
+import ./frames { FrameCount }
 import ./notation { shot_of, stretch, tracks }
 
 test "rounding doesn't build up over a streak" {
   var shot = shot_of(12, ["1 2 3 4"]), previous: Streak? = none
   for end in 4..12 {
-    previous = retime(edit shot, 0, 0, stretch(end, end + 1), previous)
+    previous = carry_on(edit shot, 0, 0, stretch(end, end + 1), previous)
   }
 
   expect tracks(shot)[0] == "1 . . 2 . . 3 . . 4"
@@ -11,33 +12,44 @@ test "rounding doesn't build up over a streak" {
 
 test "a streak gives back the frames that it added to the shot, and no others" {
   var shot = shot_of(6, ["1 . 2"])
-  stretched = retime(edit shot, 0, 0, stretch(4, 10), none)
+  stretched = carry_on(edit shot, 0, 0, stretch(4, 10), none)
   expect shot.length == 10
-  _ = retime(edit shot, 0, 0, stretch(10, 2), stretched)
+  _ = carry_on(edit shot, 0, 0, stretch(10, 2), stretched)
   expect (shot.length, tracks(shot)[0]) == (6, "1 2")
+}
+
+test "pulling a range back restores the shot, however it was squeezed on the way" {
+  original = shot_of(10, ["1 . . 2 . 3 . . . 4*", "5 . . . . 6 . 7"])
+  var shot = copy original, previous: Streak? = none, end: FrameCount = 6
+  for next in [3, 8, 4, 6] {
+    previous = carry_on(edit shot, 0, 1, stretch(end, next), previous)
+    end = next
+  }
+
+  expect shot == original
 }
 
 test "a retime of other layers starts afresh" {
   (first, last) = each((0, 0), (1, 1), (1, 2), (0, 2))
   var shot = shot_of(12, ["1 2 3", "4 5 6", "7 8 9"])
-  previous = retime(edit shot, 0, 1, stretch(2, 4), none)
+  previous = carry_on(edit shot, 0, 1, stretch(2, 4), none)
   var afresh = copy shot
   afresh.retime(first, last, stretch(4, 8))
-  _ = retime(edit shot, first, last, stretch(4, 8), previous)
+  _ = carry_on(edit shot, first, last, stretch(4, 8), previous)
   expect shot == afresh
 }
 
 test "a retime of another range starts afresh" {
   var shot = shot_of(12, ["1 2 3"])
-  previous = retime(edit shot, 0, 0, stretch(2, 4), none)
-  _ = retime(edit shot, 0, 0, stretch(2, 3), previous)
+  previous = carry_on(edit shot, 0, 0, stretch(2, 4), none)
+  _ = carry_on(edit shot, 0, 0, stretch(2, 3), previous)
   expect tracks(shot)[0] == "1 . . 2 . 3"
 }
 
 test "a tick between two retimes is kept" {
   var shot = shot_of(12, ["1 2"])
-  previous = retime(edit shot, 0, 0, stretch(2, 4), none)
+  previous = carry_on(edit shot, 0, 0, stretch(2, 4), none)
   shot.set_made(0, 1, true)
-  _ = retime(edit shot, 0, 0, stretch(4, 6), previous)
+  _ = carry_on(edit shot, 0, 0, stretch(4, 6), previous)
   expect tracks(shot)[0] == "1 . . 2" and shot.layers[0].made.has(1)
 }

@@ -52,7 +52,7 @@ pub fn rehearse(request: Retime) -> Outcome {
   (first, last) = selection.layers else return :refused("The dialogue can't be retimed.")
   wording.rehearse(
     project.shot,
-    shot => _ = streak.retime(edit shot, first, last, request, @previous),
+    shot => _ = streak.carry_on(edit shot, first, last, request, @previous),
   )
 }
 
@@ -61,7 +61,7 @@ pub fn apply(request: Retime) {
   (first, last) = selection.layers else return
   length_before = project.shot.length
   if not project.change(
-    shot => @previous = streak.retime(edit shot, first, last, request, @previous)
+    shot => @previous = streak.carry_on(edit shot, first, last, request, @previous)
   ) {
     return
   }
