@@ -1,5 +1,5 @@
 import test_tabs { BrowserTab, css, open_tab, wait }
-import ./reading { cell, open_shot, select, selected }
+import ./reading { cell, column_text, open_shot, select, selected }
 
 with test_tabs
 
@@ -17,6 +17,18 @@ test "the cards show what each layer has on the cursor's frame, with the first i
   tab.type(css("input[type=range]"), "5")
   expect cards(tab) == ["Mouth 2", "Body –", "Background 9"]
   expect selected(tab) == "Mouth · frame 5" and tab.texts(css("#counter")) == ["5 / 8"]
+}
+
+test "on every frame, the cards show the drawings that the sheet's columns call for" {
+  tab = open_shot(7, [". 1 . x . 2* .", "3 . . 3* x . 4", "x . 5 6 . . x"])
+  columns = List.filled_by(3, layer => column_text(tab, layer + 1, 7))
+  expect columns == [". 1 | x . 2* |", "3 | | 3* x . 4", "x . 5 6 | | x"]
+  for numbers in ["– 3 –", "1 3 –", "1 3 5", "– 3 6", "– – 6", "2 – 6", "2 4 –"] {
+    expect tab.texts(css(".cel b")).join(" ") == numbers
+    expect tab.texts(css(".stand-in text:last-child")).reversed().join("")
+      == numbers.replace("–", "").replace(" ", "")
+    tab.press("down")
+  }
 }
 
 test "each syllable lights up on its own frame" {

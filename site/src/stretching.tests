@@ -25,6 +25,15 @@ test "a drag shows the new timing as it goes, and is one step to undo" {
   expect column_text(tab, 1, 7) == "1 2 3* 4 5 6 |" and tab.is_disabled("Undo")
 }
 
+test "the preview follows a drag, as the sheet does" {
+  tab = open_shot(12, ["9 . 1 2"])
+  select(tab, 1, 3, 4)
+  expect tab.texts(css(".cel b")).first() == "2"
+  pull(tab, end, 8)
+  expect column_text(tab, 1, 8) == "9 | 1 | | 2 | |"
+  expect tab.texts(css(".cel b")).first() == "1"
+}
+
 test "the start of a range can be pulled too" {
   tab = open_shot(12, ["9 . . . 1 2 3* 4"])
   select(tab, 1, 5, 8)

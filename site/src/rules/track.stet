@@ -190,6 +190,19 @@ pub proof fn is_held(track: Track, exposure: Exposure, frame: Int) {
   claim track.drawing_at(frame) == exposure.drawing
 }
 
+pub proof fn lasts_until_its_end(track: Track, index: Size, shot_length: FrameCount) {
+  require index < track.exposures.size
+
+  spec exposure = track.exposures[index]
+  claim every frame in exposure.frame..track.end_of(index, shot_length) {
+    track.exposure_at(frame) == exposure
+  }
+
+  prove every i in 0..track.exposures.size {
+    every j in 0..i { track.exposures[j].frame < track.exposures[i].frame }
+  }
+}
+
 // Two tracks that show the same on one frame go on doing so, for as long as their cells agree.
 pub proof fn stay_in_step(one: Track, other: Track, from: Int, to: Int) {
   require from <= to and one.drawing_at(from) == other.drawing_at(from)
