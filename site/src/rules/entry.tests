@@ -1,0 +1,53 @@
+import extra/data_table/clipboard_text
+import ./notation { shot_of, tracks }
+
+test "a paste trims its cells, and rubs out where a row is short" {
+  var shot = shot_of(4, ["9 9 9 9", "8 8 8 8"])
+  paste(edit shot, 1, 1, [["\u{a0}007 ", "×"], ["X"]])
+  expect tracks(shot) == ["9 7 x 9", "8 x . 8", ""]
+}
+
+test "a paste can respell a pin's syllable, but not rub it out" {
+  var shot = shot_of(4, ["1 2*"])
+  paste(edit shot, 0, 0, [["oo"], ["ah"]])
+  expect texts_of(shot, 0) == ["oo", "ah", "", ""]
+  expect paste(edit shot, 0, 1, [[" "]]) fails Refusal.pinned("Mouth", 1)
+}
+
+test "a paste can reach the last frame and the last layer, and no further" {
+  var shot = shot_of(4, [])
+  expect paste(edit shot, 3, 1439, [["1"], ["2"]]) fails Refusal.does_not_fit
+  expect paste(edit shot, 3, 0, [["1", "2"]]) fails Refusal.does_not_fit
+  paste(edit shot, 3, 1438, [["1"], ["2"]])
+  expect shot.length == 1440 and shot.layers[2].track.drawing_at(1439) == 2
+}
+
+test "a syllable can have 120 bytes" {
+  var shot = shot_of(4, [])
+  enter(edit shot, 0, 0, ["é".repeat(60)])
+  expect enter(edit shot, 0, 0, ["é".repeat(60) + "!"]) fails Refusal.too_much_text
+}
+
+test "rubbing out stops at the block's edges, and can go right up to a pin" {
+  var shot = shot_of(4, ["1* 2 3 4*", "5 6 7 8", "9 9* 9 9"])
+  clear(edit shot, 1, 2, Span { start: 1, end: 3 })
+  expect tracks(shot) == ["1* . . 4*", "5 . . 8", "9 9* 9 9"]
+}
+
+test "a block that's copied to a blank shot shows and says the same on every frame" {
+  var original = shot_of(7, [". 1 . x . 2* .", "3 . . 3* x . 4"])
+  enter(edit original, 0, 0, ["=1", `"a"`, "b\tc"])
+  for start in 0..7 {
+    for end in start + 1..=7 {
+      copied = clipboard_text.write(rows_of(original, 0, 3, Span { start, end }))
+      var shot = shot_of(1, [])
+      paste(edit shot, 0, 0, clipboard_text.read(copied))
+      expect texts_of(shot, 0) == texts_of(original, 0)[start..end]
+      for i, layer in shot.layers {
+        for frame in start..end {
+          expect layer.track.drawing_at(frame - start) == original.layers[i].track.drawing_at(frame)
+        }
+      }
+    }
+  }
+}
