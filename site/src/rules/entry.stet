@@ -65,8 +65,8 @@ pub spec fn differs_only_in(
   start: Int,
   end: Int,
 ) -> Bool {
-  has_same_pins(before, after)
-    and has_same_artwork(before, after)
+  has_same_pins(before.layers, after.layers)
+    and has_same_artwork(before.layers, after.layers)
     and has_same_settings(before, after)
     and (every frame: Frame {
       (left <= 0 < right and start <= frame < end)
@@ -223,7 +223,7 @@ fn exposures_from(words: [Text], start: Frame) -> List<Exposure> {
 
 // Editing one column of a block leaves the next locked just where it was.
 proof fn same_locks(before: Shot, after: Shot, column: Size) {
-  require has_same_pins(before, after)
+  require has_same_pins(before.layers, after.layers)
   claim every frame: Frame {
     every word: Text {
       is_locked(after, column, frame, word) == is_locked(before, column, frame, word)

@@ -56,6 +56,19 @@ pub type Shot {
       exposure.frame < @length and (not exposure.is_pinned or @dialogue.has(exposure.frame))
     }
   }
+  // These hold for a method that's added later too, unless it's listed.
+  claim every method except [set_pin, add_layer, remove_layer, move_layer] {
+    has_same_pins(old @layers, @layers)
+  }
+  claim every method except [
+    set_made,
+    add_stroke,
+    wipe_sketch,
+    rename_layer,
+    add_layer,
+    remove_layer,
+    move_layer,
+  ] { has_same_artwork(old @layers, @layers) }
 
 pub Shot is Json
 
@@ -72,33 +85,45 @@ pub fn Shot.new(take title: Name, length: FrameCount) -> Shot {
 pub fn Shot.whole(self) -> Span { Span { start: 0, end: @length } }
 
 // Every layer has just the pinned poses that it had, on the frames where it had them.
-pub spec fn has_same_pins(before: Shot, after: Shot) -> Bool {
-  after.layers.size == before.layers.size and every i in 0..before.layers.size {
+pub spec fn has_same_pins(before: [Layer], after: [Layer]) -> Bool {
+  after.size == before.size and every i in 0..before.size {
     every exposure: Exposure {
       not exposure.is_pinned
-        or after.layers[i].track.exposures.has(exposure)
-          == before.layers[i].track.exposures.has(exposure)
+        or after[i].track.exposures.has(exposure) == before[i].track.exposures.has(exposure)
     }
   }
 }
 
 // Every layer has the name, the ticks and the sketches that it had. Only its track may differ.
-pub spec fn has_same_artwork(before: Shot, after: Shot) -> Bool {
-  after.layers.size == before.layers.size and every i in 0..before.layers.size {
-    after.layers[i] == Layer { ..before.layers[i], track: after.layers[i].track }
-  }
+pub spec fn has_same_artwork(before: [Layer], after: [Layer]) -> Bool {
+  after.size == before.size
+    and every i in 0..before.size { after[i] == Layer { ..before[i], track: after[i].track } }
 }
 
 pub spec fn has_same_settings(before: Shot, after: Shot) -> Bool {
   after.title == before.title and after.frame_rate == before.frame_rate
 }
 
-// Nothing differs but what's written down one layer's column.
-pub spec fn differs_only_in_track(before: Shot, after: Shot, index: Size) -> Bool {
+// Nothing differs but the layers.
+pub spec fn differs_only_in_layers(before: Shot, after: Shot) -> Bool {
   has_same_settings(before, after)
     and after.length == before.length
     and after.dialogue == before.dialogue
-    and has_same_artwork(before, after)
+}
+
+// Nothing differs but that this layer has taken the place of the one at `index`.
+pub spec fn has_swapped_in(before: Shot, after: Shot, index: Size, layer: Layer) -> Bool {
+  differs_only_in_layers(before, after)
+    and after.layers.size == before.layers.size
+    and every i in 0..before.layers.size {
+      after.layers[i] == if i == index { layer } else { before.layers[i] }
+    }
+}
+
+// Nothing differs but what's written down one layer's column.
+pub spec fn differs_only_in_track(before: Shot, after: Shot, index: Size) -> Bool {
+  differs_only_in_layers(before, after)
+    and has_same_artwork(before.layers, after.layers)
     and every i in 0..before.layers.size {
       i == index or after.layers[i].track == before.layers[i].track
     }
@@ -114,7 +139,7 @@ pub spec fn is_retimed(
 ) -> Bool {
   has_same_settings(before, after)
     and after.dialogue == before.dialogue
-    and has_same_artwork(before, after)
+    and has_same_artwork(before.layers, after.layers)
     and every i in 0..before.layers.size {
       if first <= i <= last {
         retime.is_retimed(before.layers[i].track, after.layers[i].track, request)
@@ -187,7 +212,7 @@ pub fn Shot.write(edit self, index: Size, span: Span, written: [Exposure]) {
   require track.is_in_order(written)
   require every exposure in written { span.has(exposure.frame) and not exposure.is_pinned }
   spec was = (old @layers)[index].track
-  claim has_same_pins(old self, self) and differs_only_in_track(old self, self, index)
+  claim has_same_pins(old @layers, @layers) and differs_only_in_track(old self, self, index)
   claim fails == was.has_pin_in(span)
   claim if fails {
     identical(self, old self)
@@ -201,7 +226,7 @@ pub fn Shot.write(edit self, index: Size, span: Span, written: [Exposure]) {
 pub fn Shot.fill(edit self, index: Size, span: Span, pattern: Cycle) {
   require index < @layers.size and span.end <= @length
   spec was = (old @layers)[index].track
-  claim has_same_pins(old self, self) and differs_only_in_track(old self, self, index)
+  claim has_same_pins(old @layers, @layers) and differs_only_in_track(old self, self, index)
   claim fails == was.has_pin_in(span)
   claim if fails {
     identical(self, old self)
@@ -268,8 +293,8 @@ pub fn Shot.set_syllable(edit self, frame: Frame, take syllable: Name?) {
 
 // Shortening a shot drops what's past its new end, unless that has a pin.
 pub fn Shot.set_length(edit self, length: FrameCount) {
-  claim has_same_pins(old self, self)
-  claim has_same_artwork(old self, self) and has_same_settings(old self, self)
+  claim has_same_pins(old @layers, @layers)
+  claim has_same_artwork(old @layers, @layers) and has_same_settings(old self, self)
   claim fails == any layer in old @layers {
     any exposure in layer.track.exposures { exposure.is_pinned and exposure.frame >= length }
   }
@@ -304,12 +329,34 @@ pub fn Shot.set_length(edit self, length: FrameCount) {
 
 pub fn Shot.set_made(edit self, index: Size, drawing: Drawing, is_made: Bool) {
   require index < @layers.size
+  spec was = (old @layers)[index]
+  claim has_swapped_in(old self, self, index, Layer { ..was, made: @layers[index].made })
+  claim every other: Drawing {
+    @layers[index].made.has(other) == if other == drawing { is_made } else { was.made.has(other) }
+  }
 
   if is_made { @layers[index].made.add(drawing) } else { @layers[index].made.swap_remove(drawing) }
 }
 
+pub spec fn differs_only_in_sketch(
+  before: Shot,
+  after: Shot,
+  index: Size,
+  drawing: Drawing,
+) -> Bool {
+  was = before.layers.get(index) else return false
+  now = after.layers.get(index) else return false
+  has_swapped_in(before, after, index, Layer { ..was, sketches: now.sketches })
+    and every other: Drawing {
+      other == drawing or now.sketches.get(other) == was.sketches.get(other)
+    }
+}
+
 pub fn Shot.add_stroke(edit self, index: Size, drawing: Drawing, take stroke: Stroke) {
   require index < @layers.size
+  claim differs_only_in_sketch(old self, self, index, drawing)
+  claim @layers[index].sketches.get(drawing) is some(now)
+    and now.value == ((old @layers)[index].sketches.get(drawing)?.value else []) + [old stroke]
 
   earlier = @layers[index].sketches.get(drawing)?.value else []
   @layers[index].sketches[drawing] = Frozen.of(earlier + [stroke])
@@ -317,12 +364,18 @@ pub fn Shot.add_stroke(edit self, index: Size, drawing: Drawing, take stroke: St
 
 pub fn Shot.wipe_sketch(edit self, index: Size, drawing: Drawing) {
   require index < @layers.size
+  claim differs_only_in_sketch(old self, self, index, drawing)
+  claim not @layers[index].sketches.has(drawing)
 
   _ = @layers[index].sketches.swap_remove(drawing)
 }
 
 // A new layer goes in front of the others.
 pub fn Shot.add_layer(edit self) {
+  claim differs_only_in_layers(old self, self)
+  claim @layers == old @layers
+    or (@layers[1..] == old @layers and @layers[0].track.exposures.is_empty())
+
   id = List
       .filled_by(max_layers, id => LayerId(id))
       .first_where(id => @layers.all(layer => layer.id != id))
@@ -334,13 +387,17 @@ pub fn Shot.add_layer(edit self) {
 // The last layer stays.
 pub fn Shot.remove_layer(edit self, index: Size) {
   require index < @layers.size
+  spec was = old @layers
+  claim differs_only_in_layers(old self, self)
+  claim @layers == if was.size == 1 { was } else { was[..index] + was[index + 1..] }
 
   if @layers.size > 1 { @layers.remove(index) }
 }
 
 pub fn Shot.move_layer(edit self, from: Size, to: Size) {
   require from < @layers.size and to < @layers.size
-  claim is_permutation(@layers, old @layers)
+  claim differs_only_in_layers(old self, self)
+  claim is_permutation(@layers, old @layers) and @layers[to] == (old @layers)[from]
 
   var layers: List<Layer> = @layers
   layer = layers.remove(from)
@@ -350,6 +407,7 @@ pub fn Shot.move_layer(edit self, from: Size, to: Size) {
 
 pub fn Shot.rename_layer(edit self, index: Size, take name: Name) {
   require index < @layers.size
+  claim has_swapped_in(old self, self, index, Layer { ..(old @layers)[index], name: old name })
 
   @layers[index].name = name
 }
