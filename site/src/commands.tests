@@ -1,5 +1,7 @@
+import json
 import test_tabs { css, open_tab }
 import ./reading { cell, column_text, last_toast, open_shot, press_keys, select, selected }
+import ./rules/notation { shot_of }
 
 with test_tabs
 
@@ -53,6 +55,18 @@ test "Undo can't erase what another tab has done" {
   expect first.is_enabled("Undo")
   press_keys(open_tab("/"), "right 2 enter")
   expect first.is_disabled("Undo")
+}
+
+test "Undo and Redo can't erase a change that this tab has missed" {
+  keys = each("ctrl+z", "ctrl+y")
+  tab = open_shot(4, [])
+  press_keys(tab, "1 enter 2 enter ctrl+z")
+  theirs = json.encode(shot_of(4, [". 5"]))
+  tab.store(:local, "shot", theirs, is_heard: false)
+  tab.press(keys)
+  expect last_toast(tab).starts_with("Another tab has changed the shot.")
+  tab.press(keys)
+  expect column_text(tab, 1, 4) == ". 5 | |" and tab.stored(:local, "shot") == theirs
 }
 
 test "the typing step can be changed" {
