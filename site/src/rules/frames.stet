@@ -24,7 +24,11 @@ pub fn Span.typed(first: Int?, last: Int?, limit: FrameCount) -> Span? {
 
 pub fn Span.length(self) -> FrameCount { @end - @start }
 
-pub fn Span.has(self, frame: Int) -> Bool { @start <= frame < @end }
+pub fn Span.has(self, frame: Int) -> Bool {
+  claim result == any inside in @start..@end { inside == frame }
+
+  @start <= frame < @end
+}
 
 pub fn Span.label(self) -> Text {
   if @length() == 1 { "frame {@end}" } else { "frames {@start + 1}–{@end}" }

@@ -373,8 +373,11 @@ pub fn Shot.wipe_sketch(edit self, index: Size, drawing: Drawing) {
 // A new layer goes in front of the others.
 pub fn Shot.add_layer(edit self) {
   claim differs_only_in_layers(old self, self)
-  claim @layers == old @layers
-    or (@layers[1..] == old @layers and @layers[0].track.exposures.is_empty())
+  claim if (old @layers).size == max_layers {
+    @layers == old @layers
+  } else {
+    @layers[1..] == old @layers and @layers[0].track.exposures.is_empty()
+  }
 
   id = List
       .filled_by(max_layers, id => LayerId(id))

@@ -8,6 +8,10 @@ pub type Drawing = Int where 1 <= it <= max_drawing
 
 pub fn parse_drawing(text: Str) -> Drawing? { Drawing.of(try text.parse_digits(10)) }
 
+pub proof fn every_drawing_can_be_typed(drawing: Drawing) {
+  claim parse_drawing("{drawing}") == drawing
+}
+
 // A cell that has something written in it, which holds over the blank cells below. With no
 // drawing, it's the cross that empties the layer.
 pub data Exposure is Json { frame: Frame, drawing: Drawing?, is_pinned: Bool = false }
@@ -50,7 +54,12 @@ pub fn Track.exposure_at(self, frame: Int) -> Exposure? {
   @exposures.last_where(exposure => exposure.frame <= frame)
 }
 
-pub fn Track.drawing_at(self, frame: Int) -> Drawing? { (try @exposure_at(frame)).drawing }
+// The preview shows this, and most claims about what's on screen rest on it.
+pub fn Track.drawing_at(self, frame: Int) -> Drawing? {
+  claim result == if @exposure_at(frame) is some(shown) { shown.drawing } else { none }
+
+  (try @exposure_at(frame)).drawing
+}
 
 // The frame on which an exposure gives way to the next. The last one holds to the end of the shot.
 pub fn Track.end_of(self, index: Size, shot_length: FrameCount) -> Int {
@@ -121,7 +130,15 @@ pub fn Track.with_pin(self, frame: Frame, is_pinned: Bool) -> Track {
 
   drawing = @drawing_at(frame) else return self
   if @is_pinned_at(frame) == is_pinned { return self }
-  @spliced(Span.single(frame), [Exposure { frame, drawing, is_pinned }])
+  changed = @spliced(Span.single(frame), [Exposure { frame, drawing, is_pinned }])
+
+  // The one cell that differs has the drawing that was on screen there.
+  proof is_held(changed, Exposure { frame, drawing, is_pinned }, frame)
+  prove every other: Frame { changed.drawing_at(other) == @drawing_at(other) } by {
+    stay_in_step(changed, self, if other < frame { -1 } else { frame }, other)
+  }
+
+  changed
 }
 
 // From a frame on, the track shows what the original did. If a hold was cut, it's written again.
