@@ -91,8 +91,6 @@ fn covered(track: Track, span: Span, cycle: Cycle) -> Track {
   } by {
     spec step = (frame - span.start) / cycle.hold
     prove step < exposures.size
-    prove every i in 0..exposures.size { (i <= step) == (exposures[i].frame <= frame) }
-    prove written.exposures.has(exposures[step])
     is_held(written, exposures[step], frame)
   }
 

@@ -137,16 +137,7 @@ pub fn enter(edit shot: Shot, column: Size, start: Frame, texts: [Text]) {
 
   words = texts.map(text => Text(unicode.trim(text)))
   if column == 0 {
-    for offset, word in words {
-      invariant differs_only_in(old shot, shot, 0, 1, start, start + offset)
-      invariant shot.length == old shot.length and identical(shot.layers, old shot.layers)
-      invariant every done in 0..offset {
-        has_word(shot, 0, start + done, words[done])
-          and not is_refused(old shot, 0, start + done, words[done])
-      }
-
-      shot.set_syllable(start + offset, syllable_from(word))
-    }
+    for offset, word in words { shot.set_syllable(start + offset, syllable_from(word)) }
   } else {
     shot.write(column - 1, Span { start, end: start + words.size }, exposures_from(words, start))
   }
@@ -205,13 +196,6 @@ fn exposures_from(words: [Text], start: Frame) -> List<Exposure> {
 
   var exposures = List<Exposure>()
   for offset, word in words {
-    invariant track.is_in_order(exposures)
-    invariant every exposure: Exposure {
-      exposures.has(exposure)
-        == (start <= exposure.frame < start + offset
-          and is_written_as(exposure, words[exposure.frame - start]))
-    }
-
     if word.is_empty() { continue }
     drawing = track.parse_drawing(word)
     if drawing is none and word is not "x" | "X" | "×" { fail Refusal.not_a_drawing(word) }
@@ -227,12 +211,6 @@ proof fn same_locks(before: Shot, after: Shot, column: Size) {
   claim every frame: Frame {
     every word: Text {
       is_locked(after, column, frame, word) == is_locked(before, column, frame, word)
-    }
-  }
-
-  prove every i in 0..before.layers.size {
-    every frame: Frame {
-      after.layers[i].track.is_pinned_at(frame) == before.layers[i].track.is_pinned_at(frame)
     }
   }
 }

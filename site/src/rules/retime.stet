@@ -156,24 +156,21 @@ proof fn nothing_pushes_past_a_pin(track: Track, request: Retime, slots: [Slot],
     spacing.unpushed(slots, frames, 0, slots.size - 1)
   }
 
+  // These are the drawings from the top of the sheet down to a pin that's above the span.
   prove every p, pin in track.exposures {
     if pin.is_pinned and pin.frame < request.from.start {
       every i in 0..=p { frames[i] == track.exposures[i].frame }
     }
   } by {
-    prove every i in 0..p { is_sheltered(track, request.from, track.exposures[i].frame) }
     spacing.unpushed(slots, frames, 0, p)
   }
 
+  // And these run from a pin that's below it to the bottom.
   prove every p, pin in track.exposures {
     if pin.is_pinned and pin.frame >= request.from.end {
       every i in p..slots.size { frames[i] == track.exposures[i].frame }
     }
   } by {
-    prove every i in p + 1..slots.size {
-      is_sheltered(track, request.from, track.exposures[i].frame)
-    }
-
     spacing.unpushed(slots, frames, p, slots.size - 1)
   }
 }

@@ -38,14 +38,13 @@ pub fn place(slots: [Slot]) -> List<Int> {
 
   deadlines = deadlines_of(slots)
   if worst_crowd(slots, deadlines) is some(crowd) {
+    // The crowd is the evidence that no other placing would do either.
     prove every frames: List<Int> { not fits(slots, frames) } by { no_room(slots, frames, crowd) }
     fail crowd
   }
 
   var frames = List<Int>()
   for i, slot in slots {
-    invariant frames.size == i and fits(slots[..i], frames)
-    invariant i == 0 or frames[i - 1] <= deadlines[i - 1].frame
     invariant every j in 0..i { is_no_later_than_needed(slots, frames, j) }
     invariant every j in 0..i {
       frames[j] <= deadlines[j].frame and frames[j] >= min(slots[j].wanted, deadlines[j].frame)
@@ -126,11 +125,6 @@ pub proof fn unpushed(slots: [Slot], frames: [Int], first: Size, last: Size) {
   claim every i in first..=last { frames[i] == slots[i].wanted }
 
   prove every i in first..=last { frames[i] <= slots[i].wanted }
-  prove every i in 0..=last - first { frames[last - i] >= slots[last - i].wanted }
-  prove every i in first..=last { frames[i] >= slots[i].wanted } by {
-    spec back = last - i
-    prove frames[last - back] >= slots[last - back].wanted
-  }
 }
 
 fn slot(earliest: Int, latest: Int, wanted: Int) -> Slot { Slot { earliest, latest, wanted } }

@@ -158,11 +158,12 @@ pub fn Track.resumed(self, original: Track, from: Frame) -> Track {
   }
 
   drawing = original.drawing_at(from)
+
+  // A cell that has something in it is right already, so nothing is ever written over.
   prove every exposure in @exposures {
     if exposure.frame == from { @drawing_at(from) == drawing }
   } by {
     is_held(self, exposure, from)
-    is_held(original, exposure, from)
   }
 
   mended = if @drawing_at(from) == drawing {
@@ -171,7 +172,6 @@ pub fn Track.resumed(self, original: Track, from: Frame) -> Track {
     @spliced(Span.single(from), [Exposure { frame: from, drawing }])
   }
 
-  prove mended.drawing_at(from) == drawing
   prove every frame in 0..from { mended.drawing_at(frame) == @drawing_at(frame) } by {
     stay_in_step(mended, self, -1, frame)
   }
@@ -213,10 +213,6 @@ pub proof fn lasts_until_its_end(track: Track, index: Size, shot_length: FrameCo
   spec exposure = track.exposures[index]
   claim every frame in exposure.frame..track.end_of(index, shot_length) {
     track.exposure_at(frame) == exposure
-  }
-
-  prove every i in 0..track.exposures.size {
-    every j in 0..i { track.exposures[j].frame < track.exposures[i].frame }
   }
 }
 

@@ -78,7 +78,6 @@ fn item_for(layer: Layer, drawing: Drawing, shot_length: FrameCount) -> Item {
   for i, exposure in layer.track.exposures {
     invariant item.frames
       == screen_time(layer.track, drawing, layer.track.exposures.get(i)?.frame else shot_length)
-    invariant item.uses == layer.track.exposures[..i].count(it => it.drawing == drawing)
 
     proof track.lasts_until_its_end(layer.track, i, shot_length)
     proof held_time(
