@@ -88,6 +88,7 @@ pub spec fn word_in(row: [Text], index: Size) -> Str { unicode.trim(row.get(inde
 pub fn paste(edit shot: Shot, left: Size, start: Frame, rows: [List<Text>]) {
   spec columns = rows.map(row => row.size).max() else 0
   spec fits = start + rows.size <= max_frames and left + columns <= old shot.layers.size + 1
+  claim never panics
   claim differs_only_in(old shot, shot, left, left + columns, start, start + rows.size)
   claim fails
     == (not rows.is_empty()
@@ -125,6 +126,7 @@ pub fn paste(edit shot: Shot, left: Size, start: Frame, rows: [List<Text>]) {
 // Writes texts down a column, from a frame on. A blank one rubs its cell out.
 pub fn enter(edit shot: Shot, column: Size, start: Frame, texts: [Text]) {
   require column <= shot.layers.size and 1 <= texts.size <= shot.length - start
+  claim never panics
   claim differs_only_in(old shot, shot, column, column + 1, start, start + texts.size)
   claim shot.length == old shot.length
   claim fails == any offset, text in texts {
@@ -145,6 +147,7 @@ pub fn enter(edit shot: Shot, column: Size, start: Frame, texts: [Text]) {
 
 pub fn clear(edit shot: Shot, left: Size, right: Size, span: Span) {
   require left <= right <= shot.layers.size and span.end <= shot.length
+  claim never panics
   claim differs_only_in(old shot, shot, left, right + 1, span.start, span.end)
   claim shot.length == old shot.length
   claim fails == any column in left..=right {

@@ -44,6 +44,7 @@ pub fn retimed(track: Track, request: Retime) -> Track {
   claim if succeeds { is_retimed(track, result, request) }
   claim if succeeds { stops_at_pins(track, result, request.from) }
   claim if request.from == request.to { succeeds and result == track }
+  claim never panics
 
   // A request is only refused if there's no way at all to meet it.
   claim if fails {

@@ -227,6 +227,7 @@ pub fn Shot.fill(edit self, index: Size, span: Span, pattern: Cycle) {
   require index < @layers.size and span.end <= @length
   spec was = (old @layers)[index].track
   claim has_same_pins(old @layers, @layers) and differs_only_in_track(old self, self, index)
+  claim never panics
   claim fails == was.has_pin_in(span)
   claim if fails {
     identical(self, old self)
@@ -244,6 +245,7 @@ pub fn Shot.fill(edit self, index: Size, span: Span, pattern: Cycle) {
 pub fn Shot.set_pin(edit self, index: Size, frame: Frame, is_pinned: Bool) {
   require index < @layers.size
   spec was = (old @layers)[index].track
+  claim never panics
   claim differs_only_in_track(old self, self, index)
   claim fails == (is_pinned and (not (old @dialogue).has(frame) or was.drawing_at(frame) is none))
   claim if fails {

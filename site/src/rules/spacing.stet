@@ -1,7 +1,9 @@
 // Gives each of a row of things a frame of its own, in order and within its limits.
+import ./frames { max_frames }
 
 // A thing has to go from `earliest` to `latest`, and would like to be at `wanted`.
 pub data Slot { earliest: Int, latest: Int, wanted: Int }
+  where 0 <= earliest <= max_frames and -1 <= latest < max_frames
 
 // The things from `first` to `last` outnumber the frames that they have to share.
 pub data Crowd { first: Size, last: Size }
@@ -32,6 +34,8 @@ pub spec fn is_snug(slots: [Slot], frames: [Int]) -> Bool {
 // Each thing goes as near to its wanted frame as it can, while leaving room for those after it.
 pub fn place(slots: [Slot]) -> List<Int> {
   claim if succeeds { fits(slots, result) and is_snug(slots, result) }
+  claim never panics
+  claim if fails crowd { crowd.first <= crowd.last < slots.size }
   claim if fails {
     every frames: List<Int> { not fits(slots, frames) }
   }
@@ -45,6 +49,7 @@ pub fn place(slots: [Slot]) -> List<Int> {
 
   var frames = List<Int>()
   for i, slot in slots {
+    invariant frames.size == i and fits(slots[..i], frames)
     invariant every j in 0..i { is_no_later_than_needed(slots, frames, j) }
     invariant every j in 0..i {
       frames[j] <= deadlines[j].frame and frames[j] >= min(slots[j].wanted, deadlines[j].frame)
@@ -95,9 +100,17 @@ fn deadlines_of(slots: [Slot]) -> List<Deadline> {
 // The worst is the one to report, since it says how much more room the request needs.
 fn worst_crowd(slots: [Slot], deadlines: [Deadline]) -> Crowd? {
   require deadlines.size == slots.size
+  proved require every i in 0..slots.size { is_deadline(slots, i, deadlines[i]) }
+  claim never panics
+  claim if result is none {
+    every i, slot in slots { slot.earliest <= deadlines[i].frame }
+  }
 
   var worst: Crowd? = none, most_missing = 0
   for i, slot in slots {
+    invariant worst is not none
+      or (most_missing == 0 and every j in 0..i { slots[j].earliest <= deadlines[j].frame })
+
     missing = slot.earliest - deadlines[i].frame
     if missing > 0 and missing >= most_missing {
       (worst, most_missing) = (Crowd { first: i, last: deadlines[i].set_by }, missing)

@@ -21,12 +21,18 @@ pub spec fn carries_on(streak: Streak, shot: Shot, first: Size, last: Size, from
     and streak.latest == shot
 }
 
-// The shot that a retime takes its timing from.
-pub spec fn source_of(previous: Streak?, shot: Shot, first: Size, last: Size, from: Span) -> Shot {
+// The shot that a retime takes its timing from, and the range as it was in that shot.
+pub spec fn origin_of(
+  previous: Streak?,
+  shot: Shot,
+  first: Size,
+  last: Size,
+  from: Span,
+) -> (Shot, Span) {
   if previous is some(streak) and carries_on(streak, shot, first, last, from) {
-    streak.source
+    (streak.source, streak.overall.from)
   } else {
-    shot
+    (shot, from)
   }
 }
 
@@ -39,7 +45,9 @@ pub fn carry_on(
   previous: Streak?,
 ) -> Streak {
   require first <= last < shot.layers.size
-  spec source = source_of(previous, old shot, first, last, request.from)
+  spec origin = origin_of(previous, old shot, first, last, request.from)
+  spec source = origin.0
+  spec first_span = origin.1
 
   // Whatever came before, the rules hold between the shot that was passed in and the new one.
   claim if fails {
@@ -50,10 +58,7 @@ pub fn carry_on(
   claim if succeeds { stops_at_pins(old shot, shot, request.from) }
 
   // Pulling the range back to where the streak began restores the shot as it was then.
-  claim if previous is some(streak)
-      and carries_on(streak, old shot, first, last, request.from)
-      and request.to == streak.overall.from
-      and request.to.end <= source.length {
+  claim if request.to == first_span and request.to.end <= source.length {
     succeeds and shot == source
   }
 
@@ -63,8 +68,12 @@ pub fn carry_on(
   }
 
   claim if succeeds {
-    carries_on(result, shot, first, last, request.to) and identical(result.source, source)
+    carries_on(result, shot, first, last, request.to)
+      and identical(result.source, source)
+      and result.overall.from == first_span
   }
+
+  claim never panics
 
   (start, from) = if previous is some(streak)
       and (streak.first, streak.last, streak.overall.to) == (first, last, request.from)
