@@ -32,6 +32,12 @@ test "a drawing that's ticked off stays made when it's used again" {
   expect counts(tab) == ["3 to make", "0 made"] and tab.is_visible("Play")
 }
 
+test "a tick is for one layer's drawing, and not for another's with that number" {
+  tab = open_shot(8, ["1", "1"])
+  tab.click("Body 1 is made")
+  expect listed(tab, "Mouth") == ["1 8 frames"] and listed(tab, "Body").is_empty()
+}
+
 test "the list says when it's empty, and when it's finished" {
   tab = open_shot(8, [])
   expect tab.has_text(css(".work-list"), "Type drawing numbers on the sheet")

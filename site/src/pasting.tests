@@ -15,6 +15,16 @@ test "a copy starts with the drawing that's held, and leaves its pins behind" {
   expect selected(tab) == "Body · frames 4–7 · 0.17 s"
 }
 
+test "a block of several columns is pasted at the selection's top left, wherever the cursor is" {
+  tab = open_shot(4, ["1 2", "3 4"])
+  tab.drag(cell(1, 1), cell(2, 2))
+  tab.press("ctrl+c")
+  tab.drag(cell(2, 3), cell(3, 4))
+  tab.paste(sheet, tab.copied() else "")
+  expect List.filled_by(3, layer => column_text(tab, layer + 1, 4))
+    == ["1 2 | |", "3 4 1 2", ". . 3 4"]
+}
+
 test "cells from a spreadsheet fill the dialogue and the layers" {
   tab = open_shot(4, ["9 9 9 9"])
   tab.click(cell(0, 1))

@@ -43,6 +43,19 @@ test "each stroke is a step to undo, and so is Wipe" {
   expect shown(tab, "current") == "M100 100L300 100"
 }
 
+test "a stroke and Wipe are for the cursor's layer alone" {
+  tab = open_shot(4, ["1 x", "1"])
+  tab.press("s")
+  draw_line(tab, 100.0)
+  tab.click(cell(2, 2))
+  draw_line(tab, 200.0)
+  expect shown(tab, "current") == "M100 200L300 200"
+  tab.click("Wipe")
+  expect shown(tab, "current") is none
+  tab.click(cell(1, 1))
+  expect shown(tab, "current") == "M100 100L300 100"
+}
+
 test "the neighboring drawing shows through" {
   tab = open_shot(4, ["1 2"])
   tab.press("s")

@@ -25,6 +25,14 @@ test "a drag shows the new timing as it goes, and is one step to undo" {
   expect column_text(tab, 1, 7) == "1 2 3* 4 5 6 |" and tab.is_disabled("Undo")
 }
 
+test "a drag shows new timing on just the selected layers" {
+  tab = open_shot(8, ["1 2", "3 4", "5 6"])
+  select(tab, 2, 1, 2)
+  pull(tab, end, 4)
+  expect List.filled_by(3, layer => column_text(tab, layer + 1, 4))
+    == ["1 2 | |", "3 | 4 |", "5 6 | |"]
+}
+
 test "the preview follows a drag, as the sheet does" {
   tab = open_shot(12, ["9 . 1 2"])
   select(tab, 1, 3, 4)
@@ -100,6 +108,7 @@ test "pulling a handle back restores the drawings that it had pushed together" {
   tab.pointer_up()
   expect column_text(tab, 1, 9) == "1 | | 2 | | 3 4 5*"
   pull(tab, end, 2)
+  expect column_text(tab, 1, 9) == "1 2 3 | | 4 | | 5*"
   tab.pointer_up()
   expect column_text(tab, 1, 9) == "1 2 3 | | 4 | | 5*"
 }

@@ -34,6 +34,12 @@ test "rubbing out stops at the block's edges, and can go right up to a pin" {
   expect tracks(shot) == ["1* . . 4*", "5 . . 8", "9 9* 9 9"]
 }
 
+test "a pin on any frame of a block stops it from being rubbed out" {
+  start = each(0, 1, 2)
+  var shot = shot_of(5, ["1 2 3* 4 5"])
+  expect clear(edit shot, 1, 1, Span { start, end: start + 3 }) fails Refusal.pinned("Mouth", 2)
+}
+
 test "a block that's copied to a blank shot shows and says the same on every frame" {
   var original = shot_of(7, [". 1 . x . 2* .", "3 . . 3* x . 4"])
   enter(edit original, 0, 0, ["=1", `"a"`, "b\tc"])
