@@ -77,3 +77,11 @@ test "a saved shot is refused if a pin has lost its syllable" {
   expect json.try_decode<Shot>(saved) == shot
   expect json.try_decode<Shot>(saved.replace(`[1,"la"]`, `[2,"la"]`)) is none
 }
+
+test "a saved shot is refused if a pin has no drawing, or a syllable is past its end" {
+  saved = json.encode(shot_of(12, ["1 2*"]))
+  expect json.try_decode<Shot>(saved.replace(`"drawing":1`, `"drawing":null`)) is not none
+  expect json.try_decode<Shot>(saved.replace(`"drawing":2`, `"drawing":null`)) is none
+  expect json.try_decode<Shot>(saved.replace(`[1,"la"]`, `[1,"la"],[11,"ba"]`)) is not none
+  expect json.try_decode<Shot>(saved.replace(`[1,"la"]`, `[1,"la"],[12,"ba"]`)) is none
+}
