@@ -28,26 +28,70 @@ sound: the dialogue is the syllables that you type.
 
 ## The rules, and how they're checked
 
-These are proved for every input, in site/src/rules.
+### Proved
+
+These hold for every input to the functions in site/src/rules. That's where the proofs stop: what the
+page passes to those functions, and what it draws from their answers, is tested.
+
+Retiming
 
 - **A retime never moves a pinned pose,** and the drawing that's on screen on a pinned frame is the
-  same afterward. It changes neither the dialogue nor the other layers.
+  same afterward. Nothing moves that has a pin between it and the range.
 - **A retime never reorders, adds or drops a drawing, or leaves one with less than a frame.** What
   was above, inside or below the old range ends up above, inside or below the new one.
-- **A retime is refused only if there's no way to meet those conditions,** and then no layer changes.
-- **Writing in a layer, filling it with a cycle and shortening the shot leave every pin as it was.**
-  Every pin has a syllable on its frame.
+- **It changes nothing else but the shot's length.** The dialogue, the other layers, the names, the
+  ticks and the sketches all stay.
+- **The shot grows just enough** for the new range and the last thing that's written. It never gets
+  shorter, except that a retime which carries on from the last gives back frames that were added
+  since the first of them.
+- **A retime is refused only if there's no way to meet those conditions,** and then nothing changes.
+- **All that holds against the shot that's on screen,** even when a retime carries on from the last
+  and so starts from an earlier timing. Pulling the range back to where it began restores the shot.
+
+Editing
+
+- **Typing, pasting and rubbing out** leave each cell of their block with just what was entered, and
+  change nothing else, except that a paste may lengthen the shot to fit. They're refused just when a
+  cell has a pin, a pin would lose its syllable, a text can't be read or a paste doesn't fit. Reading
+  a text as a number is only tested, apart from each of 1 to 999 being read as itself.
+- **A cycle** shows its pattern on every frame of its range, and every other frame shows what it did.
+  It changes nothing else but the cell just below the range, if that was blank. It's refused just
+  when the range has a pin.
+- **Pinning and unpinning** change one cell, and no frame's picture. Pinning is refused just when the
+  frame has no syllable or no drawing, and unpinning never is. Every pin has a syllable on its frame.
+- **Shortening the shot** drops just what's past the new end, and is refused just when that has a pin.
+- **No edit loses a pin, a tick or a sketch,** except one that's meant to: unpinning, unticking,
+  wiping a sketch or deleting a layer. Each of those touches only what it's given. A method that's
+  added to `Shot` later has to keep this too. Undo and opening another shot replace the whole shot.
+- Retiming, typing, pasting, rubbing out, cycles and pinning can't panic, given a range and layers
+  that are on the sheet.
+
+What's shown
+
+- **The sheet's marks agree with the preview.** A cell shows what's written in it, and following a
+  hold's line up to its number gives the drawing that the preview has on that frame. The strips in
+  the forms agree with it too.
 - **A layer's work list has each drawing that's on the sheet exactly once,** has no others, and marks
-  as made just those that were ticked.
+  as made just those that were ticked. Each drawing's screen time and number of uses are right.
 
-These are only tested.
+### Checked as the page runs
 
-- That a retime spaces the drawings in proportion, and moves nothing beyond the nearest pins.
-- A cycle's pattern, and that it changes no frame outside its range. Those are compared with a plain
-  model.
-- The work list's totals and each drawing's screen time.
-- All of the page itself: which range and layers a gesture passes to the rules, what the sheet and
-  the preview draw, the wording of a refusal, playback, sketching, Undo, saving and files.
+- A shot that's read from a file or from the browser is refused if it has two drawings on one frame
+  of a layer, a pin without a syllable or a drawing, or anything past its end.
+- That the range and layers which the page passes to a rule are on the sheet.
+
+### Only tested
+
+- That a retime spaces the drawings in proportion and slides later ones along, which is compared with
+  exact arithmetic, and that rounding doesn't build up.
+- That none of a refused paste, or of a refused rubbing out, goes in. The rules may stop partway
+  through the block, and the page throws that copy away.
+- Reading a cycle's list of drawings, copying cells, and the clipboard's format.
+- The work list's totals, and the frame where each drawing is first used.
+- All of the page itself: which range and layers a gesture passes to the rules, how the marks and
+  the preview are drawn, the pin and the wording that a refusal gives, playback, sketching, Undo,
+  other tabs, saving and files. gestures.tests compares the page with the rules after each of many
+  gestures.
 
 Run the checks with `stet prove --thorough` and `stet test --thorough --scripts`.
 
