@@ -90,7 +90,6 @@ fn covered(track: Track, span: Span, cycle: Cycle) -> Track {
     written.drawing_at(frame) == drawing_after(cycle, (frame - span.start) / cycle.hold)
   } by {
     spec step = (frame - span.start) / cycle.hold
-    prove step < exposures.size
     is_held(written, exposures[step], frame)
   }
 
