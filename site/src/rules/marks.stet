@@ -74,7 +74,12 @@ proof fn reads_as_shown(track: Track, marks: [Mark], frame: Int) {
   require are_marks_for(track, marks) and -1 <= frame < marks.size
   claim read_off(marks, frame) == track.drawing_at(frame)
 
-  if frame >= 0 { reads_as_shown(track, marks, frame - 1) }
+  // A hold reads as the cell above it does, and the preview doesn't change there either.
+  if frame >= 0 {
+    reads_as_shown(track, marks, frame - 1)
+    prove is_mark_for(track, frame, marks[frame])
+    prove if marks[frame] == :hold { track.drawing_at(frame) == track.drawing_at(frame - 1) }
+  }
 }
 
 // The frames on which a drawing stays on screen.
