@@ -15,6 +15,15 @@ test "a copy starts with the drawing that's held, and leaves its pins behind" {
   expect selected(tab) == "Body · frames 4–7 · 0.17 s"
 }
 
+test "a copy that starts on an empty frame is still empty where it's pasted" {
+  tab = open_shot(6, ["1 x . . 2", "7"])
+  select(tab, 1, 3, 5)
+  tab.press("ctrl+c")
+  tab.click(cell(2, 3))
+  tab.paste(sheet, tab.copied() else "")
+  expect column_text(tab, 2, 6) == "7 | x . 2 |"
+}
+
 test "a block of several columns is pasted at the selection's top left, wherever the cursor is" {
   tab = open_shot(4, ["1 2", "3 4"])
   tab.drag(cell(1, 1), cell(2, 2))
