@@ -57,3 +57,38 @@ test "a block that's copied to a blank shot shows and says the same on every fra
     }
   }
 }
+
+type Written = blank | cross | drawing
+type Few = Int where 0 <= it <= 5
+
+// The cells are dealt out to the three layers in turn, and each drawing has a number of its own.
+fn shot_from(cells: [Written], first_drawing: Int) -> Shot {
+  var notations = List.filled(3, Text(""))
+  for i, cell in cells.first_items(36) {
+    notations[i % 3].add(match cell {
+      :blank => ". "
+      :cross => "x "
+      :drawing => "{first_drawing + i} "
+    })
+  }
+
+  shot_of(12, notations.map(notation => notation[..]))
+}
+
+test "a copied block shows the same pictures, whatever it's pasted over or under" (
+  copied: List<Written>,
+  covered: List<Written>,
+  start: Few,
+  extra: Few,
+  top: Few,
+) {
+  (original, span) = (shot_from(copied, 1), Span { start, end: start + 1 + extra })
+  var shot = shot_from(covered, 100)
+  paste(edit shot, 1, top, clipboard_text.read(clipboard_text.write(rows_of(original, 1, 3, span))))
+  for i, layer in shot.layers {
+    for offset in 0..span.length() {
+      expect layer.track.drawing_at(top + offset)
+        == original.layers[i].track.drawing_at(start + offset)
+    }
+  }
+}
