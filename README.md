@@ -105,6 +105,8 @@ Run the checks with `stet prove --thorough` and `stet test --thorough --scripts`
 - A retime that carries on from the last one starts again from the same timing. So rounding doesn't
   build up, and pulling a handle back restores what was there.
 - After a cycle, whatever was showing below its range comes back.
+- A copied block starts with the drawing that each layer shows on its first frame, or with an X if
+  there's none. So it shows the same pictures wherever it's pasted.
 
 ## The code
 

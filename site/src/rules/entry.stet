@@ -13,13 +13,15 @@ pub fn texts_of(shot: Shot, column: Size) -> List<Text> {
   marks.marks_of(shot.layers[column - 1].track, shot.length).map(mark => mark.text())
 }
 
-// A hold that comes in from above is written out, so that the block makes sense by itself.
+// The first row says what each layer shows there, even if that's a hold from above or nothing at
+// all. A blank cell would take on the drawing that's above the place where it's pasted.
 pub fn rows_of(shot: Shot, left: Size, right: Size, span: Span) -> List<List<Text>> {
   var rows = List.filled(span.length(), List<Text>())
   for column in left..=right {
     for i, text in texts_of(shot, column)[span.start..span.end] { rows[i].push(text) }
-    if column > 0 and shot.layers[column - 1].track.drawing_at(span.start) is some(drawing) {
-      rows[0][column - left] = "{drawing}"
+    if column > 0 {
+      shown = shot.layers[column - 1].track.drawing_at(span.start)
+      rows[0][column - left] = shown.map(drawing => "{drawing}") else "x"
     }
   }
 
