@@ -90,7 +90,7 @@ What's shown
 - The work list's totals, and the frame where each drawing is first used.
 - All of the page itself: which range and layers a gesture passes to the rules, how the marks and
   the preview are drawn, the pin and the wording that a refusal gives, playback, sketching, Undo,
-  other tabs, saving and files. gestures.tests compares the page with the rules after each of many
+  other tabs, saving (even when the browser is killed) and files. gestures.tests compares the page with the rules after each of many
   gestures.
 
 Run the checks with `stet prove --thorough` and `stet test --thorough --scripts`.

@@ -62,11 +62,11 @@ test "Undo and Redo can't erase a change that this tab has missed" {
   tab = open_shot(4, [])
   press_keys(tab, "1 enter 2 enter ctrl+z")
   theirs = json.encode(shot_of(4, [". 5"]))
-  tab.store(:local, "shot", theirs, is_heard: false)
+  tab.store(:unsent, "shot", theirs, is_heard: false)
   tab.press(keys)
   expect last_toast(tab).starts_with("Another tab has changed the shot.")
   tab.press(keys)
-  expect column_text(tab, 1, 4) == ". 5 | |" and tab.stored(:local, "shot") == theirs
+  expect column_text(tab, 1, 4) == ". 5 | |" and tab.stored(:unsent, "shot") == theirs
 }
 
 test "the typing step can be changed" {

@@ -41,7 +41,7 @@ test "replacing a shot can be turned down, or undone" {
 
 test "a file that breaks the sheet's rules is refused" {
   tab = open_shot(4, ["1 . . 2"])
-  saved = tab.stored(:local, "shot") else ""
+  saved = tab.stored(:unsent, "shot") else ""
   open_file(tab, saved.replace(`"length":4`, `"length":3`).bytes)
   expect last_toast(tab) == "That file isn't a shot that this page saved."
   expect tab.is_disabled("Undo")

@@ -2,8 +2,8 @@
 // page, calls the rules itself on a shot of its own, and compares the two after each.
 import json
 import random
-import test_tabs { BrowserTab, css, open_blank_tab }
-import ./reading { cell, press_keys }
+import test_tabs { BrowserTab, css }
+import ./reading { cell, open_saved, press_keys }
 import ./rules/cycle { Cycle }
 import ./rules/entry
 import ./rules/frames { Frame, Span }
@@ -99,13 +99,11 @@ fn cells_of(shot: Shot, layer: Size) -> List<Text> {
 
 fn compare(steps: [Step]) {
   var model = Model { shot: starting_shot() }
-  tab = open_blank_tab()
-  tab.store(:local, "shot", json.encode(model.shot))
-  tab.visit("/")
+  tab = open_saved(json.encode(model.shot))
   for step in steps {
     make(tab, step)
     model.follow(step)
-    expect json.try_decode<Shot>(tab.stored(:local, "shot") else "") == model.shot
+    expect json.try_decode<Shot>(tab.stored(:unsent, "shot") else "") == model.shot
     for layer in 0..3 {
       expect tab.texts(css("[data-frame] > :nth-child({layer + 3})")) == cells_of(model.shot, layer)
     }

@@ -1,6 +1,6 @@
 import json
-import test_tabs { css, open_blank_tab, wait }
-import ./reading { cell, press_keys, select, selected }
+import test_tabs { css, wait }
+import ./reading { cell, open_saved, press_keys, select, selected }
 import ./rules/cycle { Cycle }
 import ./rules/frames { max_frames }
 import ./rules/shot { Shot, max_layers }
@@ -22,9 +22,7 @@ fn largest_shot() -> Shot {
 
 test "the largest shot can be typed in, retimed and played" {
   set_time_limit(120s)
-  tab = open_blank_tab()
-  tab.store(:local, "shot", json.encode(largest_shot()))
-  tab.visit("/")
+  tab = open_saved(json.encode(largest_shot()))
   expect tab.is_visible("800 to make")
   press_keys(tab, "down 2 0 0 enter")
   expect tab.is_visible("801 to make")

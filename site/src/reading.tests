@@ -1,6 +1,6 @@
 // Helpers that the page tests share. Frames count from 1 here, as they do on the page.
 import json
-import test_tabs { BrowserTab, css, open_blank_tab }
+import test_tabs { BrowserTab, css, open_tab }
 import ./rules/frames { FrameCount }
 import ./rules/notation { shot_of }
 
@@ -25,12 +25,17 @@ fn cell_text(tab: BrowserTab, target: Str) -> Text {
   }
 }
 
+// Opens the page with this text saved as its shot. Only a page that's open can reach that area.
+pub fn open_saved(text: Str) -> BrowserTab {
+  tab = open_tab("/")
+  tab.store(:unsent, "shot", text, is_heard: false)
+  tab.reload()
+  tab
+}
+
 // Opens a shot whose tracks are written as rules/notation.tests says.
 pub fn open_shot(length: FrameCount, tracks: [Str]) -> BrowserTab {
-  tab = open_blank_tab()
-  tab.store(:local, "shot", json.encode(shot_of(length, tracks)))
-  tab.visit("/")
-  tab
+  open_saved(json.encode(shot_of(length, tracks)))
 }
 
 pub fn press_keys(tab: BrowserTab, keys: Str) {

@@ -1,6 +1,6 @@
 import json
 import test_tabs { css, open_blank_tab, open_tab }
-import ./reading { cell, column_text, last_toast, open_shot, press_keys, selected }
+import ./reading { cell, column_text, last_toast, open_saved, open_shot, press_keys, selected }
 import ./rules/notation { shot_of }
 
 with test_tabs
@@ -73,6 +73,26 @@ test "the shot outlasts a reload, and two tabs keep each other's work" {
   expect column_text(first, 1, 4) == "1 | | |" and column_text(first, 2, 4) == "2 | | |"
 }
 
+test "a shot that an earlier version saved is moved, unless there's a newer one" {
+  tab = open_blank_tab()
+  tab.store(:local, "shot", json.encode(shot_of(4, ["7"])))
+  tab.visit("/")
+  expect column_text(tab, 1, 4) == "7 | | |" and tab.stored(:local, "shot") is none
+  tab.store(:local, "shot", json.encode(shot_of(4, ["8"])))
+  tab.reload()
+  expect column_text(tab, 1, 4) == "7 | | |"
+}
+
+test "a shot that an earlier version saved isn't lost when there's no room to move it" {
+  tab = open_blank_tab()
+  older = json.encode(shot_of(4, ["7"]))
+  tab.store(:local, "shot", older)
+  tab.set_storage_full(true)
+  tab.visit("/")
+  expect column_text(tab, 1, 4) == "7 | | |" and tab.has_text(css(".alert"), "couldn't save")
+  expect tab.stored(:local, "shot") == older
+}
+
 test "the page says when it can't save, and keeps the work on screen" {
   tab = open_shot(4, [])
   tab.set_storage_full(true)
@@ -82,15 +102,13 @@ test "the page says when it can't save, and keeps the work on screen" {
 }
 
 test "the page says when what was saved can't be read" {
-  tab = open_blank_tab()
-  tab.store(:local, "shot", "\{")
-  tab.visit("/")
+  tab = open_saved("\{")
   expect tab.has_text(css(".alert"), "couldn't be read")
 }
 
 test "a tab that has missed another's change doesn't write over it" {
   tab = open_shot(4, ["1"])
-  tab.store(:local, "shot", json.encode(shot_of(4, [". 5"])), is_heard: false)
+  tab.store(:unsent, "shot", json.encode(shot_of(4, [". 5"])), is_heard: false)
   press_keys(tab, "down 2 enter")
   expect last_toast(tab).starts_with("Another tab has changed the shot.")
   expect column_text(tab, 1, 4) == ". 5 | |"

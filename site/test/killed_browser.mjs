@@ -10,8 +10,7 @@ import os from "node:os";
 import path from "node:path";
 import { setTimeout as sleep } from "node:timers/promises";
 
-const { SITE, PORT, CHROME_PATH } = process.env;
-const debugPort = Number(PORT) + 1;
+const { SITE, CHROME_PATH } = process.env;
 const profile = fs.mkdtempSync(path.join(os.tmpdir(), "killed-browser-"));
 const types = { ".html": "text/html", ".js": "text/javascript", ".css": "text/css" };
 
@@ -36,8 +35,12 @@ async function eventually(check) {
 
 // Returns a function that sends the tab a command of Chromium's debugging protocol.
 async function openTab() {
-  const address = `http://127.0.0.1:${debugPort}/json/new?http://127.0.0.1:${PORT}/`;
-  const tab = await eventually(async () => (await fetch(address, { method: "PUT" })).json());
+  const tab = await eventually(async () => {
+    const [port] = fs.readFileSync(path.join(profile, "DevToolsActivePort"), "utf8").split("\n");
+    const address = `http://127.0.0.1:${port}/json/new?http://127.0.0.1:${server.address().port}/`;
+    return (await fetch(address, { method: "PUT" })).json();
+  });
+
   const socket = new WebSocket(tab.webSocketDebuggerUrl);
   await once(socket, "open");
   return async (method, params) => {
@@ -51,7 +54,7 @@ async function openTab() {
 async function visit(use) {
   const browser = spawn(
     CHROME_PATH || "chromium",
-    ["--headless", "--no-sandbox", `--remote-debugging-port=${debugPort}`, `--user-data-dir=${profile}`],
+    ["--headless", "--no-sandbox", "--remote-debugging-port=0", `--user-data-dir=${profile}`],
     { stdio: "ignore", detached: true },
   );
 
@@ -70,7 +73,7 @@ function expectFirstCell(send, text) {
   });
 }
 
-server.listen(PORT, "127.0.0.1");
+await once(server.listen(0, "127.0.0.1"), "listening");
 try {
   await visit(async (send) => {
     await expectFirstCell(send, "1");

@@ -1,4 +1,5 @@
 // The shot that's being worked on, which is saved in the browser after every change.
+import json
 import storage
 import extra/undo
 import widgets/toasts
@@ -6,9 +7,13 @@ import ../example/example
 import ../rules/shot { Refusal, Shot }
 import ../rules/wording
 
+const storage_key = "shot"
+
+// In any other area, a browser that's killed can lose its last minute of saves.
 live store = storage.slot(
-  "shot",
+  storage_key,
   example.hello_frog(),
+  area: :unsent,
   shows_notice: false,
   on.outside_change: forget_history(),
 )
@@ -23,6 +28,19 @@ pub live can_undo = @history.can_undo()
 pub live can_redo = @history.can_redo()
 pub live has_save_failed = @store.has_failed
 pub live is_unreadable = @store.is_unreadable
+
+// Earlier versions of the page kept the shot in another area.
+task move_older_shot {
+  if Storage.get(:unsent, storage_key) is not none { return }
+  text = Storage.get(:local, storage_key) else return
+  older = json.try_decode<Shot>(text) else return
+
+  // There may not be room for both copies, so the older makes way if the browser would take it
+  // back.
+  if Storage.set(:local, storage_key, text) { _ = Storage.set(:local, storage_key, none) }
+  @store.set(older)
+  if @store.has_failed { _ = Storage.set(:local, storage_key, text) }
+}
 
 // Makes the whole change, as one step to undo, or else makes none of it and says why.
 pub fn change(make_change: fn(edit Shot) fails Refusal) -> ignorable Bool {
