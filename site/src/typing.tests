@@ -113,3 +113,15 @@ test "a tab that has missed another's change doesn't write over it" {
   expect last_toast(tab).starts_with("Another tab has changed the shot.")
   expect column_text(tab, 1, 4) == ". 5 | |"
 }
+
+test "a tab that couldn't save doesn't write over what another has saved since" {
+  tab = open_shot(6, [])
+  tab.set_storage_full(true)
+  press_keys(tab, "1 enter")
+  tab.set_storage_full(false)
+  theirs = json.encode(shot_of(6, ["", "5"]))
+  tab.store(:unsent, "shot", theirs)
+  press_keys(tab, "2 enter")
+  expect tab.stored(:unsent, "shot") == theirs
+  expect column_text(tab, 1, 4) == "1 | 2 |" and tab.has_text(css(".alert"), "couldn't save")
+}
