@@ -1,0 +1,55 @@
+// This tab types down the first layer, while another types down the second and storage comes and
+// goes.
+import json
+import test_tabs { BrowserTab, css }
+import ./reading { cell, open_shot, press_keys }
+import ./rules/entry
+import ./rules/shot { Shot }
+
+with test_tabs
+
+type Turn = ours | ours_unsaved | ours_undone | theirs | theirs_missed
+
+fn saved_shot(tab: BrowserTab) -> Shot {
+  json.try_decode<Shot>(tab.stored(:unsent, "shot") else "") else panic("a shot is saved")
+}
+
+fn take_turn(tab: BrowserTab, turn: Turn, frame: Size) {
+  if turn is :theirs | :theirs_missed {
+    var shot = saved_shot(tab)
+    entry.enter(edit shot, 2, frame, ["2"]) catch _ { panic("it has no pins") }
+    tab.store(:unsent, "shot", json.encode(shot), is_heard: turn == :theirs)
+    return
+  }
+
+  tab.click(cell(1, frame + 1))
+  tab.set_storage_full(turn == :ours_unsaved)
+  press_keys(tab, if turn == :ours_undone { "ctrl+z ctrl+y" } else { "1 enter" })
+  tab.set_storage_full(false)
+}
+
+test "however two tabs take turns, each one's work is saved, or else is on screen with a warning" {
+  set_time_limit(120s)
+  turns = [
+    each(Turn.ours, Turn.ours_unsaved),
+    each(Turn.theirs, Turn.theirs_missed),
+    each(Turn.ours, Turn.ours_unsaved, Turn.ours_undone),
+    Turn.theirs,
+    Turn.ours,
+  ]
+
+  tab = open_shot(8, [])
+  var ours = List<Size>(), theirs = List<Size>()
+  for frame, turn in turns {
+    take_turn(tab, turn, frame)
+    if turn is :theirs | :theirs_missed { theirs.push(frame) }
+    if tab.texts(cell(1, frame + 1)) == ["1"] { ours.push(frame) }
+    saved = saved_shot(tab)
+    is_warned = tab.is_visible(css(".alert.danger"))
+    for typed in theirs { expect entry.texts_of(saved, 2)[typed] == "2" }
+    for typed in ours {
+      expect tab.texts(cell(1, typed + 1)) == ["1"]
+      expect is_warned or entry.texts_of(saved, 1)[typed] == "1"
+    }
+  }
+}
