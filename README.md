@@ -105,6 +105,8 @@ Run the checks with `stet prove --thorough` and `stet test --thorough --scripts`
 - A retime that carries on from the last one starts again from the same timing. So rounding doesn't
   build up, and pulling a handle back restores what was there.
 - After a cycle, whatever was showing below its range comes back.
+- If a tab couldn't save and another has saved since, the first stops saving until it's reloaded. It
+  keeps its work on screen, with a warning to save that as a file.
 - A copied block starts with the drawing that each layer shows on its first frame, or with an X if
   there's none. So it shows the same pictures wherever it's pasted.
 

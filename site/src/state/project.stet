@@ -23,7 +23,13 @@ var history = undo.History<Shot>.new(max_steps: 200)
 // This counts the changes that other tabs make, after which a half-made edit no longer applies.
 pub var outside_changes = 0
 
-pub live shot = @store.value
+// What the browser was left holding when a save last failed.
+var left_in_storage: Text? = none
+
+// This tab's shot, once saving it would erase another tab's work.
+var held_back: Shot? = none
+
+pub live shot = @held_back else @store.value
 pub live can_undo = @history.can_undo()
 pub live can_redo = @history.can_redo()
 pub live has_save_failed = @store.has_failed
@@ -38,7 +44,7 @@ task move_older_shot {
   // There may not be room for both copies, so the older makes way if the browser would take it
   // back.
   if Storage.set(:local, storage_key, text) { _ = Storage.set(:local, storage_key, none) }
-  @store.set(older)
+  save(older)
   if @store.has_failed { _ = Storage.set(:local, storage_key, text) }
 }
 
@@ -51,20 +57,33 @@ pub fn change(make_change: fn(edit Shot) fails Refusal) -> ignorable Bool {
     return false
   }
 
-  if changed != @shot { @store.set(changed) }
+  if changed != @shot { save(changed) }
   true
 }
 
 pub fn undo() {
   if not is_up_to_date() { return }
   var earlier = copy @shot
-  if @history.undo(edit earlier) { @store.set(earlier) }
+  if @history.undo(edit earlier) { save(earlier) }
 }
 
 pub fn redo() {
   if not is_up_to_date() { return }
   var later = copy @shot
-  if @history.redo(edit later) { @store.set(later) }
+  if @history.redo(edit later) { save(later) }
+}
+
+// After a failed save, the slot keeps this tab's shot and takes no notice of other tabs. If one of
+// them has saved since, this one's work stays on screen, under the warning that it isn't saved.
+fn save(next: Shot) {
+  if @store.has_failed and Storage.get(:unsent, storage_key) != @left_in_storage {
+    @held_back = next
+    return
+  }
+
+  @held_back = none
+  @store.set(next)
+  if @store.has_failed { @left_in_storage = Storage.get(:unsent, storage_key) }
 }
 
 // A tab that has been asleep may not have heard of another's changes. What was asked for here was
