@@ -1,5 +1,7 @@
+import json
 import test_tabs { BrowserTab, css, open_tab }
 import ./reading { column_text, last_toast, open_shot }
+import ./rules/notation { shot_of }
 
 with test_tabs
 
@@ -37,6 +39,15 @@ test "replacing a shot can be turned down, or undone" {
   expect tab.texts(css("h1")) == ["Hello, frog"]
   tab.press("ctrl+z")
   expect column_text(tab, 1, 4) == "7 | | |"
+}
+
+test "the question before replacing a shot warns that another tab can end its Undo" {
+  tab = open_shot(4, ["7"])
+  choose(tab, "Start a blank shot")
+  question = tab.texts(css("dialog")).join("")
+  tab.click("Replace")
+  tab.store(:unsent, "shot", json.encode(shot_of(4, ["5"])))
+  expect tab.is_disabled("Undo") and question.contains("another tab")
 }
 
 test "a file that breaks the sheet's rules is refused" {
