@@ -50,6 +50,20 @@ test "the question before replacing a shot warns that another tab can end its Un
   expect tab.is_disabled("Undo") and question.contains("another tab")
 }
 
+test "a replaced shot can be brought back for as many changes as the question says" {
+  set_time_limit(5m)
+  tab = open_shot(4, ["7"])
+  choose(tab, "Start a blank shot")
+  question = tab.texts(css("dialog")).join("")
+
+  // A question that names no limit promises any number, so this then tries a few hundred.
+  limit = question.words().list().filter_map(word => word.to_int()).first() else 250
+  tab.click("Replace")
+  for i in 1..limit { tab.paste("Exposure sheet", "{1 + i % 2}") }
+  for _ in 0..limit { tab.press("ctrl+z") }
+  expect tab.texts(css("h1")) == ["Test"]
+}
+
 test "a file that breaks the sheet's rules is refused" {
   tab = open_shot(4, ["1 . . 2"])
   saved = tab.stored(:unsent, "shot") else ""
