@@ -35,7 +35,7 @@ pub action start(shot: Shot) {
 }
 
 fn replace_shot(next: Shot) {
-  detail = "This browser keeps one shot at a time. Undo brings this one back until the page is closed, so save it as a file if you need it after that."
+  detail = "This browser keeps one shot at a time, so save this one as a file if you may need it. Undo can't bring it back once you've made {project.max_undo_steps} more changes, reloaded or closed the page, or changed the shot in another tab."
   if not await dialog.confirm(
     "Replace “{project.shot.title}”?",
     detail: detail,

@@ -7,6 +7,7 @@ import ../example/example
 import ../rules/shot { Refusal, Shot }
 import ../rules/wording
 
+pub const max_undo_steps = 200
 const storage_key = "shot"
 
 // In any other area, a browser that's killed can lose its last minute of saves.
@@ -18,7 +19,7 @@ live store = storage.slot(
   on.outside_change: forget_history(),
 )
 
-var history = undo.History<Shot>.new(max_steps: 200)
+var history = undo.History<Shot>.new(max_steps: max_undo_steps)
 
 // This counts the changes that other tabs make, after which a half-made edit no longer applies.
 pub var outside_changes = 0
