@@ -1,5 +1,7 @@
+import json
 import test_tabs { BrowserTab, css }
 import ./reading { cell, column_text, last_toast, open_shot, press_keys, problem, selected }
+import ./rules/notation { shot_of }
 
 with test_tabs
 
@@ -46,6 +48,17 @@ test "deleting a layer that has work on it asks first, and the last layer stays"
   tab.click("Delete")
   tab.click("Delete Mouth")
   expect tab.is_disabled("Delete Body") and selected(tab) == "Body · frame 1"
+}
+
+test "a yes to deleting a layer doesn't delete one that another tab has put in its place" {
+  tab = open_shot(4, ["1"])
+  tab.press("l")
+  tab.click("Delete Mouth")
+  var theirs = shot_of(4, ["5 6*"])
+  theirs.rename_layer(0, "Eyes")
+  tab.store(:unsent, "shot", json.encode(theirs))
+  tab.click("Delete")
+  expect layers(tab) == ["Eyes", "Body", "Background"]
 }
 
 test "the title, length and rate can be changed, but a pin can't be cut off" {
