@@ -1,13 +1,14 @@
-// This tab types down the first layer, while another types down the second and storage comes and
-// goes.
+// Two tabs share one saved shot. The tests play the other tab by writing to storage.
 import json
 import test_tabs { BrowserTab, css }
-import ./reading { cell, open_shot, press_keys }
+import ./reading { cell, last_toast, open_shot, press_keys }
 import ./rules/entry
+import ./rules/notation { shot_of }
 import ./rules/shot { Shot }
 
 with test_tabs
 
+// This tab types down the first layer, and the other down the second.
 type Turn = ours | ours_unsaved | ours_undone | theirs | theirs_missed
 
 fn saved_shot(tab: BrowserTab) -> Shot {
@@ -52,4 +53,19 @@ test "however two tabs take turns, each one's work is saved, or else is on scree
       expect is_warned or entry.texts_of(saved, 1)[typed] == "1"
     }
   }
+}
+
+test "a yes to a question about one shot does nothing to the shot that has taken its place" {
+  set_time_limit(120s)
+  (opener, asker, yes) =
+    each(("Layers", "Delete Mouth", "Delete"), ("Shot", "Start a blank shot", "Replace"))
+
+  tab = open_shot(4, ["1"])
+  tab.click(opener)
+  tab.click(asker)
+  theirs = shot_of(4, ["5 6*"])
+  tab.store(:unsent, "shot", json.encode(theirs), is_heard: each(true, false))
+  tab.click(yes)
+  expect saved_shot(tab) == theirs
+  expect last_toast(tab).starts_with("Another tab has changed the shot.")
 }
