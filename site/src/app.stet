@@ -16,6 +16,9 @@ import ./views/settings_form { SettingsForm }
 import ./views/toolbar { TopBar }
 import ./views/workspace { Workspace }
 
+// Only project.confirm makes sure that a yes is about the shot that's there now.
+claim never uses dialog.confirm except [project.confirm]
+
 view Page() {
   var listener = shortcuts.Listener()
 

@@ -2,7 +2,6 @@
 import browser
 import csv
 import json
-import widgets/dialog
 import widgets/toasts
 import ../rules/entry
 import ../rules/shot { Shot }
@@ -36,14 +35,7 @@ pub action start(shot: Shot) {
 
 fn replace_shot(next: Shot) {
   detail = "This browser keeps one shot at a time, so save this one as a file if you may need it. Undo can't bring it back once you've made {project.max_undo_steps} more changes, reloaded or closed the page, or changed the shot in another tab."
-  if not await dialog.confirm(
-    "Replace “{project.shot.title}”?",
-    detail: detail,
-    accept: "Replace",
-  ) {
-    return
-  }
-
+  if not await project.confirm("Replace “{project.shot.title}”?", detail, "Replace") { return }
   project.change(shot => shot = next)
   selection.go_to_top()
   Window.focus("sheet")

@@ -2,6 +2,7 @@
 import json
 import storage
 import extra/undo
+import widgets/dialog
 import widgets/toasts
 import ../example/example
 import ../rules/shot { Refusal, Shot }
@@ -74,6 +75,18 @@ pub fn redo() {
   if @history.redo(edit later) { save(later) }
 }
 
+// Asks a question about the shot. A yes doesn't count if another tab has changed that meanwhile.
+pub fn confirm(question: Str, detail: Str, accept: Str, is_destructive: Bool = false) -> Bool {
+  changes_when_asked = @outside_changes
+  if not await dialog.confirm(question, detail: detail, accept: accept, is_destructive: is_destructive) {
+    return false
+  }
+
+  if @outside_changes == changes_when_asked { return true }
+  warn_of_other_tab()
+  false
+}
+
 // After a failed save, the slot keeps this tab's shot and takes no notice of other tabs. If one of
 // them has saved since, this one's work stays on screen, under the warning that it isn't saved.
 fn save(next: Shot) {
@@ -93,8 +106,12 @@ fn is_up_to_date() -> Bool {
   seen = copy @shot
   @store.read_again()
   if @shot == seen { return true }
-  toasts.show("Another tab has changed the shot. Have a look, and try again.", kind: :warning)
+  warn_of_other_tab()
   false
+}
+
+fn warn_of_other_tab() {
+  toasts.show("Another tab has changed the shot. Have a look, and try again.", kind: :warning)
 }
 
 // Otherwise Undo would erase the other tab's work.

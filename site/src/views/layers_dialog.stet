@@ -68,12 +68,7 @@ action remove(id: LayerId) {
   layer = copy project.shot.layers[index_of(id) else return]
   if not layer.track.exposures.is_empty() or not layer.sketches.is_empty() {
     detail = "Its timing, pins and sketches go with it."
-    if not await dialog.confirm(
-      "Delete {layer.name}?",
-      detail: detail,
-      accept: "Delete",
-      is_destructive: true,
-    ) {
+    if not await project.confirm("Delete {layer.name}?", detail, "Delete", is_destructive: true) {
       return
     }
   }
