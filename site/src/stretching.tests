@@ -90,6 +90,29 @@ test "a handle follows the pointer when the sheet is scrolled under it" {
   expect selected(tab) == "Retiming frames 1–2 to frames 1–30 · 1.25 s"
 }
 
+// Moves the pointer a third of a row at a time, as a hand does, from a height in the window.
+fn slide(tab: BrowserTab, from: F64, rows: Int) {
+  for step in 1..=3 * rows.abs() {
+    tab.point_at(css("html"), 300.0, from + F64(step * if rows < 0 { -8 } else { 8 }))
+  }
+}
+
+fn middle_of(tab: BrowserTab, target: Str) -> F64 {
+  box = tab.bounding_box(target)
+  box.y + box.height / 2.0
+}
+
+test "a handle at the foot of the sheet can be pulled back by just three frames" {
+  tab = open_shot(40, ["1 2 3 4"])
+  press_keys(tab, "ctrl+a r 8 0 enter")
+  tab.scroll_by(cell(1, 5), 0.0, 9000.0)
+  tab.hover(end)
+  tab.pointer_down()
+  slide(tab, middle_of(tab, end), -3)
+  tab.pointer_up()
+  expect selected(tab) == "Mouth, Body, Background · frames 1–77 · 3.21 s"
+}
+
 test "the keys stretch and squeeze a frame at a time" {
   tab = open_shot(8, ["1 2 3"])
   press_keys(tab, "shift+down alt+down alt+down")
