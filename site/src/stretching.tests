@@ -1,4 +1,4 @@
-import test_tabs { BrowserTab, css }
+import test_tabs { BrowserTab, css, wait }
 import ./reading { cell, column_text, last_toast, open_shot, press_keys, select, selected }
 
 with test_tabs
@@ -111,6 +111,26 @@ test "a handle at the foot of the sheet can be pulled back by just three frames"
   slide(tab, middle_of(tab, end), -3)
   tab.pointer_up()
   expect selected(tab) == "Mouth, Body, Background · frames 1–77 · 3.21 s"
+}
+
+test "a handle goes a frame for each row that the pointer does, as the sheet grows and shrinks" {
+  set_time_limit(120s)
+  (is_carrying_on, wheel) = (each(true, false), each(0.0, 96.0))
+  tab = open_shot(20, ["1 2 3 4"])
+  press_keys(tab, if is_carrying_on { "ctrl+a r 2 2 enter" } else { "ctrl+a" })
+  tab.hover(end)
+  tab.pointer_down()
+  var height = middle_of(tab, end)
+  for rows in [5, -2, 1, -4] {
+    before = tab.attribute(end, "aria-valuenow")?.to_int() else panic("a handle has a frame")
+    slide(tab, height, rows)
+    height += F64(rows * 24)
+    expect tab.attribute(end, "aria-valuenow") == "{before + rows}"
+    if rows == 5 {
+      tab.scroll_by(end, 0.0, wheel)
+      wait(1s)
+    }
+  }
 }
 
 test "the keys stretch and squeeze a frame at a time" {
