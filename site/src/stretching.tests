@@ -72,6 +72,16 @@ test "a drag that's interrupted changes nothing" {
   expect column_text(tab, 1, 4) == "1 2 3 |" and tab.is_disabled("Undo")
 }
 
+test "Escape drops a drag even after the sheet has been scrolled" {
+  tab = open_shot(100, ["1 2"])
+  select(tab, 1, 1, 2)
+  pull(tab, end, 10)
+  tab.scroll_by(cell(1, 10), 0.0, 240.0)
+  tab.press("escape")
+  tab.pointer_up()
+  expect selected(tab) == "Mouth · frames 1–2 · 0.08 s" and tab.is_disabled("Undo")
+}
+
 test "the keys still move the cursor after a drag" {
   tab = open_shot(12, ["1 2 3"])
   select(tab, 1, 1, 2)
@@ -131,6 +141,10 @@ test "a handle goes a frame for each row that the pointer does, as the sheet gro
       wait(1s)
     }
   }
+
+  held_at = tab.attribute(end, "aria-valuenow")
+  tab.pointer_up()
+  expect tab.attribute(end, "aria-valuenow") == held_at
 }
 
 test "the keys stretch and squeeze a frame at a time" {

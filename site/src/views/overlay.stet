@@ -37,16 +37,23 @@ view Selection() {
 
 view Handle(edge: Edge, label: Str, frame: Int) {
   var top_at_grab = 0.0
+  var pixels_moved = 0
 
   fn grab() {
-    @top_at_grab = top_of_rows()
+    (@top_at_grab, @pixels_moved) = (top_of_rows(), 0)
     retiming.grab()
   }
 
-  // The sheet may be scrolled during the drag. No distance at all is how Escape is reported.
-  fn follow(pixels: Int) {
-    scrolled = if pixels == 0 { 0.0 } else { @top_at_grab - top_of_rows() }
-    rows = (F64(pixels) + scrolled) / F64(row_height)
+  // No distance at all is how Escape is reported. If it was the pointer that came back, its own
+  // event follows, and puts the edge under it again.
+  fn move(pixels: Int) {
+    @pixels_moved = pixels
+    if pixels == 0 { retiming.drag(edge, 0) } else { follow() }
+  }
+
+  // The sheet may have been scrolled during the drag.
+  fn follow() {
+    rows = (F64(@pixels_moved) + @top_at_grab - top_of_rows()) / F64(row_height)
     retiming.drag(edge, rows.round().to_int_clamped(-max_frames, max_frames))
   }
 
@@ -59,7 +66,8 @@ view Handle(edge: Edge, label: Str, frame: Int) {
     is_stacked={true}
     step={row_height}
     on.grab={grab()}
-    on.move={follow(value)}
+    on.move={move(value)}
+    on.pointermove={follow()}
     on.release={retiming.release()}
     on.pointerup={Window.focus("sheet")}
   />

@@ -5,6 +5,7 @@
   flex: 1;
   min-height: 0;
   overflow: auto;
+  scrollbar-gutter: stable;
   scroll-padding: 60px 0 24px 4rem;
   background: var(--paper);
   font-variant-numeric: tabular-nums;
@@ -17,6 +18,9 @@
   min-width: var(--least-width);
   margin-bottom: 3rem;
 }
+
+/* If a drag could shorten the sheet, the browser would scroll it, and that would drag further. */
+.retiming { min-height: calc(var(--max-frames) * var(--row)); }
 
 .line {
   display: grid;

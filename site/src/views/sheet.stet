@@ -1,6 +1,7 @@
 // The exposure sheet, with a row for each frame, and a column for the dialogue and each layer.
 import icons { Icon }
 import extra/data_table/cells
+import ../rules/frames { max_frames }
 import ../rules/marks { Mark }
 import ../rules/shot { Layer, Shot }
 import ../state/project
@@ -29,7 +30,12 @@ pub view Sheet() {
     on.keydown={if event.target_is_self { press_key(event) }}
   >
     <Headings layers={@shot.layers}/>
-    <div class="frames" role="rowgroup">
+    <div
+      class="frames"
+      class.retiming={retiming.dragged is not none}
+      style.--max-frames={max_frames}
+      role="rowgroup"
+    >
       for frame in 0..@shot.length row_height 24 {
         <Row shot={@shot} columns={@columns} frame={frame}/>
       }
