@@ -69,6 +69,13 @@ test "Undo and Redo can't erase a change that this tab has missed" {
   expect column_text(tab, 1, 4) == ". 5 | |" and tab.stored(:unsent, "shot") == theirs
 }
 
+test "Backspace in the Shot menu doesn't rub out the selection" {
+  tab = open_shot(4, ["1 2"])
+  tab.click("Shot")
+  press_keys(tab, "s backspace escape")
+  expect column_text(tab, 1, 4) == "1 2 | |"
+}
+
 test "the typing step can be changed" {
   tab = open_shot(8, [])
   tab.type("Typing step", "On threes")
