@@ -2,6 +2,7 @@ import json
 import test_tabs { css, open_tab }
 import ./reading { cell, column_text, last_toast, open_shot, press_keys, select, selected }
 import ./rules/notation { shot_of }
+import ./state/commands { Action }
 
 with test_tabs
 
@@ -74,6 +75,25 @@ test "Backspace in the Shot menu doesn't rub out the selection" {
   tab.click("Shot")
   press_keys(tab, "s backspace escape")
   expect column_text(tab, 1, 4) == "1 2 | |"
+}
+
+test "no shortcut or paste reaches the sheet while a menu or a dialog is open" {
+  set_time_limit(120s)
+  (opener, control) = each(("Shot", "Save as a file"), ("Help", "Close"))
+  tab = open_shot(4, ["1 2"])
+  press_keys(tab, "7 enter ctrl+up")
+  saved = tab.stored(:unsent, "shot")
+  tab.click(opener)
+  for keys in Action.all.map(id => Text(id.keys))
+      + commands.aliases.map(alias => Text(alias.keys)) {
+    // Space presses the control that has the focus.
+    if keys is "" | "space" { continue }
+    tab.press(keys.replace("mod", "ctrl"))
+    expect tab.stored(:unsent, "shot") == saved and selected(tab) == "Mouth · frame 1"
+  }
+
+  tab.paste(control, "9")
+  expect tab.stored(:unsent, "shot") == saved
 }
 
 test "the typing step can be changed" {
