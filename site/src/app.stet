@@ -23,7 +23,7 @@ view Page() {
   var listener = shortcuts.Listener()
 
   fn press_key(event: KeyEvent) {
-    if event.in_text_field or presses_a_control(event) { return }
+    if event.in_text_field or is_in_menu(event.handle) or presses_a_control(event) { return }
     id = @listener.press(event, commands.available + commands.aliases) else return
     if event.repeat and id is :play | :pin | :sketch { return }
     commands.run(id)
@@ -33,7 +33,8 @@ view Page() {
     class="desk"
     on.keydown={press_key(event)}
     on.paste={
-      if not event.in_text_field and commands.dialog is none { clipboard.paste(event.text) }
+      if event.in_text_field or is_in_menu(event.handle) or commands.dialog is not none { return }
+      clipboard.paste(event.text)
     }
   >
     <TopBar/>
@@ -48,8 +49,15 @@ view Page() {
 
 // Space belongs to a button or a checkbox that has the focus.
 fn presses_a_control(event: KeyEvent) -> Bool {
-  target = browser.event_of(event.handle)?.target?.as<Element>() else return false
-  event.key == " " and target.matches("button, [type=checkbox]")
+  event.key == " " and has_target(event.handle, "button, [type=checkbox]")
+}
+
+// Unlike a dialog, a menu passes on the keys that it has no use for.
+fn is_in_menu(event: EventHandle) -> Bool { has_target(event, "[role=menu], [role=menu] *") }
+
+fn has_target(event: EventHandle, selector: Str) -> Bool {
+  target = browser.event_of(event)?.target?.as<Element>() else return false
+  target.matches(selector)
 }
 
 view OpenDialog() {
