@@ -9,6 +9,22 @@ It's written in Stet, whose pages are experimental. It has only been tried in Ch
     stet run --watch    # serves it at http://127.0.0.1:8080, and needs Node 22.15 or later
     stet release        # writes the site to site/dist
 
+## Questions for the owner
+
+The brief doesn't settle these. Each says what the page does today.
+
+- **Should typing past the last frame lengthen the shot?** Enter stops on that frame, so each further
+  number replaces the one before, with no warning. A paste or a retime does lengthen it.
+- **Should the last drawing keep its hold when a retime pushes it off the end?** The shot grows just
+  enough to give it one frame, however long it was held before.
+- **Should one layer's pin hold the others when they're retimed together?** It doesn't, so a body can
+  slide out of step with a pinned mouth.
+- **Should unpinning take away the number that pinning wrote on a hold?** It stays, counts as a use of
+  that drawing, and needs a frame of its own in a retime.
+- **Should Cycle suggest a typed round just as it is?** For 1 2 1 3 it suggests 1 2 3, at the typing step.
+- **Should an exported sheet paste back in?** The export marks a pin as 2*, which a paste refuses.
+- **Should a replaced shot be kept?** Only Undo has it, so it's soon gone unless it was saved as a file.
+
 ## Using it
 
 - **Type** a drawing's number in a layer, and it holds over the blank cells below. X empties the
@@ -24,7 +40,8 @@ It's written in Stet, whose pages are experimental. It has only been tried in Ch
   one shot, and the Shot menu saves it as a file. Press ? for all the keys.
 
 A shot has up to 1,440 frames and 8 layers, and drawings are numbered from 1 to 999. There's no
-sound: the dialogue is the syllables that you type.
+sound: the dialogue is the syllables that you type. Sketching needs a mouse, a pen or a finger. The
+browser has room for a few hundred detailed sketches, and the page says when it can't save more.
 
 ## The rules, and how they're checked
 
@@ -36,7 +53,8 @@ page passes to those functions, and what it draws from their answers, is tested.
 Retiming
 
 - **A retime never moves a pinned pose,** and the drawing that's on screen on a pinned frame is the
-  same afterward. Nothing moves that has a pin between it and the range.
+  same afterward. A drawing doesn't move if its own layer has a pin between it and the range. A pin
+  holds nothing on the other layers.
 - **A retime never reorders, adds or drops a drawing, or leaves one with less than a frame.** What
   was above, inside or below the old range ends up above, inside or below the new one.
 - **It changes nothing else but the shot's length.** The dialogue, the other layers, the names, the
@@ -45,15 +63,18 @@ Retiming
   shorter, except that a retime which carries on from the last gives back frames that were added
   since the first of them.
 - **A retime is refused only if there's no way to meet those conditions,** and then nothing changes.
+  Each X and each written number needs a frame, even a number that repeats the one above it.
 - **All that holds against the shot that's on screen,** even when a retime carries on from the last
-  and so starts from an earlier timing. Pulling the range back to where it began restores the shot.
+  and so starts from an earlier timing. Pulling the range back to where it began restores the shot,
+  so long as nothing else was changed in between.
 
 Editing
 
 - **Typing, pasting and rubbing out** leave each cell of their block with just what was entered, and
-  change nothing else, except that a paste may lengthen the shot to fit. They're refused just when a
-  cell has a pin, a pin would lose its syllable, a text can't be read or a paste doesn't fit. Reading
-  a text as a number is only tested, apart from each of 1 to 999 being read as itself.
+  change no other cell, though the blank ones below then hold whatever is now above them. A paste may
+  lengthen the shot to fit. They're refused just when a cell has a pin, a pin would lose its syllable,
+  a text can't be read or a paste doesn't fit. Reading a text as a number is only tested, apart from
+  each of 1 to 999 being read as itself.
 - **A cycle** shows its pattern on every frame of its range, and every other frame shows what it did.
   It changes nothing else but the cell just below the range, if that was blank. It's refused just
   when the range has a pin.
@@ -72,7 +93,8 @@ What's shown
   hold's line up to its number gives the drawing that the preview has on that frame. The strips in
   the forms agree with it too.
 - **A layer's work list has each drawing that's on the sheet exactly once,** has no others, and marks
-  as made just those that were ticked. Each drawing's screen time and number of uses are right.
+  as made just those that were ticked. Each drawing's screen time is right, and so is its number of
+  uses, which is how often its number is written.
 
 ### Checked as the page runs
 
@@ -82,16 +104,18 @@ What's shown
 
 ### Only tested
 
-- That a retime spaces the drawings in proportion and slides later ones along, which is compared with
-  exact arithmetic, and that rounding doesn't build up.
+- That a retime spaces the drawings in proportion, slides later ones along and moves earlier ones only
+  when it has to. That's compared with exact arithmetic. Also that rounding doesn't build up.
 - That none of a refused paste, or of a refused rubbing out, goes in. The rules may stop partway
   through the block, and the page throws that copy away.
-- Reading a cycle's list of drawings, copying cells, and the clipboard's format.
+- Reading a cycle's list of drawings, the clipboard's format, and that a copied block shows the same
+  pictures where it's pasted.
+- That moving a layer leaves the others in their order.
 - The work list's totals, and the frame where each drawing is first used.
 - All of the page itself: which range and layers a gesture passes to the rules, how the marks and
   the preview are drawn, the pin and the wording that a refusal gives, playback, sketching, Undo,
-  other tabs, saving (even when the browser is killed) and files. gestures.tests compares the page with the rules after each of many
-  gestures.
+  other tabs, saving (even when the browser is killed) and files. gestures.tests compares the page
+  with the rules after each of many gestures.
 
 Run the checks with `stet prove --thorough` and `stet test --thorough --scripts`.
 
@@ -114,6 +138,7 @@ Run the checks with `stet prove --thorough` and `stet test --thorough --scripts`
 
 In site/src, rules/ has plain types and functions, state/ has the vars and what changes them, views/
 has the markup and styles, and example/ has the frog. The page tests are beside app.stet.
+site/test has a script that kills Chromium, to see that saved work outlasts that.
 
 Two of Stet's parts that might have fitted were left.
 
