@@ -5,7 +5,6 @@
   flex: 1;
   min-height: 0;
   overflow: auto;
-  scrollbar-gutter: stable;
   scroll-padding: 60px 0 24px 4rem;
   background: var(--paper);
   font-variant-numeric: tabular-nums;
