@@ -78,7 +78,12 @@ pub fn redo() {
 // Asks a question about the shot. A yes doesn't count if another tab has changed that meanwhile.
 pub fn confirm(question: Str, detail: Str, accept: Str, is_destructive: Bool = false) -> Bool {
   changes_when_asked = @outside_changes
-  if not await dialog.confirm(question, detail: detail, accept: accept, is_destructive: is_destructive) {
+  if not await dialog.confirm(
+    question,
+    detail: detail,
+    accept: accept,
+    is_destructive: is_destructive,
+  ) {
     return false
   }
 
