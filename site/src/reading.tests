@@ -3,6 +3,7 @@ import json
 import test_tabs { BrowserTab, css, open_tab }
 import ./rules/frames { FrameCount }
 import ./rules/notation { shot_of }
+import ./rules/shot { Shot }
 
 // Column 0 is the dialogue, and the layers follow it.
 pub fn cell(column: Int, frame: Int) -> Text {
@@ -63,3 +64,7 @@ pub fn runs(tab: BrowserTab, strip: Str) -> List<Text> {
 }
 
 pub fn problem(tab: BrowserTab) -> Text { tab.texts(css("dialog .alert")).join("") }
+
+pub fn saved_shot(tab: BrowserTab) -> Shot {
+  json.try_decode<Shot>(tab.stored(:unsent, "shot") else "") else panic("a shot has been saved")
+}
