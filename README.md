@@ -13,8 +13,6 @@ It's written in Stet, whose pages are experimental. It has only been tried in Ch
 
 The brief doesn't settle these. Each says what the page does today.
 
-- **Should typing past the last frame lengthen the shot?** Enter stops on that frame, so each further
-  number replaces the one before, with no warning. A paste or a retime does lengthen it.
 - **Should the last drawing keep its hold when a retime pushes it off the end?** The shot grows just
   enough to give it one frame, however long it was held before.
 - **Should one layer's pin hold the others when they're retimed together?** It doesn't, so a body can
@@ -24,6 +22,14 @@ The brief doesn't settle these. Each says what the page does today.
 - **Should Cycle suggest a typed round just as it is?** For 1 2 1 3 it suggests 1 2 3, at the typing step.
 - **Should an exported sheet paste back in?** The export marks a pin as 2*, which a paste refuses.
 - **Should a replaced shot be kept?** Only Undo has it, so it's soon gone unless it was saved as a file.
+
+## What the owner has settled
+
+- **Typing goes on past the last frame.** When the step after a number, an X or a syllable leads past
+  it, the next entry goes on the frame that the step leads to, which is shown under the sheet. Only
+  then does the shot grow, to the end of that entry's step, up to 1,440 frames. Moving the cursor gives
+  that place up, and one Undo takes back the entry with its frames. An entry past frame 1,440 is
+  refused. So an entry that follows Enter or X never replaces the one before it.
 
 ## Using it
 
@@ -72,9 +78,10 @@ Editing
 
 - **Typing, pasting and rubbing out** leave each cell of their block with just what was entered, and
   change no other cell, though the blank ones below then hold whatever is now above them. A paste may
-  lengthen the shot to fit. They're refused just when a cell has a pin, a pin would lose its syllable,
-  a text can't be read or a paste doesn't fit. Reading a text as a number is only tested, apart from
-  each of 1 to 999 being read as itself.
+  lengthen the shot to fit, and an entry past the last frame lengthens it to the end of its step, up
+  to 1,440. They're refused just when a cell has a pin, a pin would lose its syllable, a text can't be
+  read, a paste doesn't fit or an entry is past frame 1,440. Reading a text as a number is only tested,
+  apart from each of 1 to 999 being read as itself.
 - **A cycle** shows its pattern on every frame of its range, and every other frame shows what it did.
   It changes nothing else but the cell just below the range, if that was blank. It's refused just
   when the range has a pin.
@@ -106,8 +113,9 @@ What's shown
 
 - That a retime spaces the drawings in proportion, slides later ones along and moves earlier ones only
   when it has to. That's compared with exact arithmetic. Also that rounding doesn't build up.
-- That none of a refused paste, or of a refused rubbing out, goes in. The rules may stop partway
-  through the block, and the page throws that copy away.
+- Which frame the step after an entry leads to, and so that no entry replaces the one before it.
+- That none of a refused entry, paste or rubbing out goes in. The rules may stop partway, and the page
+  throws that copy away.
 - Reading a cycle's list of drawings, the clipboard's format, and that a copied block shows the same
   pictures where it's pasted.
 - That moving a layer leaves the others in their order.
@@ -125,6 +133,9 @@ Run the checks with `stet prove --thorough` and `stet test --thorough --scripts`
   drawing doesn't tick it off.
 - A pin locks its pose against every edit of cells, and not just against retiming. Pinning a held
   drawing writes its number again on that frame. Deleting a layer deletes its pins, after asking.
+- While the next entry is due past the last frame, the cursor waits on that frame, and pinning,
+  rubbing out and pasting act there. Enter with nothing typed keeps the place. Undo brings it back with
+  the shot's end, so the entry that was undone can be typed again.
 - An X needs a frame of its own in a retime, as a drawing does.
 - A retime that carries on from the last one starts again from the same timing. So rounding doesn't
   build up, and pulling a handle back restores what was there.

@@ -27,7 +27,7 @@
   height: 100dvh;
 }
 
-/* A phone has its tabs where the toasts would be. */
+/* A phone has its tabs where the toasts would be, and above those the place past the last frame. */
 @media (width < 760px) {
-  .toasts { --toasts-inset: auto 0.5rem 5rem auto; }
+  .toasts { --toasts-inset: auto 0.5rem 7.5rem auto; }
 }

@@ -1,7 +1,7 @@
 // Typing on past the shot's last frame.
 import random
-import test_tabs
-import ./reading { cell, column_text, last_toast, open_shot, press_keys, saved_shot }
+import test_tabs { css, wait }
+import ./reading { cell, column_text, last_toast, open_shot, press_keys, saved_shot, selected }
 import ./rules/entry
 import ./rules/frames { max_frames }
 
@@ -25,6 +25,92 @@ test "a syllable that's typed past the last frame gets a frame of its own" {
   press_keys(tab, "h i enter y o enter")
   expect column_text(tab, 0, 6) == ". . . . . hi"
   expect column_text(tab, 0, 7) == ". . . . . hi yo" and saved_shot(tab).length == 7
+}
+
+test "an entry past frame 1440 is refused, and replaces nothing" {
+  tab = open_shot(max_frames, [])
+  press_keys(tab, "left ctrl+down h i enter")
+  expect selected(tab) == "Dialogue · no entry can go past frame 1440" and tab.is_visible("No room")
+  press_keys(tab, "y o enter")
+  expect last_toast(tab) == "That would go past frame 1440, where the longest shot ends."
+  expect tab.texts(cell(0, 1440)) == ["hi"] and saved_shot(tab).dialogue.size == 1
+}
+
+test "the page shows where the next entry goes, and nothing grows until one is made" {
+  tab = open_shot(5, [])
+  press_keys(tab, "1 enter 2 enter")
+  expect selected(tab) == "Mouth · frame 5" and not tab.is_visible(css("#next-entry"))
+  press_keys(tab, "3 enter")
+  for keys in ["", "enter enter", "4 escape", "0 enter", "4 backspace space enter"] {
+    press_keys(tab, keys)
+    expect selected(tab) == "Mouth · the next entry goes on frame 7" and tab.is_visible("Next: 7")
+    expect saved_shot(tab).length == 5
+  }
+
+  (last, place) = (tab.bounding_box(cell(1, 5)), tab.bounding_box("Next: 7"))
+  tab.press("4")
+  expect (place.x, place.y) == (last.x, last.y + last.height)
+  expect tab.bounding_box("Drawing number") == place
+  tab.press("tab")
+  expect column_text(tab, 1, 8) == "1 | 2 | 3 | 4 |" and selected(tab) == "Body · frame 7"
+}
+
+type Move = key | click | double_click | tap
+
+test "moving the cursor gives up the place past the end, so the last frame can be corrected" {
+  set_time_limit(120s)
+  tab = open_shot(3, [])
+  press_keys(tab, "1 enter 2 enter")
+  match each(Move.all) {
+    :key => tab.press("down")
+    :click => tab.click(cell(1, 3))
+    :double_click => {
+      tab.double_click(cell(1, 3))
+      tab.press("backspace")
+    }
+    :tap => tab.tap(cell(1, 3))
+  }
+
+  expect selected(tab) == "Mouth · frame 3"
+  press_keys(tab, "9 enter")
+  expect column_text(tab, 1, 3) == "1 | 9" and saved_shot(tab).length == 3
+}
+
+test "a finger taps the place past the end to type there, and a tap elsewhere keeps that" {
+  tab = open_shot(2, [])
+  press_keys(tab, "1 enter")
+  tab.tap("Next: 3")
+  tab.press("2")
+  tab.tap(cell(2, 1))
+  expect column_text(tab, 1, 4) == "1 | 2 |" and selected(tab) == "Body · frame 1"
+}
+
+test "on a phone, the notice that the shot has grown doesn't cover the place past the end" {
+  tab = open_shot(72, [])
+  tab.resize(390, 800)
+  tab.click(cell(1, 1))
+  press_keys(tab, "ctrl+down 1 enter 2 enter")
+  wait(1s)
+  notice = tab.bounding_box(css(".toast"))
+  expect notice.y + notice.height <= tab.bounding_box("Next: 76").y
+}
+
+test "an entry that's undone can be typed again in the same place" {
+  tab = open_shot(3, [])
+  press_keys(tab, "1 enter 2 enter 3 enter 4 enter ctrl+z ctrl+z")
+  expect selected(tab) == "Mouth · the next entry goes on frame 5"
+  press_keys(tab, "x 9 enter")
+  expect column_text(tab, 1, 8) == "1 | 2 | x . 9 |" and saved_shot(tab).length == 8
+}
+
+test "a shot that's made longer takes in the place that was past its end" {
+  tab = open_shot(3, [])
+  press_keys(tab, "1 enter 2 enter")
+  tab.click("Shot")
+  tab.click("Title, length and rate…")
+  tab.type("Length in frames", "12")
+  press_keys(tab, "enter 3 enter")
+  expect column_text(tab, 1, 6) == "1 | 2 | 3 |" and saved_shot(tab).length == 12
 }
 
 const step_names = ["On ones", "On twos", "On threes", "On fours"]

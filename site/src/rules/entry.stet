@@ -1,6 +1,6 @@
 // The sheet as text, a cell at a time. Column 0 is the dialogue, and the layers follow it.
 import unicode
-import ./frames { Frame, Span, max_frames }
+import ./frames { Frame, FrameCount, Span, max_frames }
 import ./marks
 import ./shot { Name, Refusal, Shot, has_same_artwork, has_same_pins, has_same_settings }
 import ./track { Exposure }
@@ -123,6 +123,30 @@ pub fn paste(edit shot: Shot, left: Size, start: Frame, rows: [List<Text>]) {
     proof same_locks(old shot, shot, left + i)
     enter(edit shot, left + i, start, rows.map(row => row.get(i) else ""))
   }
+}
+
+// Types into one cell. If that's past the last frame, the shot grows to the end of the entry's step.
+pub fn type_in(edit shot: Shot, column: Size, frame: Size, text: Text, step: FrameCount) {
+  require column <= shot.layers.size
+  spec word = unicode.trim(text)
+  spec needs_frames = frame >= old shot.length and not word.is_empty()
+  claim never panics
+  claim differs_only_in(old shot, shot, column, column + 1, frame, frame + 1)
+  claim fails
+    == if frame < max_frames { is_refused(old shot, column, frame, word) } else { needs_frames }
+
+  claim if succeeds and frame < max_frames { has_word(shot, column, frame, word) }
+  claim if succeeds {
+    shot.length == if needs_frames { min(frame + step, max_frames) } else { old shot.length }
+  }
+
+  if frame >= shot.length {
+    if unicode.trim(text).is_empty() { return }
+    if frame >= max_frames { fail Refusal.past_longest_shot }
+    shot.set_length(min(frame + step, max_frames))
+  }
+
+  enter(edit shot, column, frame, [text])
 }
 
 // Writes texts down a column, from a frame on. A blank one rubs its cell out.

@@ -31,6 +31,7 @@ pub type Refusal =
   | not_a_drawing(text: Text)
   | too_much_text
   | does_not_fit
+  | past_longest_shot
 
 pub type Layers = List<Layer> where 1 <= it.size <= max_layers
 

@@ -20,6 +20,7 @@ pub fn explain(refusal: Refusal) -> Text {
     :no_drawing(layer, frame) => "{layer} has no drawing to pin on frame {frame + 1}."
     :not_a_drawing(text) => "“{text.first_bytes(30)}” isn't a drawing number. Use 1 to {max_drawing}, or x for an empty frame."
     :does_not_fit => "Those cells would run off the edge of the sheet."
+    :past_longest_shot => "That would go past frame {max_frames}, where the longest shot ends."
     :too_much_text => "That's too much text for one cell."
   }
 }

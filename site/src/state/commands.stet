@@ -70,7 +70,7 @@ pub fn run(id: Action) {
     :squeeze => retiming.nudge_end(-1)
     :cycle => @dialog = :cycle
     :pin => toggle_pin()
-    :cross => if typing.write(selection.cursor, "x") { typing.step_down() }
+    :cross => typing.cross()
     :clear => clear()
     :copy_block => clipboard.copy_block()
     :sketch => sketching.toggle_pencil()

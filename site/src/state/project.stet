@@ -63,6 +63,13 @@ pub fn change(make_change: fn(edit Shot) fails Refusal) -> ignorable Bool {
   true
 }
 
+pub fn change_and_announce_growth(make_change: fn(edit Shot) fails Refusal) -> Bool {
+  length_before = @shot.length
+  if not change(it => make_change(edit it)) { return false }
+  if @shot.length > length_before { toasts.show("The shot has grown to {@shot.length} frames.") }
+  true
+}
+
 pub fn undo() {
   if not is_up_to_date() { return }
   var earlier = copy @shot

@@ -1,5 +1,4 @@
 // Retiming the selected layers, at once or by dragging an edge of the selection.
-import widgets/toasts
 import ../rules/frames { Span, max_frames }
 import ../rules/retime { Retime }
 import ../rules/streak { Streak }
@@ -59,15 +58,11 @@ pub fn rehearse(request: Retime) -> Outcome {
 // The selection follows the drawings, so that they can be retimed again.
 pub fn apply(request: Retime) {
   (first, last) = selection.layers else return
-  length_before = project.shot.length
-  if not project.change(
+  if not project.change_and_announce_growth(
     shot => @previous = streak.carry_on(edit shot, first, last, request, @previous)
   ) {
     return
   }
 
   selection.select(request.to, first + 1, last + 1)
-  if project.shot.length > length_before {
-    toasts.show("The shot has grown to {project.shot.length} frames.")
-  }
 }

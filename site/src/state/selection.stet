@@ -1,18 +1,31 @@
 // The cell cursor, and the block that's selected from its anchor to it. A cell's line is its frame.
 // Column 0 is the dialogue, and the layers follow it.
 import extra/data_table/cells { Block, Cell, Move }
-import ../rules/frames { Span }
+import ../rules/frames { FrameCount, Span }
 import ./project
 
 var anchor = Cell { line: 0, column: 1 }
 var head = Cell { line: 0, column: 1 }
 var is_dragging = false
 
+// The length of the typing step that took the head past the last frame, until the cursor is moved.
+var step_past_end: FrameCount? = none
+
 // Undo or another tab can shrink the shot, so these are fitted to it whenever they're read.
 live last_cell = Cell { line: project.shot.length - 1, column: project.shot.layers.size }
 pub live cursor = fitted(@head, @last_cell)
 pub live block = Block.between(fitted(@anchor, @last_cell), @cursor)
 pub live span = Span { start: @block.top, end: @block.bottom + 1 }
+
+// Where the next entry goes, while the cursor waits on the last frame. If Undo takes frames back,
+// this comes back with them by whole steps, so that the entry which was undone can be typed again.
+pub live place_past_end: Cell? = if @step_past_end is some(step) and @head.line > @last_cell.line {
+  Cell { ..@cursor, line: project.shot.length + (@head.line - project.shot.length) % step }
+} else {
+  none
+}
+
+pub live entry_cell = @place_past_end else @cursor
 
 // The position of the cursor's layer, which is none in the dialogue.
 pub live layer: Size? = Size.of(@cursor.column - 1)
@@ -29,8 +42,20 @@ fn fitted(cell: Cell, last: Cell) -> Cell {
 }
 
 pub fn go_to(cell: Cell, extend: Bool = false) {
-  @head = cell
+  (@head, @step_past_end) = (cell, none)
   if not extend { @anchor = cell }
+}
+
+// Unlike a move, this keeps a place that's past the last frame.
+pub fn go_to_entry() {
+  (@head, @anchor) = (@entry_cell, @entry_cell)
+  reveal_cursor()
+}
+
+pub fn step_from(cell: Cell, step: FrameCount) {
+  go_to(Cell { ..cell, line: cell.line + step })
+  if @head.line > @last_cell.line { @step_past_end = step }
+  reveal_cursor()
 }
 
 pub fn go_to_frame(frame: Size) {
@@ -49,7 +74,7 @@ pub fn move(step: Move, extend: Bool = false) {
 }
 
 pub fn select(frames: Span, left: Size, right: Size) {
-  @head = Cell { line: frames.start, column: left }
+  go_to(Cell { line: frames.start, column: left })
   @anchor = Cell { line: frames.end - 1, column: right }
 }
 
@@ -61,7 +86,7 @@ pub fn press(frame: Size, column: Size?, extend: Bool) {
     @anchor = Cell { line: frame, column: column else @last_cell.column }
   }
 
-  @head = Cell { line: frame, column: column else 1 }
+  go_to(Cell { line: frame, column: column else 1 }, extend: true)
 }
 
 pub action follow_drag() {
@@ -74,6 +99,6 @@ pub action follow_drag() {
 
 pub fn drag_to(frame: Size, column: Size?) {
   if not @is_dragging { return }
-  @head = Cell { line: frame, column: column else @cursor.column }
+  go_to(Cell { line: frame, column: column else @cursor.column }, extend: true)
   reveal_cursor()
 }

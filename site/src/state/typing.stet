@@ -1,4 +1,4 @@
-// Typing into the cell under the cursor.
+// Typing into the cell under the cursor, or the one past the last frame that a step has led to.
 import extra/data_table/cells { Cell }
 import ../rules/entry
 import ../rules/frames { FrameCount }
@@ -22,9 +22,9 @@ pub fn set_step(frames: FrameCount) { @step = frames }
 
 // The cell starts with the key that was typed, or else with what it has.
 pub fn begin(typed: Str?) {
-  cell = selection.cursor
-  was = entry.texts_of(project.shot, cell.column)[cell.line]
-  selection.go_to_frame(cell.line)
+  cell = selection.entry_cell
+  was = entry.texts_of(project.shot, cell.column).get(cell.line) else ""
+  selection.go_to_entry()
   @draft = Draft { cell, text: typed else was, was }
 }
 
@@ -40,11 +40,23 @@ pub fn finish() -> Bool {
   done.text == done.was or write(done.cell, done.text)
 }
 
-pub fn write(cell: Cell, text: Text) -> Bool {
-  project.change(shot => entry.enter(edit shot, cell.column, cell.line, [text]))
+// A place past the last frame waits until something is entered there.
+pub fn finish_and_step() {
+  cell = @draft?.cell else return
+  if finish() and cell.line < project.shot.length { selection.step_from(cell, step_in(cell)) }
 }
 
-pub fn step_down() {
-  distance = if selection.layer is none { 1 } else { @step }
-  selection.go_to_frame(min(selection.cursor.line + distance, project.shot.length - 1))
+pub fn cross() {
+  cell = copy selection.entry_cell
+  if write(cell, "x") { selection.step_from(cell, step_in(cell)) }
+}
+
+fn write(cell: Cell, text: Text) -> Bool {
+  project.change_and_announce_growth(
+    shot => entry.type_in(edit shot, cell.column, cell.line, text, step_in(cell))
+  )
+}
+
+fn step_in(cell: Cell) -> FrameCount {
+  if cell.column == 0 { 1 } else { @step }
 }

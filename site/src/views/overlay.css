@@ -17,7 +17,7 @@
 #cursor { border-radius: 2px; outline: 2px solid var(--muted-foreground); }
 :global(#sheet:focus-within) #cursor { outline-color: var(--accent-line); }
 
-#editor {
+#editor, #next-entry {
   display: block;
   width: 100%;
   height: 100%;
@@ -29,6 +29,12 @@
   font-weight: 700;
   text-align: center;
   pointer-events: auto;
+}
+
+#next-entry {
+  border: 2px dashed var(--accent-line);
+  color: var(--accent-line);
+  font-size: 0.75rem;
 }
 
 .refused {

@@ -1,10 +1,11 @@
 // What lies over the sheet's rows. Only the rows in view are drawn, so whatever has to outlast a
 // scroll is here and not in a row.
 import page
-import extra/data_table/cells { Block }
+import extra/data_table/cells { Block, Cell }
 import extra/panes/divider { Divider }
 import ../rules/frames { max_frames }
 import ../state/playback
+import ../state/project
 import ../state/retiming { Edge }
 import ../state/selection
 import ../state/typing { Draft }
@@ -16,6 +17,7 @@ pub view Overlay() {
   <div class="overlay">
     <Area id="cursor" block={Block.between(selection.cursor, selection.cursor)}/>
     <Selection/>
+    if selection.place_past_end is some(cell) { <PlacePastEnd cell={cell}/> }
     if playback.is_playing {
       <div id="playhead" style.top="{playback.frame * row_height}px"></div>
     }
@@ -75,10 +77,25 @@ view Handle(edge: Edge, label: Str, frame: Int) {
 
 fn top_of_rows() -> F64 { page.rect(".frames")?.y else 0.0 }
 
+// A finger taps this to bring up the keyboard, as it would the cursor's cell.
+view PlacePastEnd(cell: Cell) {
+  <Area block={drawn_at(cell)}>
+    <button id="next-entry" tabindex="-1" on.click={typing.begin(none)}>
+      if cell.line < max_frames { "Next: {cell.line + 1}" } else { "No room" }
+    </button>
+  </Area>
+}
+
+// A cell that's past the last frame is drawn just under the sheet.
+fn drawn_at(cell: Cell) -> Block {
+  shown = Cell { ..cell, line: min(cell.line, project.shot.length) }
+  Block.between(shown, shown)
+}
+
 view Editor(draft: Draft) {
   is_dialogue = draft.cell.column == 0
 
-  <Area block={Block.between(draft.cell, draft.cell)}>
+  <Area block={drawn_at(draft.cell)}>
     <input
       id="editor"
       aria-label={if is_dialogue { "Syllable" } else { "Drawing number" }}
@@ -96,7 +113,7 @@ view Editor(draft: Draft) {
 
 fn press_in_editor(event: KeyEvent) {
   match event.key {
-    "Enter" => if typing.finish() { typing.step_down() }
+    "Enter" => typing.finish_and_step()
     "ArrowDown" => if typing.finish() { selection.move(:down) }
     "ArrowUp" => if typing.finish() { selection.move(:up) }
     "Tab" => if typing.finish() {

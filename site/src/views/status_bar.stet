@@ -1,5 +1,5 @@
 // The line under the sheet, which says what's selected, or what a drag would do.
-import ../rules/frames { Span }
+import ../rules/frames { Span, max_frames }
 import ../state/project
 import ../state/retiming
 import ../state/selection
@@ -10,6 +10,8 @@ pub view StatusBar() {
       <span id="selected" class="danger">{reason}</span>
     } else if retiming.dragged is some(request) {
       <span id="selected">"Retiming {request.from.label()} to {describe(request.to)}"</span>
+    } else if selection.place_past_end is some(cell) {
+      <span id="selected" role="status">"{selected_columns()} · {describe_place(cell.line)}"</span>
     } else {
       <span id="selected">"{selected_columns()} · {describe(selection.span)}"</span>
       <span class="muted wide-only">{hint()}</span>
@@ -25,6 +27,11 @@ fn selected_columns() -> Text {
 fn describe(span: Span) -> Text {
   seconds = F64(span.length()) / F64(project.shot.frame_rate)
   if span.length() == 1 { span.label() } else { "{span.label()} · {seconds.to_fixed(2)} s" }
+}
+
+fn describe_place(frame: Size) -> Text {
+  if frame >= max_frames { return "no entry can go past frame {max_frames}" }
+  "the next entry goes on frame {frame + 1}"
 }
 
 fn hint() -> Text {
