@@ -9,20 +9,6 @@ It's written in Stet, whose pages are experimental. It has only been tried in Ch
     stet run --watch    # serves it at http://127.0.0.1:8080, and needs Node 22.15 or later
     stet release        # writes the site to site/dist
 
-## Questions for the owner
-
-The brief doesn't settle these. Each says what the page does today.
-
-- **Should the last drawing keep its hold when a retime pushes it off the end?** The shot grows just
-  enough to give it one frame, however long it was held before.
-- **Should one layer's pin hold the others when they're retimed together?** It doesn't, so a body can
-  slide out of step with a pinned mouth.
-- **Should unpinning take away the number that pinning wrote on a hold?** It stays, counts as a use of
-  that drawing, and needs a frame of its own in a retime.
-- **Should Cycle suggest a typed round just as it is?** For 1 2 1 3 it suggests 1 2 3, at the typing step.
-- **Should an exported sheet paste back in?** The export marks a pin as 2*, which a paste refuses.
-- **Should a replaced shot be kept?** Only Undo has it, so it's soon gone unless it was saved as a file.
-
 ## What the owner has settled
 
 - **Typing goes on past the last frame.** When the step after a number, an X or a syllable leads past
@@ -30,6 +16,22 @@ The brief doesn't settle these. Each says what the page does today.
   then does the shot grow, to the end of that entry's step, up to 1,440 frames. Moving the cursor gives
   that place up, and one Undo takes back the entry with its frames. An entry past frame 1,440 is
   refused. So an entry that follows Enter or X never replaces the one before it.
+- **A retime doesn't cut the closing pose to a flash.** If a retimed layer's last written cell is a
+  drawing below the range, and it slides later, it keeps six frames, or all that it had if that was
+  fewer. The shot grows just enough for that. It stops at 1,440, and no retime is refused for want of
+  these frames. A closing X needs only one.
+- **Layers that are retimed together stay in step.** They're spaced as if all their cells were in one
+  column, where cells on one frame move as one, and a pin on any of them holds its frame. Where there's
+  no room for that, each is retimed alone, and the page says that they may be out of step. A pin holds
+  nothing on a layer that isn't selected.
+- **Cycle suggests the round that was typed:** the shortest that, repeated, gives the numbers written
+  in the selection, where the last round may be cut short. If that has fewer than two numbers, it
+  suggests 1-4. "Frames each" starts as the numbers' spacing if that's even, or else as the typing step.
+- **An exported sheet's cells paste back.** In a layer, a pasted 2* is drawing 2, unpinned, and the
+  page says that the pins were left behind. Typing 2* is refused, and a star in the dialogue is text.
+- **Unpinning leaves the number** that pinning wrote on a hold. It counts as a use of that drawing, and
+  needs a frame of its own in a retime.
+- **Only Undo keeps a replaced shot,** so it's soon gone unless it was saved as a file.
 
 ## Using it
 
