@@ -67,9 +67,10 @@ Retiming
   was above, inside or below the old range ends up above, inside or below the new one.
 - **It changes nothing else but the shot's length.** The dialogue, the other layers, the names, the
   ticks and the sketches all stay.
-- **The shot grows just enough** for the new range and the last thing that's written. It never gets
-  shorter, except that a retime which carries on from the last gives back frames that were added
-  since the first of them.
+- **The shot grows just enough** for the new range, the last thing that's written, and each closing
+  pose below the range to keep six frames, or all that it had if that was fewer, up to 1,440. It never
+  gets shorter, except that a retime which carries on from the last gives back frames that were added
+  since the first of them. What a closing pose had is then what it had before that first one.
 - **A retime is refused only if there's no way to meet those conditions,** and then nothing changes.
   Each X and each written number needs a frame, even a number that repeats the one above it.
 - **All that holds against the shot that's on screen,** even when a retime carries on from the last

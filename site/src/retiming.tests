@@ -13,7 +13,7 @@ test "a range is stretched around its pin, as the form said it would be" {
     "Drawing 3, frames 3–4",
     "Drawing 4, frames 5–6",
     "Drawing 5, frames 7–8",
-    "Drawing 6, frames 9–12",
+    "Drawing 6, frames 9–14",
   ]
   tab.click("Apply")
   expect column_text(tab, 1, 12) == "1 2 3* | 4 | 5 | 6 | | |"
@@ -48,6 +48,19 @@ test "doubling the whole shot makes it longer, and Undo takes that back" {
   tab.click("Undo")
   expect tab.texts(css("hgroup p")) == ["4 frames at 24 a second"]
   expect selected(tab) == "Mouth, Body, Background · frames 1–4 · 0.17 s"
+}
+
+test "the closing pose keeps six frames when it's pushed off the end" {
+  tab = open_shot(12, ["1 . 2 . . . 3"])
+  select(tab, 1, 1, 6)
+  press_keys(tab, "r 1 2")
+  expect runs(tab, "Mouth after").last() == "Drawing 3, frames 13–18"
+  tab.press("enter")
+  expect column_text(tab, 1, 18) == "1 | | | 2 | | | | | | | 3 | | | | |"
+  expect last_toast(tab) == "The shot has grown to 18 frames."
+  press_keys(tab, "r 6 enter")
+  expect column_text(tab, 1, 12) == "1 | 2 | | | 3 | | | | |"
+  expect tab.texts(css("hgroup p")) == ["12 frames at 24 a second"]
 }
 
 test "the dialogue can't be retimed" {

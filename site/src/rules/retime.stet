@@ -1,7 +1,10 @@
 // Stretches, squeezes or slides part of a track, while its pinned poses stay where they are.
-import ./frames { Frame, Span, max_frames }
+import ./frames { Frame, FrameCount, Span, max_frames }
 import ./spacing { Slot }
 import ./track { Exposure, Track }
+
+// A pose needs about this many frames to be read.
+const closing_frames = 6
 
 // What's now in `from` is to play over `to` instead.
 pub data Retime { from: Span, to: Span }
@@ -68,6 +71,29 @@ pub fn retimed(track: Track, request: Retime) -> Track {
 
   proof nothing_pushes_past_a_pin(track, request, slots, frames)
   Track(List.filled_by(frames.size, i => Exposure { ..track.exposures[i], frame: frames[i] }))
+}
+
+// In a shot of `length` frames, a closing pose that was below the span has six frames, or all that
+// it had if that was fewer.
+pub spec fn keeps_closing_pose(
+  before: Track,
+  after: Track,
+  from: Span,
+  old_length: Int,
+  length: Int,
+) -> Bool {
+  (some(was), some(now)) = (before.exposures.last(), after.exposures.last()) else return true
+  was.drawing is none
+    or was.frame < from.end
+    or length - now.frame >= min(6, old_length - was.frame)
+}
+
+// How long the shot has to be for a track that's been retimed. A closing pose that hasn't slid
+// later has its frames already, so it never asks for more.
+pub fn length_for(before: Track, after: Track, from: Span, old_length: FrameCount) -> Int {
+  (some(was), some(now)) = (before.exposures.last(), after.exposures.last()) else return 0
+  if was.drawing is none or was.frame < from.end { return now.frame + 1 }
+  min(now.frame + min(closing_frames, old_length - was.frame), max_frames)
 }
 
 // What was above, inside or below the old span has to end up above, inside or below the new one.

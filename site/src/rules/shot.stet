@@ -1,7 +1,7 @@
 // A shot is the whole sheet: the dialogue, and the layers that are timed against it.
 import json { Json }
 import ./cycle { Cycle }
-import ./frames { Frame, FrameCount, Span }
+import ./frames { Frame, FrameCount, Span, max_frames }
 import ./retime { CannotRetime, Retime }
 import ./sketch { Sketch, Stroke }
 import ./track { Drawing, Exposure, Track }
@@ -164,12 +164,27 @@ pub spec fn is_impossible(shot: Shot, first: Size, last: Size, request: Retime) 
   }
 }
 
-// The shot has `least` frames, unless it needs more for the last thing that's written on it.
-pub spec fn is_just_long_enough(shot: Shot, least: Int) -> Bool {
-  shot.length == least
-    or (shot.length > least and any layer in shot.layers {
-      any exposure in layer.track.exposures { exposure.frame == shot.length - 1 }
-    })
+// This many frames would hold the shot as it was, the new range, all that's written, and as much of
+// each closing pose as the longest shot has room for.
+pub spec fn is_long_enough(before: Shot, after: Shot, request: Retime, length: Int) -> Bool {
+  length >= max(before.length, request.to.end)
+    and after.layers.size == before.layers.size
+    and every i, layer in after.layers {
+      (every exposure in layer.track.exposures { exposure.frame < length })
+        and (length >= max_frames
+          or retime.keeps_closing_pose(
+            before.layers[i].track,
+            layer.track,
+            request.from,
+            before.length,
+            length,
+          ))
+    }
+}
+
+pub spec fn is_just_long_enough(before: Shot, after: Shot, request: Retime) -> Bool {
+  is_long_enough(before, after, request, after.length)
+    and not is_long_enough(before, after, request, after.length - 1)
 }
 
 // Retimes the layers from `first` to `last` together, or else none of them. The dialogue is a
@@ -181,7 +196,7 @@ pub fn Shot.retime(edit self, first: Size, last: Size, request: Retime) {
   }
 
   claim if succeeds { is_retimed(old self, self, first, last, request) }
-  claim if succeeds { is_just_long_enough(self, max(old @length, request.to.end)) }
+  claim if succeeds { is_just_long_enough(old self, self, request) }
   claim if succeeds { stops_at_pins(old self, self, request.from) }
   claim if request.from == request.to and request.to.end <= old @length {
     succeeds and self == old self
@@ -199,7 +214,7 @@ pub fn Shot.retime(edit self, first: Size, last: Size, request: Retime) {
       fail Refusal.cannot_retime(layer.name, reason)
     }
 
-    for exposure in track.exposures { length = max(length, exposure.frame + 1) }
+    length = max(length, retime.length_for(layer.track, track, request.from, @length))
     layers[i].track = track
   }
 

@@ -18,7 +18,28 @@ test "the shot grows to hold what's stretched or pushed past its end" {
   shot.retime(0, 0, stretch(4, 8))
   expect shot.length == 8
   shot.retime(0, 0, stretch(2, 6))
-  expect (shot.length, tracks(shot)[0]) == (11, "1 . . . . . 2 . 3 . 4")
+  expect (shot.length, tracks(shot)[0]) == (12, "1 . . . . . 2 . 3 . 4")
+}
+
+test "only a drawing that closes its layer, below the range, gets more than one frame" {
+  (closing, length) = each(("3", 18), ("x", 13), ("3 x", 14), ("x 3", 18), (". . . . . 3", 18))
+  var shot = shot_of(12, ["1 . 2 . . . {closing}", ". . . . . 4", ". . . . . . . . 5"])
+  shot.retime(0, 1, stretch(6, 12))
+  expect shot.length == length
+}
+
+test "the shot grows for whichever closing pose needs most" {
+  var shot = shot_of(12, ["1 . 2", "3 . . . . . . . 4", "5 . . . . . . . . . x"])
+  shot.retime(0, 2, stretch(2, 12))
+  expect shot.length == 22
+}
+
+test "a closing pose gets what's left of the longest shot, and isn't refused for want of more" {
+  end = each(1433, 1434, 1435, 1439)
+  var shot = shot_of(12, ["1 . 2"])
+  shot.retime(0, 0, stretch(2, end))
+  expect shot.length == if end == 1433 { 1439 } else { 1440 }
+  expect shot.layers[0].track.exposures[1].frame == end
 }
 
 test "a retime keeps the ticks and the sketches" {

@@ -62,9 +62,10 @@ pub fn carry_on(
     succeeds and shot == source
   }
 
-  // The only frames that it takes off the shot are those that the streak had added.
+  // The only frames that it takes off the shot are those that the streak had added. A closing pose
+  // is measured against what it had when the streak began.
   claim if succeeds {
-    is_just_long_enough(shot, max(source.length, request.to.end))
+    is_just_long_enough(source, shot, Retime { from: first_span, to: request.to })
   }
 
   claim if succeeds {

@@ -18,6 +18,23 @@ test "a streak gives back the frames that it added to the shot, and no others" {
   expect (shot.length, tracks(shot)[0]) == (6, "1 2")
 }
 
+test "a closing pose keeps up to six frames, and pulling the range back gives them up" {
+  (closing, length, grown) = each(("3", 12, 18), ("3", 8, 14), ("3", 24, 24), ("x", 12, 13))
+  original = shot_of(length, ["1 . 2 . . . {closing}"])
+  var shot = copy original
+  stretched = carry_on(edit shot, 0, 0, stretch(6, 12), none)
+  expect (shot.length, tracks(shot)[0]) == (grown, "1 . . . 2 . . . . . . . {closing}")
+  _ = carry_on(edit shot, 0, 0, stretch(12, 6), stretched)
+  expect shot == original
+}
+
+test "a closing pose keeps what it had when the streak began" {
+  var shot = shot_of(8, ["1 . 2 . . . 3"])
+  squeezed = carry_on(edit shot, 0, 0, stretch(6, 2), none)
+  _ = carry_on(edit shot, 0, 0, stretch(2, 12), squeezed)
+  expect shot.length == 14
+}
+
 test "pulling a range back restores the shot, however it was squeezed on the way" {
   original = shot_of(10, ["1 . . 2 . 3 . . . 4*", "5 . . . . 6 . 7"])
   var shot = copy original, previous: Streak? = none, end: FrameCount = 6
