@@ -61,8 +61,7 @@ page passes to those functions, and what it draws from their answers, is tested.
 Retiming
 
 - **A retime never moves a pinned pose,** and the drawing that's on screen on a pinned frame is the
-  same afterward. A drawing doesn't move if its own layer has a pin between it and the range. A pin
-  holds nothing on the other layers.
+  same afterward. A drawing doesn't move if its own layer has a pin between it and the range.
 - **A retime never reorders, adds or drops a drawing, or leaves one with less than a frame.** What
   was above, inside or below the old range ends up above, inside or below the new one.
 - **It changes nothing else but the shot's length.** The dialogue, the other layers, the names, the
@@ -76,6 +75,11 @@ Retiming
 - **All that holds against the shot that's on screen,** even when a retime carries on from the last
   and so starts from an earlier timing. Pulling the range back to where it began restores the shot,
   so long as nothing else was changed in between.
+- **Layers that are retimed together stay in step whenever there's any way to.** Cells that shared a
+  frame in the starting timing still share one, and the others keep their order across the layers. A
+  cell doesn't move if any of those layers has a pin on its frame, or between it and the range. The
+  rules report that the layers may be out of step only if no timing would keep that order. Showing
+  that warning is only tested.
 
 Editing
 
@@ -115,7 +119,8 @@ What's shown
 ### Only tested
 
 - That a retime spaces the drawings in proportion, slides later ones along and moves earlier ones only
-  when it has to. That's compared with exact arithmetic. Also that rounding doesn't build up.
+  when it has to. That's compared with exact arithmetic. Also that rounding doesn't build up, and
+  that layers in step get the spacing that one column would.
 - Which frame the step after an entry leads to, and so that no entry replaces the one before it.
 - That none of a refused entry, paste or rubbing out goes in. The rules may stop partway, and the page
   throws that copy away.

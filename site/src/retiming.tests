@@ -1,5 +1,7 @@
 import test_tabs { css }
-import ./reading { column_text, last_toast, open_shot, press_keys, problem, runs, select, selected }
+import ./reading {
+  cell, column_text, last_toast, open_shot, press_keys, problem, runs, select, selected,
+}
 
 with test_tabs
 
@@ -61,6 +63,28 @@ test "the closing pose keeps six frames when it's pushed off the end" {
   press_keys(tab, "r 6 enter")
   expect column_text(tab, 1, 12) == "1 | 2 | | | 3 | | | | |"
   expect tab.texts(css("hgroup p")) == ["12 frames at 24 a second"]
+}
+
+test "layers that are retimed together stay in step, with no warning" {
+  tab = open_shot(20, ["1 . . . 2* . . . 3", "4 . 5 . 6 . 7 . 8"])
+  tab.drag(cell(1, 1), cell(2, 8))
+  press_keys(tab, "r 1 2")
+  expect problem(tab) == ""
+  tab.click("Apply")
+  expect column_text(tab, 1, 13) == "1 | | | 2* | | | | | | | 3"
+  expect column_text(tab, 2, 13) == "4 | 5 | 6 | | | 7 | | | 8" and last_toast(tab) == ""
+}
+
+test "the form says when the layers may be out of step, and still applies the retime" {
+  tab = open_shot(12, ["1 . 2 . 3 . 4", ". 5 . 6 . 7 . 8"])
+  tab.drag(cell(1, 1), cell(2, 8))
+  press_keys(tab, "r 4")
+  expect problem(tab).ends_with("They may be out of step.")
+  tab.type("New last frame", "9")
+  expect problem(tab) == ""
+  tab.type("New last frame", "4")
+  tab.click("Apply")
+  expect column_text(tab, 1, 5) == "1 2 3 4 |" and column_text(tab, 2, 5) == "5 6 7 8 |"
 }
 
 test "the dialogue can't be retimed" {

@@ -170,6 +170,22 @@ test "pulling a handle back restores the drawings that it had pushed together" {
   expect column_text(tab, 1, 9) == "1 2 3 | | 4 | | 5*"
 }
 
+test "a drag or a key says when the layers may be out of step, until there's room again" {
+  tab = open_shot(12, ["1 . 2 . 3 . 4", ". 5 . 6 . 7 . 8"])
+  tab.drag(cell(1, 1), cell(2, 8))
+  if each(true, false) {
+    tab.press("alt+up")
+  } else {
+    pull(tab, end, 7)
+    tab.pointer_up()
+  }
+
+  expect last_toast(tab).ends_with("They may be out of step.")
+  tab.click("Dismiss")
+  tab.press_in("Exposure sheet", "alt+down")
+  expect last_toast(tab) == "" and column_text(tab, 2, 8) == ". 5 | 6 | 7 | 8"
+}
+
 test "an edit between two retimes is kept" {
   tab = open_shot(12, ["1 2"])
   press_keys(tab, "shift+down alt+down right 7 enter")

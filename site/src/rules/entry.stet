@@ -125,7 +125,8 @@ pub fn paste(edit shot: Shot, left: Size, start: Frame, rows: [List<Text>]) {
   }
 }
 
-// Types into one cell. If that's past the last frame, the shot grows to the end of the entry's step.
+// Types into one cell. If that's past the last frame, the shot grows to the end of the entry's
+// step.
 pub fn type_in(edit shot: Shot, column: Size, frame: Size, text: Text, step: FrameCount) {
   require column <= shot.layers.size
   spec word = unicode.trim(text)

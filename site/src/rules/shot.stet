@@ -4,6 +4,7 @@ import ./cycle { Cycle }
 import ./frames { Frame, FrameCount, Span, max_frames }
 import ./retime { CannotRetime, Retime }
 import ./sketch { Sketch, Stroke }
+import ./together
 import ./track { Drawing, Exposure, Track }
 
 pub const max_layers = 8
@@ -37,6 +38,10 @@ pub type Layers = List<Layer> where 1 <= it.size <= max_layers
 
 fn Layer.overwritten(self, span: Span, written: [Exposure]) -> Track {
   @track.overwritten(span, written) catch pin { fail Refusal.pinned(@name, pin.frame) }
+}
+
+fn Layer.retimed_alone(self, request: Retime) -> Track {
+  retime.retimed(@track, request) catch reason { fail Refusal.cannot_retime(@name, reason) }
 }
 
 // The first layer is the one in front.
@@ -187,9 +192,41 @@ pub spec fn is_just_long_enough(before: Shot, after: Shot, request: Retime) -> B
     and not is_long_enough(before, after, request, after.length - 1)
 }
 
-// Retimes the layers from `first` to `last` together, or else none of them. The dialogue is a
-// recording, so it stays as it is. If drawings go past the end of the shot, the shot grows.
-pub fn Shot.retime(edit self, first: Size, last: Size, request: Retime) {
+pub fn Shot.tracks(self, first: Size, last: Size) -> List<Track> {
+  require first <= last < @layers.size
+  claim result.size == last - first + 1
+  claim every i in first..=last { result[i - first] == @layers[i].track }
+
+  @layers[first..last + 1].map(layer => layer.track)
+}
+
+// Either the layers from `first` to `last` have moved as one column, or there was no room for that.
+pub spec fn is_true_of_step(
+  is_in_step: Bool,
+  before: Shot,
+  after: Shot,
+  first: Size,
+  last: Size,
+  request: Retime,
+) -> Bool {
+  first <= last < before.layers.size
+    and last < after.layers.size
+    and if is_in_step {
+      together.are_in_step(before.tracks(first, last), after.tracks(first, last))
+        and together.stop_at_every_pin(
+          before.tracks(first, last),
+          after.tracks(first, last),
+          request.from,
+        )
+    } else {
+      together.cannot_stay_in_step(before.tracks(first, last), request)
+    }
+}
+
+// Retimes the layers from `first` to `last`, or else none of them. The dialogue is a recording, so
+// it stays as it is. If drawings go past the end of the shot, the shot grows. Returns false if
+// there was no room to keep the layers in step, so that each was retimed alone.
+pub fn Shot.retime(edit self, first: Size, last: Size, request: Retime) -> ignorable Bool {
   require first <= last < @layers.size
   claim if fails {
     identical(self, old self) and is_impossible(self, first, last, request)
@@ -198,6 +235,10 @@ pub fn Shot.retime(edit self, first: Size, last: Size, request: Retime) {
   claim if succeeds { is_retimed(old self, self, first, last, request) }
   claim if succeeds { is_just_long_enough(old self, self, request) }
   claim if succeeds { stops_at_pins(old self, self, request.from) }
+  claim if succeeds {
+    is_true_of_step(result, old self, self, first, last, request)
+  }
+
   claim if request.from == request.to and request.to.end <= old @length {
     succeeds and self == old self
   }
@@ -207,19 +248,18 @@ pub fn Shot.retime(edit self, first: Size, last: Size, request: Retime) {
     first <= i <= last or identical(@layers[i], (old @layers)[i])
   }
 
+  in_step = together.retimed(@tracks(first, last), request)
   var layers = @layers, length = max(@length, request.to.end)
   for i in first..last + 1 {
     layer = @layers[i]
-    track = retime.retimed(layer.track, request) catch reason {
-      fail Refusal.cannot_retime(layer.name, reason)
-    }
-
+    track = if in_step is some(tracks) { tracks[i - first] } else { layer.retimed_alone(request) }
     length = max(length, retime.length_for(layer.track, track, request.from, @length))
     layers[i].track = track
   }
 
   @length = length
   @layers = layers
+  in_step is not none
 }
 
 // Rubs out a span of one layer, and writes these exposures there.

@@ -3,8 +3,20 @@ import ./notation { shot_of, stretch, tracks }
 test "only the chosen layers are retimed" {
   var shot = shot_of(12, ["1 2 3", "4 5* 6", "7 8 9"])
   shot.retime(0, 1, stretch(3, 6))
-  expect tracks(shot) == ["1 . 2 . 3", "4 5* . . 6", "7 8 9"]
+  expect tracks(shot) == ["1 2 . . 3", "4 5* . . 6", "7 8 9"]
   expect shot.length == 12
+}
+
+test "a pin holds nothing on a layer that isn't retimed with it" {
+  var shot = shot_of(20, ["1 . . . 2* . . . 3", "4 . 5 . 6 . 7 . 8"])
+  expect shot.retime(1, 1, stretch(8, 12))
+  expect tracks(shot) == ["1 . . . 2* . . . 3", "4 . . 5 . . 6 . . 7 . . 8", ""]
+}
+
+test "each layer is retimed alone if there's no room to keep them in step" {
+  var shot = shot_of(12, ["1 . 2 . 3 . 4", ". 5 . 6 . 7 . 8"])
+  expect not shot.retime(0, 1, stretch(8, 4))
+  expect tracks(shot) == ["1 2 3 4", "5 6 7 8", ""]
 }
 
 test "if one layer can't be retimed, none is" {

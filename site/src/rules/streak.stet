@@ -3,11 +3,20 @@
 // earlier timing to the shot that's on screen.
 import ./frames { Span }
 import ./retime { Retime }
-import ./shot { Shot, is_impossible, is_just_long_enough, is_retimed, stops_at_pins }
+import ./shot {
+  Shot, is_impossible, is_just_long_enough, is_retimed, is_true_of_step, stops_at_pins,
+}
 
 // Some retimes in a row, of the layers from `first` to `last`. Together they've turned `source`
 // into `latest`, just as the one request `overall` would.
-pub type Streak { source: Shot, latest: Shot, first: Size, last: Size, overall: Retime }
+pub type Streak {
+  source: Shot,
+  latest: Shot,
+  first: Size,
+  last: Size,
+  overall: Retime,
+  pub readonly is_in_step: Bool,
+}
   claim @first <= @last < @source.layers.size
   claim is_retimed(@source, @latest, @first, @last, @overall)
   claim stops_at_pins(@source, @latest, @overall.from)
@@ -68,6 +77,15 @@ pub fn carry_on(
     is_just_long_enough(source, shot, Retime { from: first_span, to: request.to })
   }
 
+  // The layers are as much in step as when the streak began, unless the result says that they
+  // aren't.
+  claim if succeeds {
+    is_true_of_step(result.is_in_step, source, shot, first, last, Retime {
+      from: first_span,
+      to: request.to,
+    })
+  }
+
   claim if succeeds {
     carries_on(result, shot, first, last, request.to)
       and identical(result.source, source)
@@ -86,7 +104,7 @@ pub fn carry_on(
 
   overall = Retime { from, to: request.to }
   var latest = copy start
-  latest.retime(first, last, overall)
+  is_in_step = latest.retime(first, last, overall)
 
   // What's on screen came from the same source, so the result is a retime of that too.
   if previous is some(streak) {
@@ -98,7 +116,7 @@ pub fn carry_on(
   }
 
   shot = copy latest
-  Streak { source: start, latest, first, last, overall }
+  Streak { source: start, latest, first, last, overall, is_in_step }
 }
 
 proof fn follows_latest(streak: Streak, shot: Shot, next: Shot, request: Retime) {

@@ -46,6 +46,14 @@ test "pulling a range back restores the shot, however it was squeezed on the way
   expect shot == original
 }
 
+test "layers come back into step when a streak makes room again" {
+  var shot = shot_of(12, ["1 . 2 . 3 . 4", ". 5 . 6 . 7 . 8"])
+  squeezed = carry_on(edit shot, 0, 1, stretch(8, 4), none)
+  stretched = carry_on(edit shot, 0, 1, stretch(4, 16), squeezed)
+  expect not squeezed.is_in_step and stretched.is_in_step
+  expect tracks(shot)[..2] == ["1 . . . 2 . . . 3 . . . 4", ". . 5 . . . 6 . . . 7 . . . 8"]
+}
+
 test "a retime of other layers starts afresh" {
   (first, last) = each((0, 0), (1, 1), (1, 2), (0, 2))
   var shot = shot_of(12, ["1 2 3", "4 5 6", "7 8 9"])

@@ -1,8 +1,11 @@
-// Says why a change was refused, or would be.
+// Says why a change was refused or needs a warning, or would.
 import ./frames { Span, max_frames }
 import ./retime { CannotRetime }
 import ./shot { Refusal, Shot }
 import ./track { max_drawing }
+
+pub const out_of_step =
+  "There's no room to move these layers as one, so each is retimed alone. They may be out of step."
 
 pub type Outcome = done(Shot) | refused(reason: Text)
 

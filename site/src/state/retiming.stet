@@ -1,4 +1,5 @@
 // Retiming the selected layers, at once or by dragging an edge of the selection.
+import widgets/toasts
 import ../rules/frames { Span, max_frames }
 import ../rules/retime { Retime }
 import ../rules/streak { Streak }
@@ -7,6 +8,7 @@ import ./project
 import ./selection
 
 pub type Edge = start | end
+pub data Rehearsal { outcome: Outcome, is_in_step: Bool = true }
 
 // The retimes that the next one may carry on from.
 var previous: Streak? = none
@@ -14,7 +16,7 @@ var previous: Streak? = none
 // What a drag is asking for. Nothing is changed until it's let go.
 pub var dragged: Retime? = none
 
-pub live outcome: Outcome? = @dragged.map(request => rehearse(request))
+pub live outcome: Outcome? = @dragged.map(request => rehearse(request).outcome)
 pub live shown_shot = if @outcome is some(:done(shot)) { shot } else { project.shot }
 
 task drop_stale_drag {
@@ -47,12 +49,17 @@ fn with_edge_moved(span: Span, edge: Edge, frames: Int) -> Span {
   }
 }
 
-pub fn rehearse(request: Retime) -> Outcome {
-  (first, last) = selection.layers else return :refused("The dialogue can't be retimed.")
-  wording.rehearse(
+pub fn rehearse(request: Retime) -> Rehearsal {
+  (first, last) = selection.layers
+    else return Rehearsal { outcome: :refused("The dialogue can't be retimed.") }
+
+  var is_in_step = true
+  result = wording.rehearse(
     project.shot,
-    shot => _ = streak.carry_on(edit shot, first, last, request, @previous),
+    shot => is_in_step = streak.carry_on(edit shot, first, last, request, @previous).is_in_step,
   )
+
+  Rehearsal { outcome: result, is_in_step }
 }
 
 // The selection follows the drawings, so that they can be retimed again.
@@ -65,4 +72,5 @@ pub fn apply(request: Retime) {
   }
 
   selection.select(request.to, first + 1, last + 1)
+  if @previous?.is_in_step == false { toasts.show(wording.out_of_step, kind: :warning) }
 }

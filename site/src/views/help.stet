@@ -21,7 +21,7 @@ pub view Help() {
         </p>
         <p>
           <b>"Retime by dragging. "</b>
-          "Select a range, and pull the handle on either end. Its drawings spread out between the pins, and later ones slide along as far as the next pin. If a pin would move or a drawing would be lost, nothing changes."
+          "Select a range, and pull the handle on either end. Its drawings spread out between the pins, and later ones slide along as far as the next pin. Layers that are selected together stay in step. If a pin would move or a drawing would be lost, nothing changes."
         </p>
         <p>
           <b>"Watch it. "</b>

@@ -21,8 +21,10 @@ pub view RetimeForm(first_layer: Size, last_layer: Size) {
   live to = Span.typed(@new_first, @new_last, max_frames)
   live request = request_for(@from, @to)
 
-  live outcome = if @request is some(request) {
-    retiming.rehearse(request)
+  live rehearsal = @request.map(request => retiming.rehearse(request))
+
+  live outcome = if @rehearsal is some(rehearsal) {
+    rehearsal.outcome
   } else if @from is none {
     Outcome.refused("Give the first and last frames to retime, from 1 to {project.shot.length}.")
   } else {
@@ -61,6 +63,9 @@ pub view RetimeForm(first_layer: Size, last_layer: Size) {
         <button type="button" class="small" on.click={scale(percent)}>"{percent}%"</button>
       }
     </div>
+    if @rehearsal?.is_in_step == false {
+      <p class="alert warning" role="alert">{wording.out_of_step}</p>
+    }
     match @outcome {
       :done(after) => if @request is some(request) {
         for index in first_layer..last_layer + 1 {
