@@ -92,6 +92,9 @@ Editing
 - **A cycle** shows its pattern on every frame of its range, and every other frame shows what it did.
   It changes nothing else but the cell just below the range, if that was blank. It's refused just
   when the range has a pin.
+- **The round that's found in a list of numbers** is the shortest that repeats to give them, and a
+  spacing is found just when it's even. Which cells the Cycle form takes them from, and what it
+  suggests when there's none, is only tested.
 - **Pinning and unpinning** change one cell, and no frame's picture. Pinning is refused just when the
   frame has no syllable or no drawing, and unpinning never is. Every pin has a syllable on its frame.
 - **Shortening the shot** drops just what's past the new end, and is refused just when that has a pin.

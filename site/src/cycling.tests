@@ -1,4 +1,4 @@
-import test_tabs { css }
+import test_tabs { css, open_tab }
 import ./reading { column_text, open_shot, press_keys, problem, runs, select }
 
 with test_tabs
@@ -12,6 +12,38 @@ test "a round that's been typed is repeated over the selection" {
   expect column_text(tab, 1, 12) == "5 | 6 | 7 | 5 | 6 | 7 |"
   tab.press("ctrl+z")
   expect column_text(tab, 1, 8) == "5 | 6 | 7 | | |"
+}
+
+test "a round that uses a drawing twice is suggested as it was typed, at its own spacing" {
+  tab = open_shot(18, ["1 . . 2 . . 1 . . 3"])
+  select(tab, 1, 1, 18)
+  tab.click("Cycle")
+  expect (tab.value("Drawings"), tab.value("Frames each")) == ("1 2 1 3", "3")
+  tab.click("Fill")
+  expect column_text(tab, 1, 18) == "1 | | 2 | | 1 | | 3 | | 1 | | 2 | |"
+}
+
+test "one round of the example's background is suggested" {
+  tab = open_tab("/")
+  tab.click(css("[role=columnheader]", text: "Background"))
+  tab.click("Cycle")
+  expect (tab.value("Drawings"), tab.value("Frames each")) == ("1 2 3 4 3 2", "4")
+}
+
+test "only the selected numbers count, and the typing step stands in for an uneven spacing" {
+  (written, drawings, hold) = each(
+    ("9 1 . 2 . 3 . . 4 8", "1 2 3 4", "4"),
+    ("9 1 x . 2 . . 1* x 8", "1 2", "3"),
+    ("9 5 5 5", "1-4", "1"),
+    ("9 . . 5", "1-4", "4"),
+    ("9", "1-4", "4"),
+  )
+
+  tab = open_shot(10, [written])
+  tab.type("Typing step", "On fours")
+  select(tab, 1, 2, 9)
+  tab.click("Cycle")
+  expect (tab.value("Drawings"), tab.value("Frames each")) == (drawings, hold)
 }
 
 test "a back-and-forth cycle is shown before it's made" {

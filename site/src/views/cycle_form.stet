@@ -1,8 +1,9 @@
 // The form that fills a range with a cycle.
 import ../rules/cycle { Cycle, Pattern }
 import ../rules/frames { FrameCount, Span, max_frames }
+import ../rules/rounds
 import ../rules/shot { Shot }
-import ../rules/track { max_drawing }
+import ../rules/track { Exposure, max_drawing }
 import ../rules/wording { Outcome }
 import ../state/commands
 import ../state/project
@@ -17,7 +18,7 @@ pub view CycleForm(index: Size) {
   var first: Int? = selection.span.start + 1
   var last: Int? = suggested_end()
   var drawings = suggested_drawings(index)
-  var hold: Int? = typing.step
+  var hold: Int? = rounds.even_spacing(numbered_cells(index)) else typing.step
   var pattern = Pattern.repeat
 
   live span = Span.typed(@first, @last, project.shot.length)
@@ -71,14 +72,15 @@ fn suggested_end() -> Int {
   pins.first_where(pin => pin.frame > selection.span.start)?.frame else project.shot.length
 }
 
-// An animator often types one round, and then selects it and the frames to fill.
-fn suggested_drawings(index: Size) -> Text {
-  var numbers = List<Text>()
-  for exposure in project.shot.layers[index].track.within(selection.span) {
-    if exposure.drawing is some(drawing) { numbers.push_unique("{drawing}") }
-  }
+// The selected cells that have a number written in them, which leaves out holds and crosses.
+fn numbered_cells(index: Size) -> List<Exposure> {
+  project.shot.layers[index].track.within(selection.span).filter(cell => cell.drawing is not none)
+}
 
-  if numbers.size < 2 { "1-4" } else { numbers.join(" ") }
+fn suggested_drawings(index: Size) -> Text {
+  numbers = numbered_cells(index).filter_map(cell => cell.drawing)
+  round = rounds.shortest_round(numbers)
+  if round.size < 2 { "1-4" } else { round.map(number => "{number}").join(" ") }
 }
 
 fn cycle_from(drawings: Str, pattern: Pattern, hold: Int?) -> Cycle? {
