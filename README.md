@@ -88,7 +88,8 @@ Editing
   lengthen the shot to fit, and an entry past the last frame lengthens it to the end of its step, up
   to 1,440. They're refused just when a cell has a pin, a pin would lose its syllable, a text can't be
   read, a paste doesn't fit or an entry is past frame 1,440. Reading a text as a number is only tested,
-  apart from each of 1 to 999 being read as itself.
+  apart from each of 1 to 999 being read as itself. A paste never adds a pin. Reading a pasted 2* as 2,
+  and the notice about it, are only tested.
 - **A cycle** shows its pattern on every frame of its range, and every other frame shows what it did.
   It changes nothing else but the cell just below the range, if that was blank. It's refused just
   when the range has a pin.

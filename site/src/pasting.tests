@@ -1,5 +1,5 @@
 import test_tabs
-import ./reading { cell, column_text, last_toast, open_shot, select, selected }
+import ./reading { cell, column_text, last_toast, open_shot, press_keys, select, selected }
 
 with test_tabs
 
@@ -40,6 +40,33 @@ test "cells from a spreadsheet fill the dialogue and the layers" {
   tab.paste(sheet, "Hi\t1\t5\r\n\r\nthere\t2\r\n")
   expect column_text(tab, 0, 4) == "Hi . there ."
   expect column_text(tab, 1, 4) == "1 | 2 9" and column_text(tab, 2, 4) == "5 | | |"
+}
+
+test "a pasted 2* is drawing 2, and the page says that its pin was left behind" {
+  tab = open_shot(4, [])
+  tab.click(cell(0, 1))
+  tab.paste(sheet, "2*\t7")
+  expect column_text(tab, 0, 1) == "2*" and last_toast(tab) == ""
+  tab.click(cell(2, 1))
+  tab.paste(sheet, "1\n\n2*")
+  expect column_text(tab, 2, 4) == "1 | 2 |"
+  expect last_toast(tab) == "The drawings were pasted, and the pins were left behind."
+  press_keys(tab, "3 * enter")
+  expect last_toast(tab).starts_with("“3*” isn't a drawing number.")
+}
+
+test "the cells of an exported sheet paste back, but for their pins" {
+  tab = open_shot(4, ["1 . 2* x", ". 3*", "4"])
+  tab.click("Shot")
+  tab.click("Export for a spreadsheet")
+  [exported] = tab.downloads() else panic("one file was exported")
+
+  // A spreadsheet would copy what's below the headings and beside the frame numbers, with tabs.
+  lines = exported.body.utf8_lossy().lines()[1..].map(line => Text(line.cut(',').1 else ""))
+  tab.click(cell(0, 4))
+  tab.paste(sheet, lines.join("\n").replace(",", "\t"))
+  expect List.filled_by(4, column => column_text(tab, column, 7))
+    == [". la la . la la .", "1 | 2* 1 | 2 x", ". 3* | | 3 | |", "4 | | 4 | | |"]
 }
 
 test "none of a paste goes in if any of it is refused" {

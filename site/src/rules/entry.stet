@@ -83,8 +83,30 @@ pub spec fn differs_only_in(
     }
 }
 
-// A row that's shorter than the others ends in blanks.
-pub spec fn word_in(row: [Text], index: Size) -> Str { unicode.trim(row.get(index) else "") }
+// An export marks a pinned drawing with a star, as in 2*. This gives the number from such a cell.
+pub fn pinned_number(column: Size, text: Str) -> Str? {
+  claim if column == 0 { result is none }
+  claim if result is some(number) { track.parse_drawing(number) is not none }
+
+  number = try unicode.trim(text).strip_suffix("*")
+  if column > 0 and track.parse_drawing(number) is not none { number } else { none }
+}
+
+// A row that's shorter than the others ends in blanks, and a drawing leaves its pin behind.
+pub spec fn word_in(row: [Text], left: Size, index: Size) -> Str {
+  text = row.get(index) else ""
+  unicode.trim(pinned_number(left + index, text) else text)
+}
+
+pub fn has_pins(left: Size, rows: [List<Text>]) -> Bool {
+  for row in rows {
+    for i, text in row {
+      if pinned_number(left + i, text) is not none { return true }
+    }
+  }
+
+  false
+}
 
 // The shot grows if the rows run past its end.
 pub fn paste(edit shot: Shot, left: Size, start: Frame, rows: [List<Text>]) {
@@ -96,13 +118,15 @@ pub fn paste(edit shot: Shot, left: Size, start: Frame, rows: [List<Text>]) {
     == (not rows.is_empty()
       and (not fits or any i in 0..columns {
         any offset, row in rows {
-          is_refused(old shot, left + i, start + offset, word_in(row, i))
+          is_refused(old shot, left + i, start + offset, word_in(row, left, i))
         }
       }))
 
   claim if succeeds and not rows.is_empty() {
     shot.length == max(old shot.length, start + rows.size) and every i in 0..columns {
-      every offset, row in rows { has_word(shot, left + i, start + offset, word_in(row, i)) }
+      every offset, row in rows {
+        has_word(shot, left + i, start + offset, word_in(row, left, i))
+      }
     }
   }
 
@@ -115,13 +139,16 @@ pub fn paste(edit shot: Shot, left: Size, start: Frame, rows: [List<Text>]) {
     invariant shot.length == max(old shot.length, span.end)
     invariant every done in 0..i {
       every offset, row in rows {
-        has_word(shot, left + done, start + offset, word_in(row, done))
-          and not is_refused(old shot, left + done, start + offset, word_in(row, done))
+        has_word(shot, left + done, start + offset, word_in(row, left, done))
+          and not is_refused(old shot, left + done, start + offset, word_in(row, left, done))
       }
     }
 
     proof same_locks(old shot, shot, left + i)
-    enter(edit shot, left + i, start, rows.map(row => row.get(i) else ""))
+    enter(edit shot, left + i, start, rows.map(row => {
+      text = row.get(i) else ""
+      Text(pinned_number(left + i, text) else text)
+    }))
   }
 }
 

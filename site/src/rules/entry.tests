@@ -14,6 +14,21 @@ test "a paste can respell a pin's syllable, but not rub it out" {
   expect paste(edit shot, 0, 1, [[" "]]) fails Refusal.pinned("Mouth", 1)
 }
 
+test "every pinned drawing that's exported pastes back unpinned, and a star in the dialogue stays" {
+  rows = List.filled_by(999, i => List.filled(2, Text(" {i + 1}* ")))
+  var shot = shot_of(4, [])
+  paste(edit shot, 0, 0, rows)
+  expect texts_of(shot, 0) == List.filled_by(999, i => "{i + 1}*")
+  expect texts_of(shot, 1) == List.filled_by(999, i => "{i + 1}")
+  expect shot.layers[0].track.pins().is_empty()
+}
+
+test "a star is only read after a drawing's number" {
+  text = each("*", "x*", "0*", "1000*", "2**", "*2", "2 *")
+  var shot = shot_of(4, [])
+  expect paste(edit shot, 1, 0, [[text]]) fails Refusal.not_a_drawing(text)
+}
+
 test "a paste can reach the last frame and the last layer, and no further" {
   var shot = shot_of(4, [])
   expect paste(edit shot, 3, 1439, [["1"], ["2"]]) fails Refusal.does_not_fit
