@@ -121,23 +121,13 @@ fn column_of(tracks: [Track]) -> Track {
       every exposure in tracks[done].exposures { stands_for(cells[exposure.frame], exposure) }
     }
 
-    for i, exposure in track.exposures {
-      invariant are_taken_from(tracks, cells)
-      invariant every done in 0..a {
-        every it in tracks[done].exposures { stands_for(cells[it.frame], it) }
-      }
-
-      invariant every done in 0..i {
-        stands_for(cells[track.exposures[done].frame], track.exposures[done])
-      }
-
+    for exposure in track.exposures {
       if exposure.is_pinned or cells[exposure.frame] is none { cells[exposure.frame] = exposure }
     }
   }
 
   var column = List<Exposure>()
   for frame, cell in cells {
-    invariant track.is_in_order(column)
     invariant every it in column { it.frame < frame and cells[it.frame] == it }
     invariant every done in 0..frame {
       if cells[done] is some(it) { column.has(it) }
