@@ -24,6 +24,8 @@ pub fn paste(text: Str) {
   (left, top) = (selection.block.left, selection.block.top)
   if project.change(shot => entry.paste(edit shot, left, top, rows)) {
     selection.select(Span { start: top, end: top + rows.size }, left, left + width - 1)
-    if entry.has_pins(left, rows) { toasts.show("The drawings were pasted, and the pins were left behind.") }
+    if entry.has_pins(left, rows) {
+      toasts.show("The drawings were pasted, and the pins were left behind.")
+    }
   }
 }
