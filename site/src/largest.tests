@@ -1,6 +1,6 @@
 import json
 import test_tabs { css, wait }
-import ./reading { cell, open_saved, press_keys, select, selected }
+import ./reading { cell, last_toast, open_saved, press_keys, problem, saved_shot, select, selected }
 import ./rules/cycle { Cycle }
 import ./rules/frames { max_frames }
 import ./rules/shot { Shot, max_layers }
@@ -34,4 +34,33 @@ test "the largest shot can be typed in, retimed and played" {
   tab.press("space")
   wait(1s)
   expect tab.is_visible("Pause") and tab.count(css("[data-frame]")) < 200
+}
+
+test "the largest shot can be pasted over, cycled and retimed as a whole" {
+  set_time_limit(120s)
+  tab = open_saved(json.encode(largest_shot()))
+
+  // The layers take turns on the frames, so there's no room to squeeze them as one.
+  tab.paste(
+    "Exposure sheet",
+    List
+      .filled_by(max_frames, frame => {
+        List
+          .filled_by(max_layers, layer => if frame % 2 == layer % 2 {
+            "{frame / 2 + 1}*"
+          } else {
+            ""
+          })
+          .join("\t")
+      })
+      .join("\n"),
+  )
+
+  expect last_toast(tab).ends_with("the pins were left behind.")
+  tab.press("c")
+  expect tab.value("Drawings").words().list().size == 720
+  press_keys(tab, "escape r 7 2 0")
+  expect problem(tab).ends_with("They may be out of step.")
+  tab.press("enter")
+  expect saved_shot(tab).layers.all(layer => layer.track.drawing_at(719) == 720)
 }
