@@ -6,7 +6,7 @@ import test_tabs { BrowserTab, css }
 import ./reading { cell, open_saved, press_keys }
 import ./rules/cycle { Cycle }
 import ./rules/entry
-import ./rules/frames { Frame, Span }
+import ./rules/frames { Frame, FrameCount, Span }
 import ./rules/notation { shot_of }
 import ./rules/retime { Retime }
 import ./rules/shot { Shot }
@@ -58,6 +58,18 @@ fn make(tab: BrowserTab, step: Step) {
   }
 }
 
+// The form suggests the gap between the selected numbers if there's just one, or else twos.
+fn frames_each(shot: Shot, layer: Size, span: Span) -> FrameCount {
+  var gaps = List<Int>(), above: Int? = none
+  for frame in span.start..span.end {
+    if cells_of(shot, layer)[frame] is "" | "×" { continue }
+    if above is some(earlier) { gaps.push_unique(frame - earlier) }
+    above = frame
+  }
+
+  if gaps.size == 1 { gaps[0] } else { 2 }
+}
+
 fn Model.follow(edit self, step: Step) {
   (span, layer) = (step.span(), step.left - 1)
   var shot = copy @shot
@@ -73,7 +85,11 @@ fn Model.follow(edit self, step: Step) {
       :pin => shot.set_pin(layer, step.top, not shot.layers[layer].track.is_pinned_at(step.top))
       :type_in => entry.enter(edit shot, step.left, step.top, ["42"])
       :paste => entry.paste(edit shot, step.left, step.top, [["11"], [""], ["12"]])
-      :fill => shot.fill(layer, span, Cycle { drawings: [21, 22], pattern: :repeat, hold: 2 })
+      :fill => shot.fill(layer, span, Cycle {
+        drawings: [21, 22],
+        pattern: :repeat,
+        hold: frames_each(shot, layer, span),
+      })
       :undo => {
         @shot = @earlier.pop() else shot
         return
