@@ -32,6 +32,28 @@ It's written in Stet, whose pages are experimental. It has only been tried in Ch
 - **Unpinning leaves the number** that pinning wrote on a hold. It counts as a use of that drawing, and
   needs a frame of its own in a retime.
 - **Only Undo keeps a replaced shot,** so it's soon gone unless it was saved as a file.
+- **A shot can have one recording:** any sound file that the browser can read, of up to 20 MB and two
+  minutes. Anything else is refused with the reason. Loading grows the shot to hold it, up to 1,440
+  frames. Sound outside the shot is kept, but not played.
+- **It starts on frame 1,** or where the one that it replaces did. Setting that frame, S, moves nothing
+  else, and zero or less skips its beginning. At R frames a second, frame F has the sound from (F−S)/R
+  seconds up to, but not including, (F−S+1)/R. The waveform, scrubbing and playback all go by that.
+- **No edit changes the moment of the recording that a syllable or a pinned pose sits on,** except
+  loading, removing or lining it up. So the frame rate can't change while there's both a recording and
+  a syllable.
+- **A frame's level** is its loudest sample on any channel, as a percentage of the recording's loudest.
+- **Play loops the sound with the picture,** and they stay within a frame of each other. When it's
+  stopped, moving to another frame plays just that frame's sound, and cuts off the last. Mute silences
+  both.
+- **Sliding the dialogue** moves the recording, every syllable, each layer that has a pin and any others
+  that are ticked. An unpinned cell on frame 1 stays. The shot never shrinks, and grows just enough for
+  the syllables, the cells and each closing pose, as in a retime. A slide is refused just when a
+  syllable or a cell would leave frames 1–1,440, or a cell would land on one that stays.
+- **Loading, removing, lining up and sliding are each one step to undo.** The recording outlasts a
+  reload, reaches other tabs and travels inside the saved file, but isn't in the spreadsheet. If the
+  browser can't keep it, or has lost it, the page says so and the sheet still works.
+- **A new "has grown" notice replaces the last,** and a retime by the form or a key scrolls the end that
+  moved into view.
 
 ## Using it
 
