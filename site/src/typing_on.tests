@@ -19,6 +19,15 @@ test "drawings that are typed past the last frame lengthen the shot, and Undo ta
   expect column_text(tab, 1, 8) == "1 | 2 | 3 | 4 |" and saved_shot(tab).length == 8
 }
 
+test "a notice that the shot has grown replaces the last, and no other" {
+  tab = open_shot(6, [])
+  press_keys(tab, "1 enter 2 enter 3 enter 4 enter 5 enter 6 enter")
+  expect tab.texts(css(".toast")) == ["The shot has grown to 12 frames. ×"]
+  press_keys(tab, "0 enter 7 enter")
+  expect tab.count(css(".toast")) == 2 and tab.count(css(".toast[data-kind=error]")) == 1
+  expect last_toast(tab) == "The shot has grown to 14 frames."
+}
+
 test "a syllable that's typed past the last frame gets a frame of its own" {
   tab = open_shot(6, [])
   tab.click(cell(0, 6))

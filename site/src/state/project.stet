@@ -66,8 +66,21 @@ pub fn change(make_change: fn(edit Shot) fails Refusal) -> ignorable Bool {
 pub fn change_and_announce_growth(make_change: fn(edit Shot) fails Refusal) -> Bool {
   length_before = @shot.length
   if not change(it => make_change(edit it)) { return false }
-  if @shot.length > length_before { toasts.show("The shot has grown to {@shot.length} frames.") }
+  if @shot.length > length_before { announce_growth() }
   true
+}
+
+// The widget has no call that takes a toast back, so this presses the older notice's ×. The newest
+// is at the top.
+action announce_growth() {
+  overlap if running
+
+  opening = "The shot has grown to"
+  toasts.show("{opening} {@shot.length} frames.")
+  await next_draw()
+  are_about_growth = Window.find(".toast", "").map(((text, _)) => text.starts_with(opening))
+  oldest = are_about_growth.find_last(true) else return
+  if are_about_growth.find(true) != oldest { Window.click_match(".toast button", oldest) }
 }
 
 pub fn undo() {
