@@ -52,11 +52,12 @@ test "the page shows where the next entry goes, and nothing grows until one is m
   press_keys(tab, "3 enter")
   for keys in ["", "enter enter", "4 escape", "0 enter", "4 backspace space enter"] {
     press_keys(tab, keys)
-    expect selected(tab) == "Mouth · the next entry goes on frame 7" and tab.is_visible("Next: 7")
+    expect selected(tab) == "Mouth · the next entry goes on frame 7"
+      and tab.is_visible("Next: frame 7")
     expect saved_shot(tab).length == 5
   }
 
-  (last, place) = (tab.bounding_box(cell(1, 5)), tab.bounding_box("Next: 7"))
+  (last, place) = (tab.bounding_box(cell(1, 5)), tab.bounding_box("Next: frame 7"))
   tab.press("4")
   expect (place.x, place.y) == (last.x, last.y + last.height)
   expect tab.bounding_box("Drawing number") == place
@@ -88,7 +89,7 @@ test "moving the cursor gives up the place past the end, so the last frame can b
 test "a finger taps the place past the end to type there, and a tap elsewhere keeps that" {
   tab = open_shot(2, [])
   press_keys(tab, "1 enter")
-  tab.tap("Next: 3")
+  tab.tap("Next: frame 3")
   tab.press("2")
   tab.tap(cell(2, 1))
   expect column_text(tab, 1, 4) == "1 | 2 |" and selected(tab) == "Body · frame 1"
@@ -101,7 +102,15 @@ test "on a phone, the notice that the shot has grown doesn't cover the place pas
   press_keys(tab, "ctrl+down 1 enter 2 enter")
   wait(1s)
   notice = tab.bounding_box(css(".toast"))
-  expect notice.y + notice.height <= tab.bounding_box("Next: 76").y
+  expect notice.y + notice.height <= tab.bounding_box("Next: frame 76").y
+}
+
+test "on a phone, the words on the place past the end fit its column" {
+  tab = open_shot(1400, [])
+  tab.resize(390, 800)
+  tab.click(cell(3, 1))
+  press_keys(tab, "ctrl+down 1 enter")
+  expect tab.is_visible("Next: frame 1402") and not tab.overflows_horizontally(css("#next-entry"))
 }
 
 test "an entry that's undone can be typed again in the same place" {

@@ -31,10 +31,13 @@
   pointer-events: auto;
 }
 
+/* In a narrow column, its words take two lines. */
 #next-entry {
   border: 2px dashed var(--accent-line);
   color: var(--accent-line);
-  font-size: 0.75rem;
+  font-size: 0.7rem;
+  line-height: 10px;
+  white-space: normal;
 }
 
 .refused {

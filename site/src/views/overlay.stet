@@ -81,7 +81,7 @@ fn top_of_rows() -> F64 { page.rect(".frames")?.y else 0.0 }
 view PlacePastEnd(cell: Cell) {
   <Area block={drawn_at(cell)}>
     <button id="next-entry" tabindex="-1" on.click={typing.begin(none)}>
-      if cell.line < max_frames { "Next: {cell.line + 1}" } else { "No room" }
+      if cell.line < max_frames { "Next: frame {cell.line + 1}" } else { "No room" }
     </button>
   </Area>
 }
