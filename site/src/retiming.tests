@@ -1,4 +1,4 @@
-import test_tabs { css }
+import test_tabs { BrowserTab, css, open_tab }
 import ./reading {
   cell, column_text, last_toast, open_shot, press_keys, problem, runs, select, selected,
 }
@@ -98,4 +98,49 @@ test "typing replaces the suggested frame, and Enter applies it" {
   tab = open_shot(8, ["1 2"])
   press_keys(tab, "shift+down r 6 enter")
   expect column_text(tab, 1, 6) == "1 | | 2 | |"
+}
+
+// The headings cover the top of the sheet.
+fn is_in_view(tab: BrowserTab, target: Str) -> Bool {
+  (box, sheet) = (tab.bounding_box(target), tab.bounding_box(css("#sheet")))
+  headings = tab.bounding_box(css(".headings"))
+  headings.y + headings.height <= box.y and box.y + box.height <= sheet.y + sheet.height
+}
+
+test "the form scrolls the end that moved into view, with its handle" {
+  tab = open_tab("/")
+  tab.resize(each(1280, 390), 800)
+  tab.click(cell(2, 1))
+  tab.press("r")
+  for (field, frame) in [
+    ("From frame", 63), ("To frame", 66), ("New first frame", 63), ("New last frame", 74),
+  ] {
+    tab.type(field, "{frame}")
+  }
+
+  tab.click("Apply")
+  expect is_in_view(tab, cell(2, 74)) and is_in_view(tab, "End of the range")
+}
+
+test "the form scrolls to the start, if only that moved" {
+  tab = open_shot(100, [])
+  press_keys(tab, "ctrl+shift+down r")
+  tab.type("New first frame", "5")
+  tab.click("Apply")
+  expect is_in_view(tab, cell(1, 5)) and is_in_view(tab, "Start of the range")
+}
+
+test "a key scrolls the end that it moved into view" {
+  (target, key, frame) = each(
+    ("Exposure sheet", "alt+down", 101),
+    ("Exposure sheet", "alt+up", 99),
+    ("End of the range", "down", 101),
+  )
+
+  tab = open_shot(100, [])
+  tab.press("ctrl+a")
+  tab.focus(target)
+  tab.scroll_by(css("#sheet"), 0.0, -5000.0)
+  tab.press(key)
+  expect is_in_view(tab, cell(1, frame)) and is_in_view(tab, "End of the range")
 }

@@ -40,7 +40,10 @@ pub fn release() {
 
 pub fn nudge_end(frames: Int) {
   apply(Retime { from: selection.span, to: with_edge_moved(selection.span, :end, frames) })
+  reveal_edge(:end)
 }
+
+pub fn reveal_edge(edge: Edge) { Window.scroll_into_view("range-{edge.name}") }
 
 fn with_edge_moved(span: Span, edge: Edge, frames: Int) -> Span {
   match edge {

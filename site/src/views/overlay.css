@@ -57,6 +57,10 @@
   pointer-events: auto;
 }
 
+/* These are scrolled to, since a range of one frame has no handles. */
+#range-start, #range-end { position: absolute; left: calc(50% - 28px); width: 56px; height: var(--row); }
+#range-end { bottom: 0; }
+
 .at-start { top: -8px; }
 .at-end { bottom: -8px; }
 

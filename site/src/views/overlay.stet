@@ -30,6 +30,8 @@ view Selection() {
   live block = Block { ..selection.block, top: @span.start, bottom: @span.end - 1 }
 
   <Area class="selection" class.refused={retiming.outcome is some(:refused(_))} block={@block}>
+    <div id="range-start"></div>
+    <div id="range-end"></div>
     if selection.layers is not none and selection.span.length() > 1 {
       <Handle edge={:start} label="Start of the range" frame={@span.start + 1}/>
       <Handle edge={:end} label="End of the range" frame={@span.end}/>
@@ -72,6 +74,7 @@ view Handle(edge: Edge, label: Str, frame: Int) {
     on.pointermove={follow()}
     on.release={retiming.release()}
     on.pointerup={Window.focus("sheet")}
+    on.keydown={if event.key is "ArrowUp" | "ArrowDown" { retiming.reveal_edge(edge) }}
   />
 }
 

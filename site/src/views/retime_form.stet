@@ -38,8 +38,9 @@ pub view RetimeForm(first_layer: Size, last_layer: Size) {
   }
 
   fn accept() {
-    retiming.apply(@request else return)
-    selection.reveal_cursor()
+    asked = copy @request else return
+    retiming.apply(asked)
+    retiming.reveal_edge(if asked.to.end == asked.from.end { :start } else { :end })
     commands.close_dialog()
   }
 
