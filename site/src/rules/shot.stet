@@ -2,6 +2,7 @@
 import json { Json }
 import ./cycle { Cycle }
 import ./frames { Frame, FrameCount, Span, max_frames }
+import ./recording { Recording, Start }
 import ./retime { CannotRetime, Retime }
 import ./sketch { Sketch, Stroke }
 import ./together
@@ -33,6 +34,7 @@ pub type Refusal =
   | too_much_text
   | does_not_fit
   | past_longest_shot
+  | rate_is_locked
 
 pub type Layers = List<Layer> where 1 <= it.size <= max_layers
 
@@ -47,10 +49,11 @@ fn Layer.retimed_alone(self, request: Retime) -> Track {
 // The first layer is the one in front.
 pub type Shot {
   pub title: Name,
-  pub frame_rate: FrameRate = 24,
+  pub readonly frame_rate: FrameRate = 24,
   pub readonly length: FrameCount,
   pub readonly dialogue: Map<Frame, Name> = Map(),
   pub readonly layers: Layers,
+  pub readonly recording: Recording? = none,
 }
   claim every i in 0..@layers.size {
     every j in 0..i { @layers[i].id != @layers[j].id }
@@ -75,6 +78,13 @@ pub type Shot {
     remove_layer,
     move_layer,
   ] { has_same_artwork(old @layers, @layers) }
+  claim every method except [load_recording, remove_recording, line_up] {
+    @recording == old @recording
+  }
+  claim every method except [load_recording, remove_recording, line_up, set_syllable] {
+    (@recording is none or @dialogue.is_empty() or @frame_rate == old @frame_rate)
+      and keeps_syllables_on_their_sound(old @recording, old @dialogue, @recording, @dialogue)
+  }
 
 pub Shot is Json
 
@@ -107,7 +117,25 @@ pub spec fn has_same_artwork(before: [Layer], after: [Layer]) -> Bool {
 }
 
 pub spec fn has_same_settings(before: Shot, after: Shot) -> Bool {
-  after.title == before.title and after.frame_rate == before.frame_rate
+  after.title == before.title
+    and after.frame_rate == before.frame_rate
+    and after.recording == before.recording
+}
+
+// Each syllable is just as many frames into the same recording as it was.
+pub spec fn keeps_syllables_on_their_sound(
+  old_recording: Recording?,
+  old_dialogue: Map<Frame, Name>,
+  recording: Recording?,
+  dialogue: Map<Frame, Name>,
+) -> Bool {
+  was = old_recording else return recording is none
+  now = recording else return false
+  now.id == was.id and every frame, syllable in dialogue {
+    any earlier: Frame {
+      earlier - was.start == frame - now.start and old_dialogue.get(earlier) == syllable
+    }
+  }
 }
 
 // Nothing differs but the layers.
@@ -383,6 +411,44 @@ pub fn Shot.set_length(edit self, length: FrameCount) {
 
   @dialogue.retain((frame, _) => frame < length)
   @length = length
+}
+
+// At another rate, each syllable would be on another moment of the recording.
+pub fn Shot.set_frame_rate(edit self, rate: FrameRate) {
+  claim fails == (rate != old @frame_rate and @recording is not none and not @dialogue.is_empty())
+  claim identical(self, if fails { old self } else { Shot { ..old self, frame_rate: rate } })
+
+  if rate != @frame_rate and @recording is not none and not @dialogue.is_empty() {
+    fail Refusal.rate_is_locked
+  }
+
+  @frame_rate = rate
+}
+
+// The sound lasts for `frames`. It starts where the recording that it replaces did.
+pub fn Shot.load_recording(edit self, id: Text, name: Text, frames: Size) {
+  spec start = (old @recording)?.start else 0
+  claim @recording == Recording { id, name, start }
+  claim @length == max(old @length, min(start + frames, max_frames))
+  claim identical(self, Shot { ..old self, recording: @recording, length: @length })
+
+  loaded = Recording { id, name, start: @recording?.start else 0 }
+  @length = (loaded.start + frames).clamp(@length, max_frames)
+  @recording = loaded
+}
+
+pub fn Shot.remove_recording(edit self) {
+  claim identical(self, Shot { ..old self, recording: none })
+
+  @recording = none
+}
+
+pub fn Shot.line_up(edit self, start: Start) {
+  claim identical(self, Shot { ..old self, recording: @recording })
+  claim @recording
+    == if old @recording is some(was) { some(Recording { ..was, start }) } else { none }
+
+  if edit @recording is some(it) { it.start = start }
 }
 
 pub fn Shot.set_made(edit self, index: Size, drawing: Drawing, is_made: Bool) {

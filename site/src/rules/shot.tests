@@ -118,3 +118,41 @@ test "a saved shot is refused if a pin has no drawing, or a syllable is past its
   expect json.try_decode<Shot>(saved.replace(`[1,"la"]`, `[1,"la"],[11,"ba"]`)) is not none
   expect json.try_decode<Shot>(saved.replace(`[1,"la"]`, `[1,"la"],[12,"ba"]`)) is none
 }
+
+test "loading a recording grows the shot to hold it, and lining it up moves nothing else" {
+  var shot = shot_of(12, ["1 2*"])
+  shot.load_recording("a", "beeps.wav", 48)
+  expect shot.length == 48 and shot.recording?.start == 0
+  shot.line_up(4)
+  expect shot.length == 48 and tracks(shot)[0] == "1 2*" and shot.dialogue.keys() == [1]
+  shot.remove_recording()
+  expect shot.length == 48 and shot.recording is none
+}
+
+test "a replacement starts where the old recording did, and the shot holds what it can of it" {
+  (start, frames, length) = each((4, 48, 52), (-12, 48, 36), (-99, 48, 12), (0, 2880, 1440))
+  var shot = shot_of(12, [])
+  shot.load_recording("a", "first.wav", 1)
+  shot.line_up(start)
+  shot.load_recording("b", "second.wav", frames)
+  expect shot.recording == Recording { id: "b", name: "second.wav", start }
+    and shot.length == length
+}
+
+test "the frame rate can't change while there's both a recording and a syllable" {
+  var shot = shot_of(12, [])
+  shot.load_recording("a", "beeps.wav", 48)
+  shot.set_frame_rate(12)
+  shot.set_syllable(3, "ba")
+  expect shot.set_frame_rate(25) fails Refusal.rate_is_locked
+  shot.set_frame_rate(12)
+  shot.remove_recording()
+  shot.set_frame_rate(25)
+  expect shot.frame_rate == 25
+}
+
+test "a shot that was saved before there were recordings has none" {
+  older = `{"title":"Old","frame_rate":12,"length":4,"dialogue":[[1,"la"]],"layers":[{"id":0,"name":"Mouth"}]}`
+  shot = json.decode<Shot>(older)
+  expect shot.recording is none and shot.frame_rate == 12
+}

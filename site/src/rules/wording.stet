@@ -24,6 +24,7 @@ pub fn explain(refusal: Refusal) -> Text {
     :not_a_drawing(text) => "“{text.first_bytes(30)}” isn't a drawing number. Use 1 to {max_drawing}, or x for an empty frame."
     :does_not_fit => "Those cells would run off the edge of the sheet."
     :past_longest_shot => "That would go past frame {max_frames}, where the longest shot ends."
+    :rate_is_locked => "The frame rate can't change while the shot has a recording and a syllable, since the syllables would leave their sound."
     :too_much_text => "That's too much text for one cell."
   }
 }

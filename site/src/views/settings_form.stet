@@ -45,7 +45,8 @@ fn outcome_of(shot: Shot, title: Str, length: Int?, frame_rate: Int?) -> Outcome
   frames = FrameCount.of(length else 0) else return :refused("A shot has 1 to {max_frames} frames.")
   rate = FrameRate.of(frame_rate else 0) else return :refused("The rate has to be from 1 to 60.")
   wording.rehearse(shot, it => {
-    (it.title, it.frame_rate) = (name, rate)
+    it.title = name
+    it.set_frame_rate(rate)
     it.set_length(frames)
   })
 }
