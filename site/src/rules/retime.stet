@@ -92,7 +92,12 @@ pub spec fn keeps_closing_pose(
 // later has its frames already, so it never asks for more.
 pub fn length_for(before: Track, after: Track, from: Span, old_length: FrameCount) -> Int {
   (some(was), some(now)) = (before.exposures.last(), after.exposures.last()) else return 0
-  if was.drawing is none or was.frame < from.end { return now.frame + 1 }
+  if was.frame < from.end { now.frame + 1 } else { length_for_closing(was, now, old_length) }
+}
+
+// How long the shot has to be for a track's last cell, which has moved from `was` to `now`.
+pub fn length_for_closing(was: Exposure, now: Exposure, old_length: FrameCount) -> Int {
+  if was.drawing is none { return now.frame + 1 }
   min(now.frame + min(closing_frames, old_length - was.frame), max_frames)
 }
 

@@ -5,6 +5,7 @@ import ./frames { Frame, FrameCount, Span, max_frames }
 import ./recording { Recording, Start }
 import ./retime { CannotRetime, Retime }
 import ./sketch { Sketch, Stroke }
+import ./slide { CannotSlide }
 import ./together
 import ./track { Drawing, Exposure, Track }
 
@@ -35,6 +36,8 @@ pub type Refusal =
   | does_not_fit
   | past_longest_shot
   | rate_is_locked
+  | cannot_slide(layer: Text, reason: CannotSlide)
+  | syllable_off_sheet(syllable: Text, frame: Int)
 
 pub type Layers = List<Layer> where 1 <= it.size <= max_layers
 
@@ -44,6 +47,12 @@ fn Layer.overwritten(self, span: Span, written: [Exposure]) -> Track {
 
 fn Layer.retimed_alone(self, request: Retime) -> Track {
   retime.retimed(@track, request) catch reason { fail Refusal.cannot_retime(@name, reason) }
+}
+
+pub fn Layer.has_pin(self) -> Bool { @track.exposures.any(exposure => exposure.is_pinned) }
+
+fn Layer.slid(self, distance: i32) -> Track {
+  slide.slid(@track, distance) catch reason { fail Refusal.cannot_slide(@name, reason) }
 }
 
 // The first layer is the one in front.
@@ -66,7 +75,7 @@ pub type Shot {
     }
   }
   // These hold for a method that's added later too, unless it's listed.
-  claim every method except [set_pin, add_layer, remove_layer, move_layer] {
+  claim every method except [set_pin, slide, add_layer, remove_layer, move_layer] {
     has_same_pins(old @layers, @layers)
   }
   claim every method except [
@@ -78,7 +87,7 @@ pub type Shot {
     remove_layer,
     move_layer,
   ] { has_same_artwork(old @layers, @layers) }
-  claim every method except [load_recording, remove_recording, line_up] {
+  claim every method except [load_recording, remove_recording, line_up, slide] {
     @recording == old @recording
   }
   claim every method except [load_recording, remove_recording, line_up, set_syllable] {
@@ -288,6 +297,81 @@ pub fn Shot.retime(edit self, first: Size, last: Size, request: Retime) -> ignor
   @length = length
   @layers = layers
   in_step is not none
+}
+
+pub spec fn goes_with_dialogue(layer: Layer, ticked: Set<LayerId>) -> Bool {
+  ticked.has(layer.id) or any exposure in layer.track.exposures { exposure.is_pinned }
+}
+
+// This many frames would hold the shot as it was, and the syllables and tracks that have slid.
+pub spec fn has_room_for_slide(before: Shot, after: Shot, length: Int) -> Bool {
+  length >= before.length
+    and (every frame, _ in after.dialogue { frame < length })
+    and after.layers.size == before.layers.size
+    and every i, layer in after.layers {
+      slide.has_room(before.layers[i].track, layer.track, before.length, length)
+    }
+}
+
+// Moves the recording, the syllables, the layers that have a pin and those that are ticked.
+pub fn Shot.slide(edit self, distance: i32, ticked: Set<LayerId>) {
+  claim fails
+    == (slide.leaves_sheet(old @dialogue, distance) or any layer in old @layers {
+      goes_with_dialogue(layer, ticked) and slide.is_blocked(layer.track, distance)
+    })
+
+  claim if fails { identical(self, old self) }
+  claim @title == old @title and @frame_rate == old @frame_rate
+  claim if succeeds { slide.are_syllables_slid(old @dialogue, @dialogue, distance) }
+  claim if succeeds and old @recording is some(was) {
+    @recording is some(now)
+      and (now.id, now.name) == (was.id, was.name)
+      and now.start == was.start + distance
+  }
+
+  claim if succeeds {
+    every i, was in old @layers {
+      if goes_with_dialogue(was, ticked) {
+        slide.is_slid(was.track, @layers[i].track, distance)
+      } else {
+        @layers[i].track == was.track
+      }
+    }
+  }
+
+  claim if succeeds {
+    has_room_for_slide(old self, self, @length)
+      and not has_room_for_slide(old self, self, @length - 1)
+  }
+
+  // The harm to avoid is a mouth that's out of step with its voice. Whichever layers were ticked,
+  // each pinned pose is on the moment of the recording that it was on.
+  claim if old @recording is some(was) and @recording is some(now) {
+    every i, layer in old @layers {
+      every j, pose in layer.track.exposures {
+        not pose.is_pinned
+          or (@layers[i].track.exposures.get(j) is some(moved)
+            and moved.is_pinned
+            and moved.drawing == pose.drawing
+            and now.position_of(moved.frame) == was.position_of(pose.frame))
+      }
+    }
+  }
+
+  dialogue = slide.slid_syllables(@dialogue, distance)
+  var layers = @layers, length = @length
+  for frame, _ in dialogue { length = max(length, frame + 1) }
+  for i, layer in @layers {
+    if not (layer.has_pin() or ticked.has(layer.id)) { continue }
+    track = layer.slid(distance)
+    length = max(length, slide.length_for(layer.track, track, @length))
+    layers[i].track = track
+  }
+
+  if edit @recording is some(it) { it.start += distance }
+  @length = length
+  @dialogue = dialogue
+  @layers = layers
 }
 
 // Rubs out a span of one layer, and writes these exposures there.

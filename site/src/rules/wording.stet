@@ -2,7 +2,8 @@
 import ./frames { Span, max_frames }
 import ./retime { CannotRetime }
 import ./shot { Refusal, Shot }
-import ./track { max_drawing }
+import ./slide { CannotSlide }
+import ./track { Exposure, max_drawing }
 
 pub const out_of_step =
   "There's no room to move these layers as one, so each is retimed alone. They may be out of step."
@@ -25,9 +26,24 @@ pub fn explain(refusal: Refusal) -> Text {
     :does_not_fit => "Those cells would run off the edge of the sheet."
     :past_longest_shot => "That would go past frame {max_frames}, where the longest shot ends."
     :rate_is_locked => "The frame rate can't change while the shot has a recording and a syllable, since the syllables would leave their sound."
+    :cannot_slide(layer, reason) => explain_slide(layer, reason)
+    :syllable_off_sheet(syllable, frame) => "The syllable “{syllable}” would go {beyond(frame)}."
     :too_much_text => "That's too much text for one cell."
   }
 }
+
+fn explain_slide(layer: Str, reason: CannotSlide) -> Text {
+  match reason {
+    :off_sheet(cell, frame) =>
+      "{layer}'s {name_of(cell)} on frame {cell.frame + 1} would go {beyond(frame)}."
+    :would_land_on(cell, opening) =>
+      "{layer}'s {name_of(cell)} on frame {cell.frame + 1} would land on its {name_of(opening)}, which stays on frame 1."
+  }
+}
+
+fn name_of(cell: Exposure) -> Text { cell.drawing.map(number => "{number}") else "X" }
+
+fn beyond(frame: Int) -> Text { if frame < 0 { "above frame 1" } else { "past frame {max_frames}" } }
 
 fn explain_retime(layer: Str, reason: CannotRetime) -> Text {
   match reason {

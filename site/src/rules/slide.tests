@@ -1,0 +1,107 @@
+import ../example/example
+import ./notation { shot_of, tracks }
+import ./shot { LayerId, Shot }
+import ./wording
+
+const body: Set<LayerId> = Set.of([1])
+
+fn greeting() -> Shot {
+  var shot = shot_of(12, ["1 . . . 2 . 3* . 4", "5 . 6 . 7"])
+  shot.set_syllable(6, "hi") catch _ { panic("a syllable can always be written") }
+  shot
+}
+
+fn refusal_of(shot: Shot, distance: i32) -> Text {
+  match wording.rehearse(shot, it => it.slide(distance, Set())) {
+    :refused(reason) => reason
+    :done(_) => ""
+  }
+}
+
+test "the dialogue takes the pinned layers with it, and any that are ticked" {
+  (ticked, expected) = each((Set<LayerId>(), "5 . 6 . 7"), (body, "5 . . . . . 6 . 7"))
+  var shot = greeting()
+  shot.slide(4, ticked)
+  expect tracks(shot) == ["1 . . . . . . . 2 . 3* . 4", expected, ""]
+  expect shot.dialogue.keys() == [10] and shot.length == 16
+}
+
+test "a slide earlier doesn't shorten the shot" {
+  var shot = greeting()
+  shot.slide(-3, Set())
+  expect tracks(shot) == ["1 2 . 3* . 4", "5 . 6 . 7", ""]
+  expect shot.dialogue.keys() == [3] and shot.length == 12
+}
+
+test "a slide can reach the last frame of the longest shot" {
+  var shot = greeting()
+  shot.slide(1431, Set())
+  expect shot.layers[0].track.exposures[3].frame == 1439 and shot.length == 1440
+}
+
+test "a refusal names the obstacle" {
+  expect refusal_of(greeting(), -4)
+    == "Mouth's 2 on frame 5 would land on its 1, which stays on frame 1."
+  expect refusal_of(greeting(), -5) == "Mouth's 2 on frame 5 would go above frame 1."
+  expect refusal_of(greeting(), 1432) == "Mouth's 4 on frame 9 would go past frame 1440."
+  expect refusal_of(greeting(), -7) == "The syllable “hi” would go above frame 1."
+  expect refusal_of(greeting(), i32.max_value()) == "The syllable “hi” would go past frame 1440."
+  expect refusal_of(shot_of(4, ["x . 2*"]), -2).ends_with("on its X, which stays on frame 1.")
+}
+
+test "a pinned pose leaves frame 1 with its syllable, and keeps its closing frames" {
+  var shot = shot_of(4, ["1*"])
+  shot.slide(3, Set())
+  expect tracks(shot)[0] == ". . . 1*" and shot.length == 7
+  shot.slide(-3, Set())
+  expect tracks(shot)[0] == "1*"
+}
+
+test "the recording goes with the dialogue, and the shot doesn't grow for it" {
+  var shot = example.hello_frog()
+  shot.load_recording("a", "long.wav", 72)
+  shot.slide(1, Set())
+  expect shot.recording?.start == 1 and shot.length == 73
+  var bare = shot_of(4, [])
+  bare.load_recording("a", "short.wav", 4)
+  bare.slide(5000, Set())
+  expect bare.recording?.start == 5000 and bare.length == 4
+}
+
+type Cell = blank | cross | drawn | pinned
+type Distance = i32 where -9 <= it <= 9
+
+table word_for(cell: Cell) -> Str {
+  :blank  => "."
+  :cross  => "x"
+  :drawn  => "1"
+  :pinned => "2*"
+}
+
+// Slides a column as one would on paper, a word at a time. Returns none if that can't be done.
+fn slid_on_paper(column: [Cell], distance: Int) -> List<Cell>? {
+  var paper = List.filled(30, Cell.blank)
+  for frame, cell in column {
+    if cell == :blank { continue }
+    to = if frame == 0 and cell != :pinned { 0 } else { frame + distance }
+    if to < 0 or paper[to] != :blank { return none }
+    paper[to] = cell
+  }
+
+  while paper.last() == :blank { _ = paper.pop() }
+  paper
+}
+
+test "a slide matches one that's made on paper" (column: [Cell; 8], distance: Distance) {
+  var shot = shot_of(8, ["", column.map(word_for).join(" ")])
+  expected = slid_on_paper(column, distance) else {
+    expect shot.slide(distance, body) fails
+    return
+  }
+
+  shot.slide(distance, body)
+  expect tracks(shot)[1] == expected.map(word_for).join(" ")
+  had = 8 - (column.find_last_where(cell => cell != :blank) else 0)
+  closing_frames = if expected.last() == :cross { 1 } else { min(had, 6) }
+  expect shot.length == max(8, expected.size - 1 + closing_frames)
+}
