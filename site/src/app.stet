@@ -13,6 +13,7 @@ import ./views/help { Help }
 import ./views/layers_dialog { LayersDialog }
 import ./views/retime_form { RetimeForm }
 import ./views/settings_form { SettingsForm }
+import ./views/slide_form { SlideForm }
 import ./views/toolbar { TopBar }
 import ./views/workspace { Workspace }
 
@@ -74,6 +75,7 @@ view OpenDialog() {
     }
     :cycle => if selection.layers is some((first, _)) { <CycleForm index={first}/> }
     :layers => <LayersDialog/>
+    :slide => <SlideForm/>
     :settings => <SettingsForm/>
     :help => <Help/>
   }

@@ -1,14 +1,9 @@
 import json
 import test_tabs { BrowserTab, css, open_tab }
-import ./reading { column_text, last_toast, open_shot }
+import ./reading { choose, column_text, last_toast, open_shot }
 import ./rules/notation { shot_of }
 
 with test_tabs
-
-fn choose(tab: BrowserTab, item: Str) {
-  tab.click("Shot")
-  tab.click(item)
-}
 
 fn open_file(tab: BrowserTab, contents: [u8]) {
   tab.add_file("shot.json", "application/json", contents)

@@ -43,6 +43,11 @@ pub fn press_keys(tab: BrowserTab, keys: Str) {
   for key in keys.words() { tab.press(key) }
 }
 
+pub fn choose(tab: BrowserTab, item: Str) {
+  tab.click("Shot")
+  tab.click(item)
+}
+
 // The newest toast is at the top, and each ends with its close button.
 pub fn last_toast(tab: BrowserTab) -> Text {
   (tab.texts(css(".toast")).first() else "").replace(" ×", "")

@@ -21,6 +21,7 @@ pub table Action | label: Str                       | keys: Str {
   copy_block     | "Copy the selection"             | "mod+c"
   sketch         | "Pick up or put down the pencil" | "s"
   layers         | "Layers"                         | "l"
+  slide          | "Slide the dialogue"             | ""
   settings       | "Title, length and frame rate"   | ""
   select_all     | "Select everything"              | "mod+a"
   undo           | "Undo"                           | "mod+z"
@@ -29,7 +30,7 @@ pub table Action | label: Str                       | keys: Str {
   help           | "Help"                           | "?"
 }
 
-pub type Dialog = retime | cycle | layers | settings | palette | help
+pub type Dialog = retime | cycle | layers | slide | settings | palette | help
 
 pub var dialog: Dialog? = none
 
@@ -78,6 +79,7 @@ pub fn run(id: Action) {
     :undo => project.undo()
     :redo => project.redo()
     :layers => @dialog = :layers
+    :slide => @dialog = :slide
     :settings => @dialog = :settings
     :palette => @dialog = :palette
     :help => @dialog = :help
