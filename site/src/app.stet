@@ -11,6 +11,7 @@ import ./state/selection
 import ./views/cycle_form { CycleForm }
 import ./views/help { Help }
 import ./views/layers_dialog { LayersDialog }
+import ./views/recording_dialog { RecordingDialog }
 import ./views/retime_form { RetimeForm }
 import ./views/settings_form { SettingsForm }
 import ./views/slide_form { SlideForm }
@@ -75,6 +76,7 @@ view OpenDialog() {
     }
     :cycle => if selection.layers is some((first, _)) { <CycleForm index={first}/> }
     :layers => <LayersDialog/>
+    :recording => <RecordingDialog/>
     :slide => <SlideForm/>
     :settings => <SettingsForm/>
     :help => <Help/>

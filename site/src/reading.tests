@@ -1,6 +1,6 @@
 // Helpers that the page tests share. Frames count from 1 here, as they do on the page.
 import json
-import test_tabs { BrowserTab, css, open_tab }
+import test_tabs { BrowserTab, becomes_true, css, open_tab }
 import ./rules/frames { FrameCount }
 import ./rules/notation { shot_of }
 import ./rules/shot { Shot }
@@ -72,4 +72,19 @@ pub fn problem(tab: BrowserTab) -> Text { tab.texts(css("dialog .alert")).join("
 
 pub fn saved_shot(tab: BrowserTab) -> Shot {
   json.try_decode<Shot>(tab.stored(:unsent, "shot") else "") else panic("a shot has been saved")
+}
+
+// Chooses a file as the recording, and waits until it's been loaded or refused.
+pub fn load(tab: BrowserTab, name: Str, contents: [u8]) {
+  tab.click("Recording")
+  tab.add_file(name, "audio/wav", contents)
+  tab.type(css("dialog input[type=file]"), name)
+  expect becomes_true(30s, () => not tab.is_visible("Reading the file…"))
+  tab.click("Done")
+}
+
+pub fn start_on(tab: BrowserTab, frame: Int) {
+  tab.click("Recording")
+  tab.type("Starts on frame", "{frame}")
+  tab.click("Done")
 }

@@ -21,6 +21,7 @@ pub table Action | label: Str                       | keys: Str {
   copy_block     | "Copy the selection"             | "mod+c"
   sketch         | "Pick up or put down the pencil" | "s"
   layers         | "Layers"                         | "l"
+  recording      | "The dialogue's recording"       | ""
   slide          | "Slide the dialogue"             | ""
   settings       | "Title, length and frame rate"   | ""
   select_all     | "Select everything"              | "mod+a"
@@ -30,7 +31,7 @@ pub table Action | label: Str                       | keys: Str {
   help           | "Help"                           | "?"
 }
 
-pub type Dialog = retime | cycle | layers | slide | settings | palette | help
+pub type Dialog = retime | cycle | layers | recording | slide | settings | palette | help
 
 pub var dialog: Dialog? = none
 
@@ -79,6 +80,7 @@ pub fn run(id: Action) {
     :undo => project.undo()
     :redo => project.redo()
     :layers => @dialog = :layers
+    :recording => @dialog = :recording
     :slide => @dialog = :slide
     :settings => @dialog = :settings
     :palette => @dialog = :palette

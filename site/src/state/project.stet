@@ -135,7 +135,7 @@ fn is_up_to_date() -> Bool {
   false
 }
 
-fn warn_of_other_tab() {
+pub fn warn_of_other_tab() {
   toasts.show("Another tab has changed the shot. Have a look, and try again.", kind: :warning)
 }
 

@@ -36,6 +36,8 @@ h1 {
 
 hgroup p { margin: 0; color: var(--muted-foreground); font-size: 0.8rem; }
 
+.recording span { max-width: 10rem; overflow: hidden; text-overflow: ellipsis; white-space: nowrap; }
+
 .toolbar {
   display: flex;
   flex: none;

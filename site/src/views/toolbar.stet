@@ -19,6 +19,10 @@ pub view TopBar() {
         "{project.shot.length.with_noun("frame", "frames")} at {project.shot.frame_rate} a second"
       </p>
     </hgroup>
+    <Tool id={:recording} class="recording" aria-label="Recording">
+      <Icon name={icons.audio_lines}/>
+      <span class="wide-only">{project.shot.recording?.name else "Recording"}</span>
+    </Tool>
     <Tool id={:undo} class="icon" aria-label="Undo"><Icon name={icons.undo_2}/></Tool>
     <Tool id={:redo} class="icon" aria-label="Redo"><Icon name={icons.redo_2}/></Tool>
     <FileButtons/>

@@ -1,0 +1,77 @@
+import test_tabs { css, open_tab }
+import ./reading { choose, last_toast, load, open_shot, problem, saved_shot, start_on }
+import ./rules/sounds { beeps, silence }
+
+with test_tabs
+
+test "loading, lining up and removing a recording are each one step to undo" {
+  tab = open_shot(12, ["1"])
+  var shots = [saved_shot(tab)].list()
+  load(tab, "beeps.wav", beeps())
+  expect saved_shot(tab).length == 48 and last_toast(tab) == "The shot has grown to 48 frames."
+  shots.push(saved_shot(tab))
+  start_on(tab, -11)
+  expect saved_shot(tab).recording?.start == -12 and saved_shot(tab).length == 48
+  shots.push(saved_shot(tab))
+  tab.click("Recording")
+  expect tab.texts(css("#recording-name")) == ["beeps.wav"]
+    and tab.value("Starts on frame") == "-11"
+  tab.click("Remove it")
+  expect saved_shot(tab).recording is none and tab.is_visible("Load a recording")
+  tab.click("Done")
+  for shot in reverse shots {
+    tab.press("ctrl+z")
+    expect saved_shot(tab) == shot
+  }
+}
+
+test "a replacement starts where the old one did, and its last sample gets a frame" {
+  tab = open_shot(12, [])
+  load(tab, "beeps.wav", beeps())
+  start_on(tab, 5)
+  load(tab, "quiet.wav", silence(16_001))
+  expect saved_shot(tab).recording?.name == "quiet.wav" and saved_shot(tab).length == 53
+}
+
+test "a file that can't be the recording is refused with the reason, and changes nothing" {
+  set_time_limit(120s)
+  tab = open_shot(12, [])
+  load(tab, "beeps.wav", beeps())
+  before = saved_shot(tab)
+  (contents, reason) = match each(0..5) {
+    0 => ("Hello, world".bytes.list(), "isn't a sound file that this browser can read.")
+    1 => (List<u8>(), "isn't a sound file that this browser can read.")
+    2 => (
+      silence(120 * 8000 + 1),
+      "is over two minutes, which is the longest that a recording can be.",
+    )
+    3 => (silence(601 * 8000), "is over two minutes, which is the longest that a recording can be.")
+    else => (
+      List.filled(20 * 1024 * 1024 + 1, u8(0)),
+      "is over 20 MB, which is the most that a recording can be.",
+    )
+  }
+
+  load(tab, "line.wav", contents)
+  expect last_toast(tab) == "“line.wav” {reason}" and saved_shot(tab) == before
+}
+
+test "two minutes are allowed, and the shot grows as far as it can" {
+  set_time_limit(120s)
+  tab = open_shot(12, [])
+  load(tab, "speech.wav", silence(120 * 8000))
+  expect saved_shot(tab).recording?.name == "speech.wav" and saved_shot(tab).length == 1440
+}
+
+test "the settings refuse another frame rate once there's a recording and a syllable" {
+  tab = open_tab("/")
+  load(tab, "beeps.wav", beeps())
+  expect saved_shot(tab).length == 72
+  choose(tab, "Title, length and rate…")
+  tab.type("Frames a second", "25")
+  expect problem(tab).starts_with("The frame rate can't change") and tab.is_disabled("Apply")
+  tab.type("Frames a second", "24")
+  tab.type("Title", "Frog")
+  tab.click("Apply")
+  expect saved_shot(tab).title == "Frog" and saved_shot(tab).recording is not none
+}
