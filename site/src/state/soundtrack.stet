@@ -2,8 +2,45 @@
 import browser
 import page
 import widgets/toasts
+import ../rules/frames { Frame }
+import ../rules/waveform { Percent, Waveform }
 import ./decoding
 import ./project
+
+// A recording's sound, ready to draw or play.
+pub data Clip { id: Text, samples: AudioBuffer }
+
+var decoded: Clip? = none
+var waveform = Waveform.silent()
+
+live recording_id = project.shot.recording?.id
+
+// This is none while the sound is on its way.
+pub live clip: Clip? = if @decoded?.id == @recording_id { @decoded } else { none }
+
+// Lining up and sliding move the sound by whole frames, so they don't call for this.
+task measure {
+  restart on @clip?.id, project.shot.frame_rate
+
+  @waveform = Waveform.silent()
+  samples = @clip?.samples else return
+  for channel in 0..samples.number_of_channels {
+    @waveform.add_channel(
+      samples.get_channel_data(channel).list(),
+      decoding.sample_rate_of(samples),
+      project.shot.frame_rate,
+    )
+  }
+}
+
+pub fn shape_at(frame: Frame) -> List<Percent> {
+  @waveform.shape_at(project.shot.recording?.position_of(frame) else return [])
+}
+
+pub fn level_at(frame: Frame) -> Percent? {
+  if @clip is none { return none }
+  @waveform.level_at((try project.shot.recording).position_of(frame))
+}
 
 pub action load(chosen: File) {
   queue if running
@@ -19,7 +56,9 @@ pub action load(chosen: File) {
 
   if project.outside_changes != changes_when_chosen { return project.warn_of_other_tab() }
   frames = decoding.frames_in(samples, project.shot.frame_rate)
-  _ = project.change_and_announce_growth(shot => shot.load_recording(id, name, frames))
+  if project.change_and_announce_growth(shot => shot.load_recording(id, name, frames)) {
+    @decoded = Clip { id, samples }
+  }
 }
 
 pub fn remove() { project.change(shot => shot.remove_recording()) }

@@ -1,7 +1,9 @@
 #sheet {
   --row: 24px;
-  --columns: 4rem minmax(5.5rem, 1fr) repeat(var(--layers), minmax(4.75rem, 1fr));
-  --least-width: calc(9.5rem + var(--layers) * 4.75rem);
+  --dialogue: 5.5rem;
+  --layer: 4.75rem;
+  --columns: 4rem minmax(var(--dialogue), 1fr) repeat(var(--layers), minmax(var(--layer), 1fr));
+  --least-width: calc(4rem + var(--dialogue) + var(--layers) * var(--layer));
   flex: 1;
   min-height: 0;
   overflow: auto;
@@ -11,6 +13,9 @@
   user-select: none;
   outline: none;
 }
+
+/* On a phone, the waveform takes its room from the layers, and not from the syllables. */
+#sheet.has-sound { --dialogue: 7rem; --layer: 4.25rem; }
 
 .frames {
   position: relative;
@@ -71,6 +76,20 @@
 }
 
 .syllable { justify-content: center; font: italic 600 1rem/1 var(--font-script); }
+.has-sound .syllable { gap: 2px; padding-inline: 2px; }
+.has-sound .syllable span { flex: 1; text-align: center; }
+
+.wave {
+  flex: 0 0 min(100% - 4.6rem, 45%);
+  align-self: start;
+  min-width: 0;
+  height: var(--row);
+  margin-right: auto;
+  background: linear-gradient(var(--rule-strong) 0 0) center / 1px 100% no-repeat;
+  fill: var(--rule-second);
+  shape-rendering: crispEdges;
+}
+
 .mark { justify-content: center; color: var(--ink); }
 .held { background: color-mix(in srgb, var(--ink) 5%, transparent); }
 .exposed { background: color-mix(in srgb, var(--ink) 15%, transparent); }

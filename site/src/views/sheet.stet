@@ -1,12 +1,14 @@
 // The exposure sheet, with a row for each frame, and a column for the dialogue and each layer.
 import icons { Icon }
 import extra/data_table/cells
-import ../rules/frames { max_frames }
+import ../rules/frames { Frame, max_frames }
 import ../rules/marks { Mark }
 import ../rules/shot { Layer, Shot }
+import ../rules/waveform
 import ../state/project
 import ../state/retiming
 import ../state/selection
+import ../state/soundtrack
 import ../state/typing
 import ./overlay { Overlay }
 
@@ -19,6 +21,7 @@ pub view Sheet() {
 
   <div
     id="sheet"
+    class.has-sound={@shot.recording is not none}
     role="grid"
     aria-label="Exposure sheet"
     aria-rowcount={@shot.length + 1}
@@ -101,6 +104,7 @@ view Row(shot: Shot, columns: [List<Mark>], frame: Size) {
       "{number}"
     </Square>
     <Square frame={frame} column={0} id="cell-{frame}-0" class="syllable" role="gridcell">
+      if shot.recording is not none { <Wave frame={frame}/> }
       if shot.dialogue.get(frame) is some(syllable) { <span>{syllable}</span> }
     </Square>
     for index, layer in shot.layers {
@@ -108,6 +112,15 @@ view Row(shot: Shot, columns: [List<Mark>], frame: Size) {
       <MarkSquare frame={frame} column={index + 1} layer={layer} mark={mark}/>
     }
   </div>
+}
+
+// The status bar says the level, for those who can't see this.
+view Wave(frame: Frame) {
+  live outline = waveform.outline_of(soundtrack.shape_at(frame))
+
+  <svg class="wave" viewBox="-100 0 200 {waveform.slices}" preserveAspectRatio="none" aria-hidden="true">
+    <path d={@outline}/>
+  </svg>
 }
 
 view MarkSquare(frame: Size, column: Size, layer: Layer, mark: Mark) {

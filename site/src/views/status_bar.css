@@ -9,3 +9,4 @@
 }
 
 #selected { flex: 1; overflow: hidden; text-overflow: ellipsis; }
+#level { min-width: 4.4rem; font-variant-numeric: tabular-nums; text-align: right; }

@@ -3,6 +3,7 @@ import ../rules/frames { Span, max_frames }
 import ../state/project
 import ../state/retiming
 import ../state/selection
+import ../state/soundtrack
 
 pub view StatusBar() {
   <footer class="status-bar">
@@ -15,6 +16,9 @@ pub view StatusBar() {
     } else {
       <span id="selected">"{selected_columns()} · {describe(selection.span)}"</span>
       <span class="muted wide-only">{hint()}</span>
+    }
+    if soundtrack.level_at(selection.cursor.line) is some(level) {
+      <span id="level">"Level {level}%"</span>
     }
   </footer>
 }
