@@ -8,6 +8,8 @@ import ./state/clipboard
 import ./state/commands
 import ./state/project
 import ./state/selection
+import ./state/sound_files
+import ./state/soundtrack
 import ./views/cycle_form { CycleForm }
 import ./views/help { Help }
 import ./views/layers_dialog { LayersDialog }
@@ -41,6 +43,7 @@ view Page() {
   >
     <TopBar/>
     <StorageWarning/>
+    <RecordingWarning/>
     <Workspace/>
     <OpenDialog/>
     <dialog.ConfirmDialog/>
@@ -91,6 +94,20 @@ view StorageWarning() {
   } else if project.is_unreadable {
     <p class="alert warning" role="alert">
       "The saved shot couldn't be read, so this is the example."
+    </p>
+  }
+}
+
+view RecordingWarning() {
+  name = project.shot.recording?.name else return
+
+  if soundtrack.trouble is some(why) {
+    <p class="alert warning" role="alert">
+      "{why.explain(name)} The sheet still works, and a replacement will start where it did."
+    </p>
+  } else if sound_files.has_failed {
+    <p class="alert danger" role="alert">
+      "This browser couldn't keep the recording. To keep it, save the shot as a file."
     </p>
   }
 }

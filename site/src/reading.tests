@@ -110,3 +110,8 @@ pub fn waveform(tab: BrowserTab) -> Text {
 
   runs.join(", ")
 }
+
+// Waits for the recording to be fetched and decoded.
+pub fn shows_sound(tab: BrowserTab, expected: Str) -> Bool {
+  becomes_true(30s, () => level(tab) != "") and waveform(tab) == expected
+}

@@ -11,13 +11,15 @@ const usual_sample_rate = 48_000
 // A WAV gives its rate well within this many bytes.
 const header_size = 65_536
 
-pub type Unusable = too_large | too_long | unreadable
+pub type Unusable = too_large | too_long | unreadable | lost | out_of_reach
 
 pub fn Unusable.explain(self, name: Str) -> Text {
   match self {
     :too_large => "“{name}” is over {max_megabytes} MB, which is the most that a recording can be."
     :too_long => "“{name}” is over two minutes, which is the longest that a recording can be."
     :unreadable => "“{name}” isn't a sound file that this browser can read."
+    :lost => "This browser has lost the recording “{name}”."
+    :out_of_reach => "This browser couldn't fetch the recording “{name}” from its storage."
   }
 }
 

@@ -32,6 +32,7 @@ var left_in_storage: Text? = none
 var held_back: Shot? = none
 
 pub live shot = @held_back else @store.value
+pub live recording_id = @shot.recording?.id
 pub live can_undo = @history.can_undo()
 pub live can_redo = @history.can_redo()
 pub live has_save_failed = @store.has_failed
@@ -93,6 +94,14 @@ pub fn redo() {
   if not is_up_to_date() { return }
   var later = copy @shot
   if @history.redo(edit later) { save(later) }
+}
+
+// This asks the browser, since another tab may have saved a shot that this one hasn't heard of.
+pub fn may_have_recording(id: Str) -> Bool {
+  if @recording_id == id { return true }
+  text = Storage.get(:unsent, storage_key) else return false
+  saved = json.try_decode<Shot>(text) else return true
+  saved.recording?.id == id
 }
 
 // Asks a question about the shot. A yes doesn't count if another tab has changed that meanwhile.

@@ -4,8 +4,9 @@ import page
 import widgets/toasts
 import ../rules/frames { Frame }
 import ../rules/waveform { Percent, Waveform }
-import ./decoding
+import ./decoding { Unusable }
 import ./project
+import ./sound_files
 
 // A recording's sound, ready to draw or play.
 pub data Clip { id: Text, samples: AudioBuffer }
@@ -13,10 +14,31 @@ pub data Clip { id: Text, samples: AudioBuffer }
 var decoded: Clip? = none
 var waveform = Waveform.silent()
 
-live recording_id = project.shot.recording?.id
+// The last recording whose sound couldn't be had, and why.
+var failure: (Text, Unusable)? = none
 
 // This is none while the sound is on its way.
-pub live clip: Clip? = if @decoded?.id == @recording_id { @decoded } else { none }
+pub live clip: Clip? = if @decoded?.id == project.recording_id { @decoded } else { none }
+
+pub live trouble: Unusable? = if @clip is none and @failure is some((id, why)) and project.recording_id == id {
+  why
+} else {
+  none
+}
+
+task fetch_sound {
+  restart on project.recording_id, sound_files.changes
+
+  if @clip is not none { return }
+  @decoded = none
+  id = copy project.recording_id else return
+  samples = (await decoding.decode(await sound_files.fetch(id))) catch why {
+    @failure = (id, why)
+    return
+  }
+
+  (@decoded, @failure) = (Clip { id, samples }, none)
+}
 
 // Lining up and sliding move the sound by whole frames, so they don't call for this.
 task measure {
@@ -49,7 +71,9 @@ pub action load(chosen: File) {
   samples = {
     file = await decoding.copy_of(chosen)
     await decoding.refuse_if_plainly_too_long(file)
-    await decoding.decode(file)
+    usable = await decoding.decode(file)
+    await sound_files.keep(id, file)
+    usable
   } catch unusable {
     return toasts.show(unusable.explain(name), kind: :error)
   }
