@@ -1,7 +1,11 @@
 import json
-import test_tabs { BrowserTab, css, open_tab }
-import ./reading { choose, column_text, last_toast, open_shot }
+import test_tabs { BrowserTab, becomes_true, css, open_tab }
+import ./reading {
+  choose, column_text, last_toast, load, open_shot, saved_shot, shows_sound, start_on,
+}
 import ./rules/notation { shot_of }
+import ./rules/shot { Shot }
+import ./rules/sounds { beeps, silence }
 
 with test_tabs
 
@@ -22,6 +26,54 @@ test "a shot that's saved as a file comes back whole" {
   open_file(tab, saved.body)
   tab.click("Replace")
   expect tab.screen() == before.replace("[Undo, disabled]", "[Undo]")
+}
+
+fn save_file(tab: BrowserTab) -> List<u8> {
+  choose(tab, "Save as a file")
+  expect becomes_true(30s, () => not tab.downloads().is_empty())
+  tab.downloads()[0].body
+}
+
+test "the recording travels inside the file, to a browser that has never had it" {
+  set_time_limit(120s)
+  tab = open_shot(12, [])
+  load(tab, "beeps.wav", beeps())
+  start_on(tab, 5)
+  tab.reload()
+  other = open_tab("/", browser: "another")
+  open_file(other, save_file(tab))
+  other.click("Replace")
+  expect shows_sound(other, "17–22 100%, 41–42 50%") and saved_shot(other) == saved_shot(tab)
+  other.reload()
+  expect shows_sound(other, "17–22 100%, 41–42 50%")
+}
+
+test "a file from before there were recordings opens with none, and Undo brings the last back" {
+  set_time_limit(120s)
+  tab = open_shot(12, [])
+  load(tab, "beeps.wav", beeps())
+  open_file(
+    tab,
+    `{"title":"Old","frame_rate":24,"length":4,"dialogue":[[1,"la"]],"layers":[{"id":0,"name":"Mouth","track":{"exposures":[{"frame":1,"drawing":2,"is_pinned":true}]},"made":[2],"sketches":[[2,[[[5,6]]]]]}]}`,
+  )
+
+  tab.click("Replace")
+  expect column_text(tab, 1, 4) == ". 2* | |" and not tab.is_visible(css(".wave, main > .alert"))
+  tab.press("ctrl+z")
+  expect shows_sound(tab, "13–18 100%, 37–38 50%")
+}
+
+test "a shot whose recording is lost is saved without it, and an earlier file brings it back" {
+  set_time_limit(120s)
+  tab = open_shot(12, [])
+  load(tab, "beeps.wav", beeps())
+  other = open_tab("/", browser: "another")
+  other.store(:unsent, "shot", tab.stored(:unsent, "shot"))
+  expect json.try_decode<Shot>(save_file(other).utf8_lossy()) == saved_shot(tab)
+  expect last_toast(other) == "The recording couldn't be found, so the file has no sound."
+  open_file(other, save_file(tab))
+  other.click("Replace")
+  expect shows_sound(other, "13–18 100%, 37–38 50%") and not other.is_visible(css("main > .alert"))
 }
 
 test "replacing a shot can be turned down, or undone" {
@@ -69,6 +121,7 @@ test "a file that breaks the sheet's rules is refused" {
 
 test "the export has a row for each frame" {
   tab = open_shot(3, ["1 2* x", "", "4"])
+  if each(false, true) { load(tab, "quiet.wav", silence(100)) }
   choose(tab, "Export for a spreadsheet")
   expect tab.downloads().map(file => file.body.utf8_lossy().replace("\r\n", "/"))
     == ["\u{feff}Frame,Dialogue,Mouth,Body,Background/1,,1,,4/2,la,2*,,/3,,x,,/"]

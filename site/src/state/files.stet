@@ -1,15 +1,26 @@
 // Starting another shot, and keeping shots as files.
 import browser
 import csv
+import format
 import json
 import widgets/toasts
 import ../rules/entry
 import ../rules/shot { Shot }
+import ../rules/shot_file { ShotFile }
 import ./project
 import ./selection
+import ./sound_files
 
-pub fn save() {
-  Files.download(File([json.encode(project.shot)], "{project.shot.title}.json"))
+pub action save() {
+  queue if running
+
+  shot = copy project.shot
+  sound = if shot.recording is some(recording) { await sound_files.bytes_of(recording.id) } else { none }
+  if shot.recording is not none and sound is none {
+    toasts.show("The recording couldn't be found, so the file has no sound.", kind: :warning)
+  }
+
+  Files.download(File([json.encode(ShotFile { shot: format.Flat(shot), sound })], "{shot.title}.json"))
 }
 
 // Without the byte-order mark, Excel garbles any accents in the dialogue.
@@ -21,21 +32,27 @@ pub action open(file: File) {
   skip if running
 
   text = (await Files.read_text(file)) else ""
-  shot = json.try_decode<Shot>(text)
+  saved = json.try_decode<ShotFile>(text)
     else return toasts.show("That file isn't a shot that this page saved.", kind: :error)
 
-  await replace_shot(shot)
+  await replace_shot(saved.shot.value, saved.sound.map(bytes => Files.from_bytes("recording", "", bytes)))
 }
 
 pub action start(shot: Shot) {
   skip if running
 
-  await replace_shot(shot)
+  await replace_shot(shot, none)
 }
 
-fn replace_shot(next: Shot) {
+fn replace_shot(next: Shot, sound: File?) {
   detail = "This browser keeps one shot at a time, so save this one as a file if you may need it. Undo can't bring it back once you've made {project.max_undo_steps} more changes, reloaded or closed the page, or changed the shot in another tab."
   if not await project.confirm("Replace “{project.shot.title}”?", detail, "Replace") { return }
+  if next.recording is some(recording) and sound is some(file) {
+    changes_when_confirmed = project.outside_changes
+    await sound_files.keep(recording.id, file)
+    if project.outside_changes != changes_when_confirmed { return project.warn_of_other_tab() }
+  }
+
   project.change(shot => shot = next)
   selection.go_to_top()
   Window.focus("sheet")

@@ -39,6 +39,11 @@ pub fn fetch(id: Text) -> File {
   file
 }
 
+pub fn bytes_of(id: Text) -> List<u8>? {
+  file = await fetch(id) catch _ { return none }
+  await Files.read_bytes(file)
+}
+
 // A tab whose shot isn't saved can't tell which files are needed.
 task keep_just_the_shots_file {
   run while not project.has_save_failed
