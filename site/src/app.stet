@@ -10,6 +10,7 @@ import ./state/project
 import ./state/selection
 import ./state/sound_files
 import ./state/soundtrack
+import ./state/speaker { BrowserSpeaker, Speaker }
 import ./views/cycle_form { CycleForm }
 import ./views/help { Help }
 import ./views/layers_dialog { LayersDialog }
@@ -23,13 +24,15 @@ import ./views/workspace { Workspace }
 // Only project.confirm makes sure that a yes is about the shot that's there now.
 claim never uses dialog.confirm except [project.confirm]
 
+with Speaker = BrowserSpeaker {}
+
 view Page() {
   var listener = shortcuts.Listener()
 
   fn press_key(event: KeyEvent) {
     if event.in_text_field or is_in_menu(event.handle) or presses_a_control(event) { return }
     id = @listener.press(event, commands.available + commands.aliases) else return
-    if event.repeat and id is :play | :pin | :sketch { return }
+    if event.repeat and id is :play | :pin | :sketch | :mute { return }
     commands.run(id)
   }
 

@@ -2,6 +2,7 @@
 import widgets/shortcuts { Command, Keys }
 import ../rules/entry
 import ./clipboard
+import ./hearing
 import ./playback
 import ./project
 import ./retiming
@@ -11,6 +12,7 @@ import ./typing
 
 pub table Action | label: Str                       | keys: Str {
   play           | "Play or pause"                  | "space"
+  mute           | "Mute or unmute the recording"   | "m"
   retime         | "Retime the selection"           | "r"
   stretch        | "Stretch by a frame"             | "alt+down"
   squeeze        | "Squeeze by a frame"             | "alt+up"
@@ -58,6 +60,7 @@ pub fn is_available(id: Action) -> Bool {
   match id {
     :retime | :stretch | :squeeze | :cycle => selection.layers is not none
     :pin | :cross => selection.layer is not none
+    :mute => project.shot.recording is not none
     :undo => project.can_undo
     :redo => project.can_redo
     else => true
@@ -67,6 +70,7 @@ pub fn is_available(id: Action) -> Bool {
 pub fn run(id: Action) {
   match id {
     :play => playback.toggle()
+    :mute => hearing.toggle_mute()
     :retime => @dialog = :retime
     :stretch => retiming.nudge_end(1)
     :squeeze => retiming.nudge_end(-1)

@@ -1,10 +1,14 @@
 // Playing the shot. When it's stopped, the preview shows the cursor's frame.
 import ../rules/frames { Frame }
+import ./hearing
 import ./project
 import ./retiming
 import ./selection
 
 var playhead: Frame? = none
+
+// The frame that the cursor was last seen on.
+var cursor_frame: Size = 0
 
 pub live is_playing = @playhead is not none
 pub live frame: Frame = min(@playhead else selection.cursor.line, retiming.shown_shot.length - 1)
@@ -25,14 +29,18 @@ pub fn toggle() {
   }
 
   if not @is_looping_range { selection.go_to_frame(@frame) }
-  @playhead = none
+  stop()
 }
 
-task stop_when_the_cursor_moves {
+// A move that stops the shot makes no sound of its own.
+task follow_the_cursor {
   restart on selection.cursor
 
-  @playhead = none
+  if not @is_playing and selection.cursor.line != @cursor_frame { hearing.scrub(selection.cursor.line) }
+  stop()
 }
+
+fn stop() { (@playhead, @cursor_frame) = (none, selection.cursor.line) }
 
 // It goes by the time that has passed, so a slow screen skips frames and doesn't slow the shot.
 task play {

@@ -97,10 +97,11 @@
 .cel.pinned { background: var(--pencil); color: #fffdf6; }
 .cel.bare { opacity: 0.55; }
 
-.transport { display: flex; align-items: center; gap: 0.6rem; }
+.transport { display: flex; flex-wrap: wrap; align-items: center; gap: 0.6rem; }
 .transport .primary { flex: none; width: 5.75rem; }
 .transport [aria-pressed=true] { background: #ffe9b8; color: #201d1a; }
-.transport input { flex: 1; min-width: 3rem; }
+.transport > input { flex: 1; min-width: 3rem; }
+.mute { flex: none; margin: 0; font-size: 0.85rem; }
 
 #counter {
   min-width: 3.6rem;

@@ -4,6 +4,7 @@ import ../rules/frames { Frame }
 import ../rules/shot { Layer, Shot }
 import ../rules/subtitle
 import ../state/commands
+import ../state/hearing
 import ../state/playback
 import ../state/project
 import ../state/retiming
@@ -96,6 +97,12 @@ view Transport(shot: Shot) {
       on.input={selection.go_to_frame(value - 1)}
     />
     <span id="counter">"{playback.frame + 1} / {shot.length}"</span>
+    if shot.recording is not none {
+      <label class="mute" data-tip="Silence the recording" data-tip-keys="M">
+        <input type="checkbox" role="switch" checked={hearing.is_muted} on.change={commands.run(:mute)}/>
+        "Mute"
+      </label>
+    }
     <button
       aria-pressed={sketching.has_pencil}
       data-tip="Draw on the paper"
