@@ -12,3 +12,9 @@ test "only the part that's in the recording, and still to come, is played" {
   expect Cue { at: 10.0, from: -1.0, to: 0.0 }.playable(9.0, 2.0) is none
   expect Cue { at: 10.0, from: 2.0, to: 3.0 }.playable(9.0, 2.0) is none
 }
+
+test "the first pass starts on the playhead's frame, and the rest at the top of the range" {
+  range = Span { start: 12, end: 18 }
+  expect pass_after(range, 15, 0) == Span { start: 15, end: 18 }
+  expect pass_after(range, 15, 3) == range and pass_after(range, 15, 6003) == range
+}

@@ -1,5 +1,6 @@
 // Playing the shot. When it's stopped, the preview shows the cursor's frame.
-import ../rules/frames { Frame }
+import ../rules/cue
+import ../rules/frames { Frame, Span }
 import ./hearing
 import ./project
 import ./retiming
@@ -22,6 +23,9 @@ live range = if @is_looping_range {
   project.shot.whole()
 }
 
+// A drag that's refused can run past the end of the shot, where no sound is played.
+live range_in_shot = Span { ..@range, end: min(@range.end, retiming.shown_shot.length) }
+
 pub fn toggle() {
   if not @is_playing {
     @playhead = if @is_looping_range { @range.start } else { @frame }
@@ -42,10 +46,22 @@ task follow_the_cursor {
 
 fn stop() { (@playhead, @cursor_frame) = (none, selection.cursor.line) }
 
-// It goes by the time that has passed, so a slow screen skips frames and doesn't slow the shot.
-task play {
-  run while @is_playing
+task play_aloud {
+  run while @is_playing and hearing.is_audible
+  restart on @range_in_shot, project.shot.recording, project.shot.frame_rate
 
+  await hearing.play_loop(@range_in_shot, @frame, heard => show(heard))
+  await play_in_silence()
+}
+
+task play {
+  run while @is_playing and not hearing.is_audible
+
+  await play_in_silence()
+}
+
+// It goes by the time that has passed, so a slow screen skips frames and doesn't slow the shot.
+fn play_in_silence() {
   var last_time = await Window.next_frame(), frames_due = 0.0
   loop {
     now = await Window.next_frame()
@@ -53,12 +69,12 @@ task play {
     last_time = now
     whole_frames = frames_due.floor().to_int_clamped(0, 60)
     frames_due -= F64(whole_frames)
-    if whole_frames > 0 { advance(whole_frames) }
+    if whole_frames > 0 { show(cue.frame_after(@range, @playhead else return, u32(whole_frames))) }
   }
 }
 
-fn advance(count: Int) {
-  current = @playhead else return
-  @playhead = @range.start + (current + count - @range.start).floor_mod(@range.length())
+fn show(next: Frame) {
+  if @playhead is none or @playhead == next { return }
+  @playhead = next
   if retiming.dragged is none { Window.scroll_into_view("playhead") }
 }
