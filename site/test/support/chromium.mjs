@@ -1,7 +1,7 @@
 // Serves the built site, and drives a real Chromium on it, in real time.
 import assert from "node:assert/strict";
 import { spawn } from "node:child_process";
-import { once } from "node:events";
+import { on, once } from "node:events";
 import fs from "node:fs";
 import http from "node:http";
 import os from "node:os";
@@ -29,9 +29,14 @@ class Tab {
 
   // Sends a command of Chromium's debugging protocol.
   async send(method, params) {
+    const messages = on(this.socket, "message", { signal: AbortSignal.timeout(60_000) });
     this.socket.send(JSON.stringify({ id: 1, method, params }));
-    const [message] = await once(this.socket, "message", { signal: AbortSignal.timeout(60_000) });
-    const reply = JSON.parse(message.data);
+    let reply;
+    for await (const [message] of messages) {
+      reply = JSON.parse(message.data);
+      if (reply.id) break;
+    }
+
     assert.equal(reply.error, undefined);
     return reply.result;
   }
@@ -53,6 +58,22 @@ class Tab {
     for (const key of keys) {
       for (const type of ["keyDown", "keyUp"]) await this.send("Input.dispatchKeyEvent", { type, key });
     }
+  }
+
+  // Presses the button or the menu item that has this label.
+  click(label) {
+    return eventually(() =>
+      this.call((wanted) => {
+        const controls = [...document.querySelectorAll("button, [role=menuitem]")];
+        controls.find((it) => (it.ariaLabel ?? it.textContent.trim()) === wanted).click();
+      }, label),
+    );
+  }
+
+  async chooseFile(selector, file) {
+    const expression = `document.querySelector("${selector}")`;
+    const { objectId } = (await this.send("Runtime.evaluate", { expression })).result;
+    await this.send("DOM.setFileInputFiles", { objectId, files: [file] });
   }
 
   expectText(selector, text) {
@@ -89,20 +110,23 @@ async function visit(profile, site, use) {
   }
 }
 
-// `use` gets a function that visits the page. Its visits share the storage of one new browser.
-export async function withBrowser(use) {
+// `use` gets a function that visits the page. Its visits share the storage of one new browser. It
+// also gets a folder for its files. `scripts` are served beside the site's own, by their addresses.
+export async function withBrowser(use, scripts = {}) {
   const profile = fs.mkdtempSync(path.join(os.tmpdir(), "exposure-sheet-"));
   const server = http.createServer((request, response) => {
     const file = request.url === "/" ? "index.html" : request.url;
-    fs.readFile(path.join(SITE, file), (error, body) => {
-      response.writeHead(error ? 404 : 200, { "content-type": types[path.extname(file)] ?? "" });
+    fs.readFile(path.join(SITE, file), (_, contents) => {
+      const body = scripts[file] ?? contents;
+      response.writeHead(body ? 200 : 404, { "content-type": types[path.extname(file)] ?? "" });
       response.end(body);
     });
   });
 
   await once(server.listen(0, "127.0.0.1"), "listening");
   try {
-    await use((useTab) => visit(profile, `http://127.0.0.1:${server.address().port}/`, useTab));
+    const site = `http://127.0.0.1:${server.address().port}/`;
+    await use((useTab) => visit(profile, site, useTab), fs.mkdtempSync(path.join(profile, "files-")));
   } finally {
     server.close();
     fs.rmSync(profile, { recursive: true, force: true, maxRetries: 5 });
