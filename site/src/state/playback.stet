@@ -6,13 +6,13 @@ import ./project
 import ./retiming
 import ./selection
 
-var playhead: Frame? = none
+pub var is_playing = false
+var playhead: Frame = 0
 
 // The frame that the cursor was last seen on.
 var cursor_frame: Size = 0
 
-pub live is_playing = @playhead is not none
-pub live frame: Frame = min(@playhead else selection.cursor.line, retiming.shown_shot.length - 1)
+pub live frame: Frame = min(if @is_playing { @playhead } else { selection.cursor.line }, retiming.shown_shot.length - 1)
 
 // A selected range plays by itself, even while it's being stretched.
 live is_looping_range = selection.span.length() > 1
@@ -29,6 +29,7 @@ live range_in_shot = Span { ..@range, end: min(@range.end, retiming.shown_shot.l
 pub fn toggle() {
   if not @is_playing {
     @playhead = if @is_looping_range { @range.start } else { @frame }
+    @is_playing = true
     return
   }
 
@@ -44,7 +45,7 @@ task follow_the_cursor {
   stop()
 }
 
-fn stop() { (@playhead, @cursor_frame) = (none, selection.cursor.line) }
+fn stop() { (@is_playing, @cursor_frame) = (false, selection.cursor.line) }
 
 task play_aloud {
   run while @is_playing and hearing.is_audible
@@ -69,12 +70,12 @@ fn play_in_silence() {
     last_time = now
     whole_frames = frames_due.floor().to_int_clamped(0, 60)
     frames_due -= F64(whole_frames)
-    if whole_frames > 0 { show(cue.frame_after(@range, @playhead else return, u32(whole_frames))) }
+    if whole_frames > 0 { show(cue.frame_after(@range, @playhead, u32(whole_frames))) }
   }
 }
 
 fn show(next: Frame) {
-  if @playhead is none or @playhead == next { return }
+  if @playhead == next { return }
   @playhead = next
   if retiming.dragged is none { Window.scroll_into_view("playhead") }
 }
