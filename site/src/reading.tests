@@ -94,12 +94,14 @@ pub fn level(tab: BrowserTab) -> Text { tab.texts(css("#level")).join("") }
 // The widest bar that's drawn on a frame's row.
 fn drawn_level(tab: BrowserTab, frame: Int) -> Int {
   outline = tab.attribute(css("[data-frame='{frame}'] .wave path"), "d") else ""
-  outline.split('M').list().filter_map(bar => bar.cut(' ').0.to_int()).map(left => -left).max() else 0
+  outline.split('M').list().filter_map(bar => bar.cut(' ').0.to_int()).map(left => -left).max()
+    else 0
 }
 
 // Reads back the sound that's drawn on the first 48 rows, as in "13–18 100%, 37 50%".
 pub fn waveform(tab: BrowserTab) -> Text {
-  levels = List.filled_by(min(tab.count(css("[data-frame] .wave")), 48), i => drawn_level(tab, i + 1))
+  levels =
+    List.filled_by(min(tab.count(css("[data-frame] .wave")), 48), i => drawn_level(tab, i + 1))
   var runs = List<Text>(), first = 0
   for i, percent in levels {
     if levels.get(i + 1) == percent { continue }

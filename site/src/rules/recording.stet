@@ -9,5 +9,6 @@ pub type Start = Int where -1_000_000_000_000_000 <= it <= 1_000_000_000_000_000
 // `start` is the frame on which it begins, which may be above the sheet or below it.
 pub data Recording is Json { id: Text, name: Text, start: Start }
 
-// How many frames into the recording a frame of the sheet is. All that's seen or heard goes by this.
+// How many frames into the recording a frame of the sheet is. All that's seen or heard goes by
+// this.
 pub fn Recording.position_of(self, frame: Frame) -> Int { frame - @start }

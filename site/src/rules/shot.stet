@@ -51,8 +51,14 @@ fn Layer.retimed_alone(self, request: Retime) -> Track {
 
 pub fn Layer.has_pin(self) -> Bool { @track.exposures.any(exposure => exposure.is_pinned) }
 
-fn Layer.slid(self, distance: i32) -> Track {
-  slide.slid(@track, distance) catch reason { fail Refusal.cannot_slide(@name, reason) }
+// A layer goes with the dialogue if it has a pin, or has been ticked.
+fn Layer.slid(self, distance: i32, ticked: Set<LayerId>) -> Layer {
+  claim fails == (goes_with_dialogue(self, ticked) and slide.is_blocked(@track, distance))
+  claim if succeeds { follows_slide(self, result, distance, ticked) }
+
+  if not (@has_pin() or ticked.has(@id)) { return self }
+  track = slide.slid(@track, distance) catch reason { fail Refusal.cannot_slide(@name, reason) }
+  Layer { ..self, track }
 }
 
 // The first layer is the one in front.
@@ -303,14 +309,47 @@ pub spec fn goes_with_dialogue(layer: Layer, ticked: Set<LayerId>) -> Bool {
   ticked.has(layer.id) or any exposure in layer.track.exposures { exposure.is_pinned }
 }
 
-// This many frames would hold the shot as it was, and the syllables and tracks that have slid.
-pub spec fn has_room_for_slide(before: Shot, after: Shot, length: Int) -> Bool {
-  length >= before.length
-    and (every frame, _ in after.dialogue { frame < length })
-    and after.layers.size == before.layers.size
-    and every i, layer in after.layers {
-      slide.has_room(before.layers[i].track, layer.track, before.length, length)
+pub spec fn follows_slide(
+  before: Layer,
+  after: Layer,
+  distance: Int,
+  ticked: Set<LayerId>,
+) -> Bool {
+  after == Layer { ..before, track: after.track }
+    and if goes_with_dialogue(before, ticked) {
+      slide.is_slid(before.track, after.track, distance)
+    } else {
+      after.track == before.track
     }
+}
+
+// This many frames would hold the shot as it was, and the syllables and layers that have slid.
+pub spec fn has_room_for_slide(
+  before: Shot,
+  dialogue: Map<Frame, Name>,
+  layers: [Layer],
+  length: Int,
+) -> Bool {
+  length >= before.length
+    and (every frame, _ in dialogue { frame < length })
+    and layers.size == before.layers.size
+    and every i in 0..layers.size {
+      slide.has_room(before.layers[i].track, layers[i].track, before.length, length)
+    }
+}
+
+fn Shot.length_for_slide(self, dialogue: Map<Frame, Name>, layers: [Layer]) -> FrameCount {
+  require layers.size == @layers.size
+  claim has_room_for_slide(self, dialogue, layers, result)
+  claim not has_room_for_slide(self, dialogue, layers, result - 1)
+
+  var length = @length
+  if dialogue.keys().max() is some(last) { length = max(length, last + 1) }
+  for i, layer in layers {
+    length = max(length, slide.length_for(@layers[i].track, layer.track, @length))
+  }
+
+  length
 }
 
 // Moves the recording, the syllables, the layers that have a pin and those that are ticked.
@@ -330,18 +369,12 @@ pub fn Shot.slide(edit self, distance: i32, ticked: Set<LayerId>) {
   }
 
   claim if succeeds {
-    every i, was in old @layers {
-      if goes_with_dialogue(was, ticked) {
-        slide.is_slid(was.track, @layers[i].track, distance)
-      } else {
-        @layers[i].track == was.track
-      }
-    }
+    every i, was in old @layers { follows_slide(was, @layers[i], distance, ticked) }
   }
 
   claim if succeeds {
-    has_room_for_slide(old self, self, @length)
-      and not has_room_for_slide(old self, self, @length - 1)
+    has_room_for_slide(old self, @dialogue, @layers, @length)
+      and not has_room_for_slide(old self, @dialogue, @layers, @length - 1)
   }
 
   // The harm to avoid is a mouth that's out of step with its voice. Whichever layers were ticked,
@@ -359,17 +392,9 @@ pub fn Shot.slide(edit self, distance: i32, ticked: Set<LayerId>) {
   }
 
   dialogue = slide.slid_syllables(@dialogue, distance)
-  var layers = @layers, length = @length
-  for frame, _ in dialogue { length = max(length, frame + 1) }
-  for i, layer in @layers {
-    if not (layer.has_pin() or ticked.has(layer.id)) { continue }
-    track = layer.slid(distance)
-    length = max(length, slide.length_for(layer.track, track, @length))
-    layers[i].track = track
-  }
-
+  layers = @layers.map(layer => layer.slid(distance, ticked))
+  @length = @length_for_slide(dialogue, layers)
   if edit @recording is some(it) { it.start += distance }
-  @length = length
   @dialogue = dialogue
   @layers = layers
 }

@@ -23,11 +23,19 @@ pub fn wav_of(channels: [List<i16>], sample_rate: u32) -> List<u8> {
   file
 }
 
-// Two seconds, with a tone from 0.51 to 0.74 s, and the same at half the amplitude from 1.51 to 1.57.
+// Two seconds, with a tone from 0.51 to 0.74 s, and the same at half the amplitude from 1.51 to
+// 1.57.
 pub fn beep_samples(sample_rate: u32) -> List<i16> {
   List.filled_by(2 * sample_rate, i => {
     time = F64(i) / F64(sample_rate)
-    amplitude = if 0.51 <= time < 0.74 { 20_000.0 } else if 1.51 <= time < 1.57 { 10_000.0 } else { 0.0 }
+    amplitude = if 0.51 <= time < 0.74 {
+      20_000.0
+    } else if 1.51 <= time < 1.57 {
+      10_000.0
+    } else {
+      0.0
+    }
+
     i16((amplitude * (tau * 440.0 * time).sin()).round().to_int_clamped(-20_000, 20_000))
   })
 }

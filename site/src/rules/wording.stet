@@ -36,14 +36,15 @@ fn explain_slide(layer: Str, reason: CannotSlide) -> Text {
   match reason {
     :off_sheet(cell, frame) =>
       "{layer}'s {name_of(cell)} on frame {cell.frame + 1} would go {beyond(frame)}."
-    :would_land_on(cell, opening) =>
-      "{layer}'s {name_of(cell)} on frame {cell.frame + 1} would land on its {name_of(opening)}, which stays on frame 1."
+    :would_land_on(cell, opening) => "{layer}'s {name_of(cell)} on frame {cell.frame + 1} would land on its {name_of(opening)}, which stays on frame 1."
   }
 }
 
 fn name_of(cell: Exposure) -> Text { cell.drawing.map(number => "{number}") else "X" }
 
-fn beyond(frame: Int) -> Text { if frame < 0 { "above frame 1" } else { "past frame {max_frames}" } }
+fn beyond(frame: Int) -> Text {
+  if frame < 0 { "above frame 1" } else { "past frame {max_frames}" }
+}
 
 fn explain_retime(layer: Str, reason: CannotRetime) -> Text {
   match reason {

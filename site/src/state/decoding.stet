@@ -55,7 +55,9 @@ pub fn refuse_if_plainly_too_long(file: File) {
   )
 
   URL.revoke_object_url(address)
-  if player.duration.is_finite() and player.duration > F64(5 * max_seconds) { fail Unusable.too_long }
+  if player.duration.is_finite() and player.duration > F64(5 * max_seconds) {
+    fail Unusable.too_long
+  }
 }
 
 // The last of these frames may be only partly filled.

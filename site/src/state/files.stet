@@ -15,12 +15,19 @@ pub action save() {
   queue if running
 
   shot = copy project.shot
-  sound = if shot.recording is some(recording) { await sound_files.bytes_of(recording.id) } else { none }
+  sound = if shot.recording is some(recording) {
+    await sound_files.bytes_of(recording.id)
+  } else {
+    none
+  }
+
   if shot.recording is not none and sound is none {
     toasts.show("The recording couldn't be found, so the file has no sound.", kind: :warning)
   }
 
-  Files.download(File([json.encode(ShotFile { shot: format.Flat(shot), sound })], "{shot.title}.json"))
+  Files.download(
+    File([json.encode(ShotFile { shot: format.Flat(shot), sound })], "{shot.title}.json")
+  )
 }
 
 // Without the byte-order mark, Excel garbles any accents in the dialogue.
@@ -35,7 +42,10 @@ pub action open(file: File) {
   saved = json.try_decode<ShotFile>(text)
     else return toasts.show("That file isn't a shot that this page saved.", kind: :error)
 
-  await replace_shot(saved.shot.value, saved.sound.map(bytes => Files.from_bytes("recording", "", bytes)))
+  await replace_shot(
+    saved.shot.value,
+    saved.sound.map(bytes => Files.from_bytes("recording", "", bytes)),
+  )
 }
 
 pub action start(shot: Shot) {

@@ -28,11 +28,13 @@ pub action scrub(frame: Frame) {
   Speaker.hush()
   if await Speaker.wake() is not :ready { return }
   recording = project.shot.recording else return
-  Speaker.play(cue.cue_for(recording, Span.single(frame), project.shot.frame_rate, Speaker.soonest()))
+  Speaker.play(
+    cue.cue_for(recording, Span.single(frame), project.shot.frame_rate, Speaker.soonest())
+  )
 }
 
-// Loops a range's sound until it's stopped, and has `show` keep the picture with it. It returns only
-// if the browser won't play any.
+// Loops a range's sound until it's stopped, and has `show` keep the picture with it. It returns
+// only if the browser won't play any.
 pub fn play_loop(range: Span, first: Frame, show: fn(Frame)) {
   hush()
   on_exit(() => Speaker.hush())

@@ -12,7 +12,8 @@ var playhead: Frame = 0
 // The frame that the cursor was last seen on.
 var cursor_frame: Size = 0
 
-pub live frame: Frame = min(if @is_playing { @playhead } else { selection.cursor.line }, retiming.shown_shot.length - 1)
+pub live frame: Frame =
+  min(if @is_playing { @playhead } else { selection.cursor.line }, retiming.shown_shot.length - 1)
 
 // A selected range plays by itself, even while it's being stretched.
 live is_looping_range = selection.span.length() > 1
@@ -41,11 +42,16 @@ pub fn toggle() {
 task follow_the_cursor {
   restart on selection.cursor
 
-  if not @is_playing and selection.cursor.line != @cursor_frame { hearing.scrub(selection.cursor.line) }
+  if not @is_playing and selection.cursor.line != @cursor_frame {
+    hearing.scrub(selection.cursor.line)
+  }
+
   stop()
 }
 
-fn stop() { (@is_playing, @cursor_frame) = (false, selection.cursor.line) }
+fn stop() {
+  (@is_playing, @cursor_frame) = (false, selection.cursor.line)
+}
 
 task play_aloud {
   run while @is_playing and hearing.is_audible

@@ -71,5 +71,9 @@ fn tidy() {
 }
 
 fn store(id: Text, file: File) {
-  if await Storage.set_file("{prefix}{id}", file) { @unkept.swap_remove(id) } else { @unkept.add(id) }
+  if await Storage.set_file("{prefix}{id}", file) {
+    @unkept.swap_remove(id)
+  } else {
+    @unkept.add(id)
+  }
 }

@@ -20,7 +20,9 @@ var failure: (Text, Unusable)? = none
 // This is none while the sound is on its way.
 pub live clip: Clip? = if @decoded?.id == project.recording_id { @decoded } else { none }
 
-pub live trouble: Unusable? = if @clip is none and @failure is some((id, why)) and project.recording_id == id {
+pub live trouble: Unusable? = if @clip is none
+    and @failure is some((id, why))
+    and project.recording_id == id {
   why
 } else {
   none

@@ -6,11 +6,14 @@ import ./soundtrack
 // A speaker has a clock of its own, in seconds, which drifts from the page's.
 pub port Speaker {
   wake() within 1s -> ready | refused
+
   // The soonest time that a cue can be sure of.
   soonest() -> F64
+
   // The time of the sound that will be reaching the ear when what's drawn now reaches the eye.
   heard() -> F64
   play(cue: Cue)
+
   // Stops what's playing, and forgets what's been cued.
   hush()
 }
@@ -40,7 +43,10 @@ pub BrowserSpeaker is Speaker {
     stamp = output.get_output_timestamp()
     (some(time), some(stamped_at)) = (stamp.context_time, stamp.performance_time) else return 0.0
     if stamped_at == 0.0 { return 0.0 }
-    min(time + (window.performance.now() - stamped_at) / 1000.0 + seconds_to_draw, output.current_time)
+    min(
+      time + (window.performance.now() - stamped_at) / 1000.0 + seconds_to_draw,
+      output.current_time,
+    )
   }
 
   fn play(self, cue: Cue) { start_source(cue) }

@@ -99,7 +99,12 @@ view Transport(shot: Shot) {
     <span id="counter">"{playback.frame + 1} / {shot.length}"</span>
     if shot.recording is not none {
       <label class="mute" data-tip="Silence the recording" data-tip-keys="M">
-        <input type="checkbox" role="switch" checked={hearing.is_muted} on.change={commands.run(:mute)}/>
+        <input
+          type="checkbox"
+          role="switch"
+          checked={hearing.is_muted}
+          on.change={commands.run(:mute)}
+        />
         "Mute"
       </label>
     }

@@ -20,7 +20,9 @@ pub view RecordingDialog() {
     if project.shot.recording is some(loaded) {
       <Loaded loaded={loaded}/>
     } else {
-      <p class="muted">"Load a sound file, such as a WAV or an MP3, of up to 20 MB and two minutes."</p>
+      <p class="muted">
+        "Load a sound file, such as a WAV or an MP3, of up to 20 MB and two minutes."
+      </p>
     }
     if soundtrack.load.running { <p class="muted" role="status">"Reading the file…"</p> }
     <footer class="row">
@@ -52,7 +54,9 @@ view Loaded(loaded: Recording) {
       value={Int(loaded.start + 1)}
       on.change={start_on(value)}
     />
-    <small>"Zero or less skips its beginning. To move the syllables too, slide the dialogue."</small>
+    <small>
+      "Zero or less skips its beginning. To move the syllables too, slide the dialogue."
+    </small>
   </label>
 }
 

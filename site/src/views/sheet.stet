@@ -118,7 +118,12 @@ view Row(shot: Shot, columns: [List<Mark>], frame: Size) {
 view Wave(frame: Frame) {
   live outline = waveform.outline_of(soundtrack.shape_at(frame))
 
-  <svg class="wave" viewBox="-100 0 200 {waveform.slices}" preserveAspectRatio="none" aria-hidden="true">
+  <svg
+    class="wave"
+    viewBox="-100 0 200 {waveform.slices}"
+    preserveAspectRatio="none"
+    aria-hidden="true"
+  >
     <path d={@outline}/>
   </svg>
 }
