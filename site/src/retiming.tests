@@ -144,3 +144,9 @@ test "a key scrolls the end that it moved into view" {
   tab.press(key)
   expect is_in_view(tab, cell(1, frame)) and is_in_view(tab, "End of the range")
 }
+
+test "a key's retime that's refused scrolls nowhere" {
+  tab = open_shot(100, ["{". ".repeat(99)}1*"])
+  press_keys(tab, "ctrl+a alt+up")
+  expect last_toast(tab).starts_with("That would move the pose") and is_in_view(tab, cell(1, 2))
+}

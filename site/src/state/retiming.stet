@@ -39,8 +39,8 @@ pub fn release() {
 }
 
 pub fn nudge_end(frames: Int) {
-  apply(Retime { from: selection.span, to: with_edge_moved(selection.span, :end, frames) })
-  reveal_edge(:end)
+  to = with_edge_moved(selection.span, :end, frames)
+  if apply(Retime { from: selection.span, to }) { reveal_edge(:end) }
 }
 
 pub fn reveal_edge(edge: Edge) { Window.scroll_into_view("range-{edge.name}") }
@@ -66,14 +66,15 @@ pub fn rehearse(request: Retime) -> Rehearsal {
 }
 
 // The selection follows the drawings, so that they can be retimed again.
-pub fn apply(request: Retime) {
-  (first, last) = selection.layers else return
+pub fn apply(request: Retime) -> ignorable Bool {
+  (first, last) = selection.layers else return false
   if not project.change_and_announce_growth(
     shot => @previous = streak.carry_on(edit shot, first, last, request, @previous)
   ) {
-    return
+    return false
   }
 
   selection.select(request.to, first + 1, last + 1)
   if @previous?.is_in_step == false { toasts.show(wording.out_of_step, kind: :warning) }
+  true
 }
