@@ -75,3 +75,10 @@ test "the settings refuse another frame rate once there's a recording and a syll
   tab.click("Apply")
   expect saved_shot(tab).title == "Frog" and saved_shot(tab).recording is not none
 }
+
+test "the dialog doesn't open with the focus on Remove" {
+  tab = open_shot(12, [])
+  load(tab, "beeps.wav", beeps())
+  tab.click("Recording")
+  expect tab.is_focused("Replace it")
+}

@@ -29,6 +29,7 @@ pub view RecordingDialog() {
       <uploads.FileButton
         accept="audio/*"
         multiple={false}
+        autofocus
         on.files={for file in value { soundtrack.load(file) }}
       >
         <Icon name={icons.folder_open}/>
