@@ -1,6 +1,8 @@
 import json
-import test_tabs { css, wait }
-import ./reading { cell, last_toast, open_saved, press_keys, problem, saved_shot, select, selected }
+import test_tabs { css, role, wait }
+import ./reading {
+  cell, choose, last_toast, open_saved, press_keys, problem, saved_shot, select, selected,
+}
 import ./rules/cycle { Cycle }
 import ./rules/frames { max_frames }
 import ./rules/shot { Shot, max_layers }
@@ -63,4 +65,22 @@ test "the largest shot can be pasted over, cycled and retimed as a whole" {
   expect problem(tab).ends_with("They may be out of step.")
   tab.press("enter")
   expect saved_shot(tab).layers.all(layer => layer.track.drawing_at(719) == 720)
+}
+
+test "the largest shot can be slid, with a syllable on every frame and every layer ticked" {
+  set_time_limit(120s)
+  var shot = largest_shot()
+  for frame in 0..max_frames - 1 { shot.set_syllable(frame, "la") }
+  tab = open_saved(json.encode(shot))
+  choose(tab, "Slide the dialogue…")
+  for layer in shot.layers { tab.click(role(:checkbox, layer.name)) }
+  tab.type("Frames to slide", "2")
+  expect problem(tab) == "The syllable “la” would go past frame 1440."
+  tab.type("Frames to slide", "1")
+  tab.click("Apply")
+  slid = saved_shot(tab)
+  expect slid.dialogue.size == 1439 and not slid.dialogue.has(0)
+  expect slid.layers.all(
+    layer => layer.track.exposures[1].frame == 3 and layer.track.exposures[719].frame == 1439
+  )
 }

@@ -1,6 +1,6 @@
 import test_tabs { css, open_tab }
 import ./reading { choose, last_toast, load, open_shot, problem, saved_shot, start_on }
-import ./rules/sounds { beeps, silence }
+import ./rules/sounds { beeps, silence, silent_mp3 }
 
 with test_tabs
 
@@ -81,4 +81,14 @@ test "the dialog doesn't open with the focus on Remove" {
   load(tab, "beeps.wav", beeps())
   tab.click("Recording")
   expect tab.is_focused("Replace it")
+}
+
+test "an MP3 is loaded, unless it's too long" {
+  set_time_limit(120s)
+  tab = open_shot(12, [])
+  load(tab, "line.mp3", silent_mp3(77))
+  expect saved_shot(tab).length == 49
+  load(tab, "interview.mp3", silent_mp3(each(4700, 140_000)))
+  expect last_toast(tab).contains("is over two minutes")
+    and saved_shot(tab).recording?.name == "line.mp3"
 }

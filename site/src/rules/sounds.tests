@@ -43,3 +43,14 @@ pub fn beep_samples(sample_rate: u32) -> List<i16> {
 pub fn beeps() -> List<u8> { wav_of([beep_samples(8000)], 8000) }
 
 pub fn silence(samples: Size) -> List<u8> { wav_of([List.filled(samples, i16(0))], 8000) }
+
+// Each block of this MP3 is 1152 samples of silence, at 44,100 a second.
+pub fn silent_mp3(blocks: Size) -> List<u8> {
+  var file = List<u8>()
+  for _ in 0..blocks {
+    file.put_be32(0xfffb10c0)
+    file.grow_by(100, 0)
+  }
+
+  file
+}
