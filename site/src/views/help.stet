@@ -20,6 +20,10 @@ pub view Help() {
           "Write each syllable on the frame where it's heard, and pin a pose beside it. It stays there until you unpin it."
         </p>
         <p>
+          <b>"Load the recording. "</b>
+          "Its waveform runs down beside the dialogue, and you hear each frame as you move to it. If the line is shifted, “Slide the dialogue” in the Shot menu moves the sound, the syllables and the pinned layers together."
+        </p>
+        <p>
           <b>"Retime by dragging. "</b>
           "Select a range, and pull the handle on either end. Its drawings spread out between the pins, and later ones slide along as far as the next pin. Layers that are selected together stay in step. If a pin would move or a drawing would be lost, nothing changes."
         </p>
