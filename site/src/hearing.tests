@@ -189,10 +189,11 @@ test "Mute cuts off a frame's sound, and silences the next" {
   expect not tab.is_checked(role(:switch, "Mute"))
 }
 
-test "on a phone, the Mute switch fits beside the slider" {
+test "on a phone, the Mute switch fits, and leaves the slider long enough to use" {
   tab = open_beeps()
   tab.resize(390, 800)
   tab.click(role(:tab, "Preview and work list"))
   expect tab.is_visible(role(:switch, "Mute"))
+    and tab.bounding_box(css("input[type=range]")).width > 140.0
   expect not tab.overflows_horizontally(css("html, .half, .transport"))
 }

@@ -115,4 +115,8 @@
   .screen { flex-direction: column; }
   .paper { flex: none; width: 100%; }
   .cards { flex: 0 0 3.75rem; flex-direction: row; }
+
+  /* The slider keeps its length, and Mute and Sketch go on a second line. */
+  .transport:has(.mute) > input { min-width: 40%; }
+  .mute { margin-right: auto; }
 }
