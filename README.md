@@ -1,8 +1,8 @@
 # Exposure Sheet
 
 An animator's exposure sheet, which runs in the browser with no server. Each row is a frame and each
-column a layer. You time drawings against the dialogue, watch the shot as numbered cards or rough
-sketches, and tick off the drawings as you make them. It opens on a frog saying hello.
+column a layer. You time drawings against the dialogue and its recording, watch the shot as numbered
+cards or rough sketches, and tick off the drawings as you make them. It opens on a frog saying hello.
 
 It's written in Stet, whose pages are experimental. It has only been tried in Chromium.
 
@@ -66,12 +66,15 @@ It's written in Stet, whose pages are experimental. It has only been tried in Ch
 - **Cycle** (C) fills a range with drawings that repeat, or go back and forth.
 - **Play** (Space) loops the selection, or the whole shot. **Sketch** (S) draws on the paper, and the
   sketch then shows wherever that drawing is used.
+- **Recording,** in the top bar, loads a sound file, lines it up or removes it. Its waveform runs down
+  beside the dialogue, and the status bar gives the cursor's level. **Mute** (M) is beside the slider.
+- **Slide the dialogue,** in the Shot menu, follows a line that the editor has shifted.
 - Cells can be copied to and from a spreadsheet, and the last 200 changes undone. The browser keeps
   one shot, and the Shot menu saves it as a file. Press ? for all the keys.
 
-A shot has up to 1,440 frames and 8 layers, and drawings are numbered from 1 to 999. There's no
-sound: the dialogue is the syllables that you type. Sketching needs a mouse, a pen or a finger. The
-browser has room for a few hundred detailed sketches, and the page says when it can't save more.
+A shot has up to 1,440 frames and 8 layers, and drawings are numbered from 1 to 999. Sketching
+needs a mouse, a pen or a finger. The browser has room for a few hundred detailed sketches, and the
+page says when it can't save more. The recording is kept apart, and takes none of that room.
 
 ## The rules, and how they're checked
 
@@ -86,8 +89,8 @@ Retiming
   same afterward. A drawing doesn't move if its own layer has a pin between it and the range.
 - **A retime never reorders, adds or drops a drawing, or leaves one with less than a frame.** What
   was above, inside or below the old range ends up above, inside or below the new one.
-- **It changes nothing else but the shot's length.** The dialogue, the other layers, the names, the
-  ticks and the sketches all stay.
+- **It changes nothing else but the shot's length.** The dialogue, the recording, the other layers,
+  the names, the ticks and the sketches all stay.
 - **The shot grows just enough** for the new range, the last thing that's written, and each closing
   pose below the range to keep six frames, or all that it had if that was fewer, up to 1,440. It never
   gets shorter, except that a retime which carries on from the last gives back frames that were added
@@ -122,10 +125,32 @@ Editing
   frame has no syllable or no drawing, and unpinning never is. Every pin has a syllable on its frame.
 - **Shortening the shot** drops just what's past the new end, and is refused just when that has a pin.
 - **No edit loses a pin, a tick or a sketch,** except one that's meant to: unpinning, unticking,
-  wiping a sketch or deleting a layer. Each of those touches only what it's given. A method that's
-  added to `Shot` later has to keep this too. Undo and opening another shot replace the whole shot.
+  wiping a sketch or deleting a layer. Each of those touches only what it's given, and a slide takes
+  its pins along. A method that's added to `Shot` later has to keep this too. Undo and opening another
+  shot replace the whole shot.
 - Retiming, typing, pasting, rubbing out, cycles and pinning can't panic, given a range and layers
   that are on the sheet.
+
+The recording, and sliding
+
+- **No edit changes the moment of the recording that a syllable or a pinned pose sits on,** except
+  loading, removing or lining it up. Typing or rubbing out a syllable changes only its own cell. A
+  change of frame rate is refused just when there's both a recording and a syllable.
+- **Loading, removing and lining up change nothing but the recording,** except that loading grows the
+  shot just enough to hold it, up to 1,440 frames. A replacement starts where the old one did. Working
+  out how many frames a file lasts is only tested.
+- **A slide moves the recording, every syllable and each cell of the pinned and ticked layers by just
+  that far,** except an unpinned cell on frame 1. It reorders, adds and drops nothing, pins stay
+  pinned, and the other layers, the names, the ticks and the sketches stay as they were.
+- **After a slide, the shot is just long enough** for what it was, the syllables, the cells, and each
+  closing pose to keep six frames, or all that it had if that was fewer, up to 1,440.
+- **A slide is refused just when** a syllable or a cell would leave frames 1–1,440, or a cell would land
+  on one that stays, and then nothing changes. Which obstacle the form names is only tested.
+- **Each sample is counted toward the frame that its time falls in.** Finding the loudest of them is
+  only tested.
+- **However long a range loops, the frames that are cued are those that the picture goes through,** in
+  the same order and at the same count. Turning those frames into seconds, and keeping time with the
+  speaker, are only tested.
 
 What's shown
 
@@ -154,6 +179,12 @@ What's shown
   pictures where it's pasted.
 - That moving a layer leaves the others in their order.
 - The work list's totals, and the frame where each drawing is first used.
+- Which files are refused as a recording, and each frame's level, which is compared with a slow model.
+- That the waveform, scrubbing and playback agree on each frame's sound, and that the picture stays
+  within a frame of it. real_sound.mjs listens to Chromium's output for 40 loops, though with no real
+  loudspeaker. A speaker that's late or runs fast is tried with a fake.
+- That the recording outlasts a reload, reaches other tabs and travels in the file, and the warnings
+  when it can't be kept or is lost.
 - All of the page itself: which range and layers a gesture passes to the rules, how the marks and
   the preview are drawn, the pin and the wording that a refusal gives, playback, sketching, Undo,
   other tabs, saving (even when the browser is killed) and files. gestures.tests compares the page
@@ -178,16 +209,32 @@ Run the checks with `stet prove --thorough` and `stet test --thorough --scripts`
   keeps its work on screen, with a warning to save that as a file.
 - A copied block starts with the drawing that each layer shows on its first frame, or with an X if
   there's none. So it shows the same pictures wherever it's pasted.
+- 20 MB is taken as 20 × 1,024 × 1,024 bytes. A WAV of 8 to 96 kHz is measured at its own rate. Any other
+  file is resampled to 48 kHz first, which can change a sharp peak a little.
+- The start frame and a slide's distance are whole numbers of up to about two billion, either way.
+  Lining up, sliding and a change of rate don't grow the shot to hold the recording.
+- A pinned pose on frame 1 slides with its syllable, and leaves that frame blank.
+- Any move of the cursor to another frame plays that frame, such as the step after an entry. A move
+  that stops playback is silent. Mute lasts until the page is reloaded.
+- The sound goes on looping in a hidden tab. If the browser won't play any, the picture plays alone.
+- A shot whose sound is lost keeps the recording's name and start, so its rate stays locked until that's
+  removed. Saving it gives a file with no sound, and says so.
+- The browser drops a replaced or removed recording half a minute later, or on a later visit. Undo
+  still brings it back, from the tab's memory.
+- If a retime moves both ends of a range, it's the last frame that's scrolled into view.
 
 ## The code
 
 In site/src, rules/ has plain types and functions, state/ has the vars and what changes them, views/
 has the markup and styles, and example/ has the frog. The page tests are beside app.stet.
-site/test has a script that kills Chromium, to see that saved work outlasts that.
+site/test has scripts that drive a real Chromium: one kills it, to see that saved work outlasts that,
+one listens to its sound, and one times the largest recording.
 
-Two of Stet's parts that might have fitted were left.
+Three of Stet's parts that might have fitted were left.
 
 - extra/data_table's grid edits the fields of a record, and here the columns are layers that come and
   go, with holds that run across rows. The sheet has its own markup, on that package's proved cursor
   rules and its clipboard format.
 - The work list is tiles with thumbnails, and has no columns to sort, so it isn't a data table.
+- The `sound` module makes sound a sample at a time. The recording only has to be played, so
+  state/speaker.stet cues parts of it with the browser's own Web Audio.
