@@ -46,7 +46,7 @@ pub fn decode(file: File) -> AudioBuffer {
 // player gives is only an estimate, so this refuses just what's far too long.
 pub fn refuse_if_plainly_too_long(file: File) {
   address = URL.create_object_url(file)
-  player = Audio()
+  player = document.create_element("audio")
   player.preload = "metadata"
   player.src = address
   await race(
