@@ -54,6 +54,15 @@ It's written in Stet, whose pages are experimental. It has only been tried in Ch
   browser can't keep it, or has lost it, the page says so and the sheet still works.
 - **A new "has grown" notice replaces the last,** and a retime by the form or a key scrolls the end that
   moved into view.
+- **Adding and cutting frames act on whole rows.** Blank frames go in after a frame, or a range is taken
+  out, and everything below moves, dialogue and pins included. If a layer would show something else on
+  the frame that closes the gap, the number that it was showing is written there, or an X for nothing.
+  The frames that are named must be in the shot, which still has 1 to 1,440.
+- **Every frame that's kept shows the same drawings, beside the same syllable.** Adding frames and then
+  cutting just those gives the shot back, and a refused request changes nothing.
+- **Both forms give the new length, or the obstacle, before Apply,** and each is one step to undo. The
+  cursor keeps its column, and goes to the first new frame, the one that closed the gap, or else the last.
+- **A strip leaves out a number that hasn't room to be read alone.** The drawing still has its block.
 
 ## Using it
 
@@ -222,6 +231,11 @@ Run the checks with `stet prove --thorough` and `stet test --thorough --scripts`
 - The browser drops a replaced or removed recording half a minute later, or on a later visit. Undo
   still brings it back, from the tab's memory.
 - If a retime moves both ends of a range, it's the last frame that's scrolled into view.
+- Adding or cutting frames never takes a syllable off its sound. If every syllable that's kept moves, the
+  recording moves with them, and the form says so. If none moves, or there are none, it stays. If some
+  would move and some stay, the request is refused, since a recording can't be split. So a pause inside a
+  recorded line can only be changed once the recording is removed.
+- A cut is refused if one of its frames has a pin. A syllable with no pin is cut with its frame.
 
 ## The code
 
