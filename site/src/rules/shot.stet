@@ -4,6 +4,7 @@ import ./cycle { Cycle }
 import ./frames { Frame, FrameCount, Span, max_frames }
 import ./recording { Recording, Start }
 import ./retime { CannotRetime, Retime }
+import ./rows { Shift }
 import ./sketch { Sketch, Stroke }
 import ./slide { CannotSlide }
 import ./together
@@ -38,6 +39,7 @@ pub type Refusal =
   | rate_is_locked
   | cannot_slide(layer: Text, reason: CannotSlide)
   | syllable_off_sheet(syllable: Text, frame: Int)
+  | would_split_recording(staying: Frame, moving: Frame)
 
 pub type Layers = List<Layer> where 1 <= it.size <= max_layers
 
@@ -81,7 +83,7 @@ pub type Shot {
     }
   }
   // These hold for a method that's added later too, unless it's listed.
-  claim every method except [set_pin, slide, add_layer, remove_layer, move_layer] {
+  claim every method except [set_pin, slide, add_frames, add_layer, remove_layer, move_layer] {
     has_same_pins(old @layers, @layers)
   }
   claim every method except [
@@ -93,7 +95,7 @@ pub type Shot {
     remove_layer,
     move_layer,
   ] { has_same_artwork(old @layers, @layers) }
-  claim every method except [load_recording, remove_recording, line_up, slide] {
+  claim every method except [load_recording, remove_recording, line_up, slide, add_frames] {
     @recording == old @recording
   }
   claim every method except [load_recording, remove_recording, line_up, set_syllable] {
@@ -397,6 +399,66 @@ pub fn Shot.slide(edit self, distance: i32, ticked: Set<LayerId>) {
   if edit @recording is some(it) { it.start += distance }
   @dialogue = dialogue
   @layers = layers
+}
+
+// The length, the syllables and the recording have followed the rows, and nothing else differs but
+// the tracks.
+pub spec fn follows_rows(before: Shot, after: Shot, shift: Shift) -> Bool {
+  after.title == before.title
+    and after.frame_rate == before.frame_rate
+    and after.length == before.length + shift.distance
+    and has_same_artwork(before.layers, after.layers)
+    and rows.are_syllables_shifted(before.dialogue, after.dialogue, shift)
+    and rows.follows_syllables(before.recording, after.recording, before.dialogue, shift)
+}
+
+// Every layer shows on frame `now` what it did on frame `was`.
+pub spec fn has_same_picture(before: Shot, was: Int, after: Shot, now: Int) -> Bool {
+  after.layers.size == before.layers.size and every i in 0..before.layers.size {
+    after.layers[i].track.drawing_at(now) == before.layers[i].track.drawing_at(was)
+  }
+}
+
+// Frame `now` has the picture, the syllable and the pins that frame `was` had.
+pub spec fn is_same_row(before: Shot, was: Frame, after: Shot, now: Frame) -> Bool {
+  has_same_picture(before, was, after, now)
+    and after.dialogue.get(now) == before.dialogue.get(was)
+    and every i in 0..before.layers.size {
+      after.layers[i].track.is_pinned_at(now) == before.layers[i].track.is_pinned_at(was)
+    }
+}
+
+// Puts blank frames below the frame `after`.
+pub fn Shot.add_frames(edit self, after: Frame, count: Int) {
+  require after < @length and count >= 1
+  claim fails
+    == (old @length + count > max_frames
+      or (old @recording is not none and rows.splits(old @dialogue, Shift.adding(after, count))))
+
+  claim if fails { identical(self, old self) }
+  claim if succeeds {
+    follows_rows(old self, self, Shift.adding(after, count)) and every i, was in old @layers {
+      rows.are_cells_shifted(was.track, @layers[i].track, Shift.adding(after, count))
+    }
+  }
+
+  // The harm to avoid is a change to what the audience sees, other than a longer hold.
+  claim if succeeds {
+    every frame in 0..old @length {
+      is_same_row(old self, frame, self, if frame <= after { frame } else { frame + count })
+    }
+  }
+
+  claim if succeeds {
+    every frame in after..=after + count { has_same_picture(old self, after, self, frame) }
+  }
+
+  if count > max_frames - @length { fail Refusal.past_longest_shot }
+  shift = Shift.adding(after, count)
+  @recording = rows.shifted_recording(@recording, @dialogue, shift)
+  @dialogue = rows.shifted_syllables(@dialogue, shift)
+  @layers = @layers.map(layer => Layer { ..layer, track: rows.shifted_cells(layer.track, shift) })
+  @length += count
 }
 
 // Rubs out a span of one layer, and writes these exposures there.

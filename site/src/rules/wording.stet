@@ -28,6 +28,7 @@ pub fn explain(refusal: Refusal) -> Text {
     :rate_is_locked => "The frame rate can't change while the shot has a recording and a syllable, since the syllables would leave their sound."
     :cannot_slide(layer, reason) => explain_slide(layer, reason)
     :syllable_off_sheet(syllable, frame) => "The syllable “{syllable}” would go {beyond(frame)}."
+    :would_split_recording(staying, moving) => "The recording can't be split between the syllables on frames {staying + 1} and {moving + 1}, so one would leave its sound. Remove the recording first."
     :too_much_text => "That's too much text for one cell."
   }
 }
