@@ -16,6 +16,7 @@ import ./views/help { Help }
 import ./views/layers_dialog { LayersDialog }
 import ./views/recording_dialog { RecordingDialog }
 import ./views/retime_form { RetimeForm }
+import ./views/rows_forms { AddFramesForm }
 import ./views/settings_form { SettingsForm }
 import ./views/slide_form { SlideForm }
 import ./views/toolbar { TopBar }
@@ -84,6 +85,7 @@ view OpenDialog() {
     :layers => <LayersDialog/>
     :recording => <RecordingDialog/>
     :slide => <SlideForm/>
+    :add_frames => <AddFramesForm/>
     :settings => <SettingsForm/>
     :help => <Help/>
   }

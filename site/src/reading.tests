@@ -70,6 +70,8 @@ pub fn runs(tab: BrowserTab, strip: Str) -> List<Text> {
 
 pub fn problem(tab: BrowserTab) -> Text { tab.texts(css("dialog .alert")).join("") }
 
+pub fn forecast(tab: BrowserTab) -> Text { tab.texts(css("dialog [role=status]")).join("") }
+
 pub fn saved_shot(tab: BrowserTab) -> Shot {
   json.try_decode<Shot>(tab.stored(:unsent, "shot") else "") else panic("a shot has been saved")
 }

@@ -25,6 +25,7 @@ pub table Action | label: Str                       | keys: Str {
   layers         | "Layers"                         | "l"
   recording      | "The dialogue's recording"       | ""
   slide          | "Slide the dialogue"             | ""
+  add_frames | "Add frames" | ""
   settings       | "Title, length and frame rate"   | ""
   select_all     | "Select everything"              | "mod+a"
   undo           | "Undo"                           | "mod+z"
@@ -33,7 +34,7 @@ pub table Action | label: Str                       | keys: Str {
   help           | "Help"                           | "?"
 }
 
-pub type Dialog = retime | cycle | layers | recording | slide | settings | palette | help
+pub type Dialog = retime | cycle | layers | recording | slide | add_frames | settings | palette | help
 
 pub var dialog: Dialog? = none
 
@@ -86,6 +87,7 @@ pub fn run(id: Action) {
     :layers => @dialog = :layers
     :recording => @dialog = :recording
     :slide => @dialog = :slide
+    :add_frames => @dialog = :add_frames
     :settings => @dialog = :settings
     :palette => @dialog = :palette
     :help => @dialog = :help

@@ -1,0 +1,51 @@
+// The forms that add and cut frames, and say what would come of that before it's applied.
+import ../rules/frames { Frame, Span }
+import ../rules/shot { Shot }
+import ../rules/wording { Outcome }
+import ../state/commands
+import ../state/project
+import ../state/selection
+import ./form_parts { FormDialog, NumberField, Problem }
+
+pub view AddFramesForm() {
+  var count: Int? = 1
+  var after: Int? = selection.span.end
+
+  live held = Span.typed(@after, @after, project.shot.length)?.start
+  live outcome = outcome_of_adding(project.shot, @held, @count)
+
+  fn accept() {
+    (some(frame), some(frames)) = (@held, @count) else return
+    if project.change(shot => shot.add_frames(frame, frames)) { selection.go_to_frame(frame + 1) }
+    commands.close_dialog()
+  }
+
+  <FormDialog title="Add frames" accept="Apply" can_accept={@outcome is :done(_)} on.accept={accept()}>
+    <div class="row">
+      <NumberField label="Frames to add" number={edit @count} autofocus/>
+      <NumberField label="After frame" number={edit @after}/>
+    </div>
+    <Forecast outcome={@outcome}/>
+  </FormDialog>
+}
+
+view Forecast(outcome: Outcome) {
+  match outcome {
+    :done(shot) => <p class="muted" role="status">
+      "The shot will have {shot.length.with_noun("frame", "frames")}."
+      if shot.recording != project.shot.recording and shot.recording is some(moved) {
+        " The recording will move with its syllables, to start on frame {moved.start + 1}."
+      }
+    </p>
+    :refused(reason) => <Problem reason={reason}/>
+  }
+}
+
+fn outcome_of_adding(shot: Shot, after: Frame?, count: Int?) -> Outcome {
+  frame = after else return :refused("Give the frame to add them after, from 1 to {shot.length}.")
+  if count is some(frames) and frames >= 1 {
+    wording.rehearse(shot, it => it.add_frames(frame, frames))
+  } else {
+    :refused("Give a number of frames to add, of 1 or more.")
+  }
+}
