@@ -1,8 +1,8 @@
 // Adds whole rows to the sheet, and cuts them out.
-import ./frames { Frame, max_frames }
+import ./frames { Frame, FrameCount, Span, max_frames }
 import ./recording { Recording }
 import ./shot { Name, Refusal }
-import ./track { Exposure, Track }
+import ./track { Exposure, Pinned, Track }
 
 // The rows above `start` stay, and those from `end` on move by `distance`. Any between are cut.
 pub data Shift { start: Size, end: Size, distance: Int }
@@ -10,6 +10,10 @@ pub data Shift { start: Size, end: Size, distance: Int }
 
 pub fn Shift.adding(after: Frame, count: Size) -> Shift {
   Shift { start: after + 1, end: after + 1, distance: count }
+}
+
+pub fn Shift.cutting(span: Span) -> Shift {
+  Shift { start: span.start, end: span.end, distance: -span.length() }
 }
 
 // Each cell that's kept is on its row's new frame, and there are no others.
@@ -30,6 +34,34 @@ pub fn shifted_cells(track: Track, shift: Shift) -> Track {
   above = track.exposures.filter(cell => cell.frame < shift.start)
   below = track.exposures.filter(cell => cell.frame >= shift.end)
   Track(above + below.map(cell => Exposure { ..cell, frame: cell.frame + shift.distance }))
+}
+
+// The cells that are kept have closed up. The only other is on the frame that closes the gap, and
+// only if that was blank, and would now show something else.
+pub spec fn is_cut(before: Track, after: Track, span: Span, old_length: Int) -> Bool {
+  closing = Exposure { frame: span.start, drawing: before.drawing_at(span.end) }
+  is_needed = span.end < old_length
+    and (every cell in before.exposures { cell.frame != span.end })
+    and closing.drawing != before.drawing_at(span.start - 1)
+
+  every cell: Exposure {
+    after.exposures.has(cell)
+      == (comes_from(before, cell, Shift.cutting(span)) or (is_needed and cell == closing))
+  }
+}
+
+pub fn cut(track: Track, span: Span, old_length: FrameCount) -> Track {
+  claim fails == track.has_pin_in(span)
+  claim if succeeds { is_cut(track, result, span, old_length) }
+
+  if track.within(span).first_where(cell => cell.is_pinned) is some(pin) {
+    fail Pinned { frame: pin.frame }
+  }
+
+  closed = shifted_cells(track, Shift.cutting(span))
+  drawing = track.drawing_at(span.end)
+  if span.end >= old_length or closed.drawing_at(span.start) == drawing { return closed }
+  closed.overwritten(Span.single(span.start), [Exposure { frame: span.start, drawing }])
 }
 
 pub spec fn are_syllables_shifted(

@@ -1,5 +1,6 @@
 import ./notation { shot_of, tracks }
 import ./shot { Shot }
+import ./wording
 
 fn greeting() -> Shot {
   var shot = shot_of(12, ["1 . . . 2 . 3* . 4", "5 . 6 . 7 . x"])
@@ -51,4 +52,137 @@ test "frames can be added inside a line only if it has no recording" {
   shot.remove_recording()
   shot.add_frames(after, 1)
   expect shot.dialogue.keys() == [6, 10]
+}
+
+// Frames count from 1 here, as they do in the form.
+fn numbered(first: Int, last: Int) -> Span { Span { start: first - 1, end: last } }
+
+test "a cut closes up, and writes a number again if its hold began in the gap" {
+  (first, last, mouth, body, syllable) = each(
+    (2, 3, "1 . 2 . 3* . 4", "5 6 7 . x", 5),
+    (3, 4, "1 . 2 . 3* . 4", "5 . 7 . x", 5),
+    (1, 1, "1 . . 2 . 3* . 4", "5 6 . 7 . x", 6),
+    (9, 12, "1 . . . 2 . 3*", "5 . 6 . 7 . x", 7),
+  )
+
+  var shot = greeting()
+  shot.cut_frames(numbered(first, last))
+  expect tracks(shot) == [mouth, body, ""] and shot.length == 11 - (last - first)
+  expect shot.dialogue.size == 1 and shot.dialogue.get(syllable - 1) == "hi"
+}
+
+test "a cut writes an X where nothing was showing, and no number that's showing already" {
+  var shot = shot_of(8, ["1 . 2 . 1", "3 . . x . . . 4"])
+  expect shot.cut_frames(numbered(1, 8)) fails Refusal.no_frames_left
+  shot.cut_frames(numbered(3, 5))
+  expect tracks(shot) == ["1", "3 . x . 4", ""] and shot.length == 5
+}
+
+test "a pinned frame can't be cut, and an unpinned syllable goes with its frame" {
+  var shot = greeting()
+  expect shot.cut_frames(numbered(6, 8)) fails Refusal.pinned("Mouth", 6)
+  expect shot == greeting()
+  shot.set_pin(0, 6, false)
+  shot.cut_frames(numbered(6, 8))
+  expect tracks(shot) == ["1 . . . 2 4", "5 . 6 . 7 x", ""] and shot.dialogue.is_empty()
+}
+
+test "the recording follows the syllables that a cut keeps, unless they're on both sides" {
+  var shot = recorded_greeting()
+  expect shot.cut_frames(numbered(8, 9)) fails Refusal.would_split_recording(6, 9)
+  expect shot == recorded_greeting()
+  shot.set_pin(0, 6, false)
+  (first, last, start) = each((1, 6, -6), (7, 9, -3), (8, 10, 0), (7, 10, 0), (11, 12, 0))
+  shot.cut_frames(numbered(first, last))
+  expect shot.recording?.start == start
+}
+
+// With only two drawings, a cut often joins a number to itself.
+table Cell | word: Str {
+  blank    | "."
+  cross    | "x"
+  one      | "1"
+  two      | "2"
+  pinned   | "2*"
+}
+
+// A row of a sheet that's on paper. It has a syllable if it's spoken or pinned.
+data Row { cell: Cell, is_spoken: Bool = false }
+
+fn Row.has_syllable(self) -> Bool { @is_spoken or @cell == :pinned }
+
+fn shot_from(paper: [Row], recording_start: Int?) -> Shot {
+  var shot = shot_of(paper.size, ["", paper.map(row => row.cell.word).join(" ")])
+  shot.set_made(1, 2, true)
+  shot.add_stroke(1, 1, [(5, 6)])
+  for frame, row in paper {
+    if row.is_spoken { shot.set_syllable(frame, "ba") }
+  }
+
+  if recording_start is some(start) {
+    shot.load_recording("a", "line.wav", 1)
+    shot.line_up(start)
+  }
+
+  shot
+}
+
+fn shown_on(paper: [Row], frame: Size) -> Cell {
+  cell = paper[..frame + 1].last_where(row => row.cell != :blank)?.cell else :cross
+  if cell == :pinned { :two } else { cell }
+}
+
+// Cuts the paper with scissors. Returns none if that isn't allowed.
+fn cut_on_paper(paper: [Row], span: Span, has_recording: Bool) -> Shot? {
+  (above, below) = (paper[..span.start], paper[span.end..])
+  var joined = above + below
+  moves_speech = below.any(row => row.has_syllable())
+  if joined.is_empty() or paper[span.start..span.end].any(row => row.cell == :pinned) {
+    return none
+  }
+
+  if has_recording and moves_speech and above.any(row => row.has_syllable()) { return none }
+  if not below.is_empty() and shown_on(joined, span.start) != shown_on(paper, span.end) {
+    joined[span.start].cell = shown_on(paper, span.end)
+  }
+
+  start = if moves_speech { joined.size - paper.size } else { 0 }
+  shot_from(joined, if has_recording { some(start) } else { none })
+}
+
+test "every cut matches one that's made on paper" (paper: [Row; 7], has_recording: Bool) {
+  for last in 1..=7 {
+    for first in 1..=last {
+      shot = shot_from(paper, if has_recording { some(0) } else { none })
+      expected = cut_on_paper(paper, numbered(first, last), has_recording)
+      match wording.rehearse(shot, it => it.cut_frames(numbered(first, last))) {
+        :done(after) => expect expected == after
+        :refused(_) => expect expected is none
+      }
+    }
+  }
+}
+
+test "added frames match blank rows on paper, and cutting them gives the shot back" (
+  paper: [Row; 7],
+  has_recording: Bool,
+) {
+  count = each(1, 3)
+  before = shot_from(paper, if has_recording { some(0) } else { none })
+  for after in 0..7 {
+    var shot = copy before
+    (above, below) = (paper[..after + 1], paper[after + 1..])
+    moves_speech = below.any(row => row.has_syllable())
+    if has_recording and moves_speech and above.any(row => row.has_syllable()) {
+      expect shot.add_frames(after, count) fails
+    } else {
+      shot.add_frames(after, count)
+      start = if moves_speech { count } else { 0 }
+      longer = above + List.filled(count, Row { cell: :blank }) + below
+      expect shot == shot_from(longer, if has_recording { some(start) } else { none })
+      shot.cut_frames(numbered(after + 2, after + 1 + count))
+    }
+
+    expect shot == before
+  }
 }

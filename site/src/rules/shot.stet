@@ -40,6 +40,7 @@ pub type Refusal =
   | cannot_slide(layer: Text, reason: CannotSlide)
   | syllable_off_sheet(syllable: Text, frame: Int)
   | would_split_recording(staying: Frame, moving: Frame)
+  | no_frames_left
 
 pub type Layers = List<Layer> where 1 <= it.size <= max_layers
 
@@ -49,6 +50,10 @@ fn Layer.overwritten(self, span: Span, written: [Exposure]) -> Track {
 
 fn Layer.retimed_alone(self, request: Retime) -> Track {
   retime.retimed(@track, request) catch reason { fail Refusal.cannot_retime(@name, reason) }
+}
+
+fn Layer.cut(self, span: Span, old_length: FrameCount) -> Track {
+  rows.cut(@track, span, old_length) catch pin { fail Refusal.pinned(@name, pin.frame) }
 }
 
 pub fn Layer.has_pin(self) -> Bool { @track.exposures.any(exposure => exposure.is_pinned) }
@@ -83,7 +88,7 @@ pub type Shot {
     }
   }
   // These hold for a method that's added later too, unless it's listed.
-  claim every method except [set_pin, slide, add_frames, add_layer, remove_layer, move_layer] {
+  claim every method except [set_pin, slide, add_frames, cut_frames, add_layer, remove_layer, move_layer] {
     has_same_pins(old @layers, @layers)
   }
   claim every method except [
@@ -95,7 +100,7 @@ pub type Shot {
     remove_layer,
     move_layer,
   ] { has_same_artwork(old @layers, @layers) }
-  claim every method except [load_recording, remove_recording, line_up, slide, add_frames] {
+  claim every method except [load_recording, remove_recording, line_up, slide, add_frames, cut_frames] {
     @recording == old @recording
   }
   claim every method except [load_recording, remove_recording, line_up, set_syllable] {
@@ -459,6 +464,37 @@ pub fn Shot.add_frames(edit self, after: Frame, count: Int) {
   @dialogue = rows.shifted_syllables(@dialogue, shift)
   @layers = @layers.map(layer => Layer { ..layer, track: rows.shifted_cells(layer.track, shift) })
   @length += count
+}
+
+// Takes these frames out, unless one has a pin, and closes the gap.
+pub fn Shot.cut_frames(edit self, span: Span) {
+  require span.end <= @length
+  spec shift = Shift.cutting(span)
+  claim fails
+    == (span.length() == old @length
+      or (any layer in old @layers { layer.track.has_pin_in(span) })
+      or (old @recording is not none and rows.splits(old @dialogue, shift)))
+
+  claim if fails { identical(self, old self) }
+  claim if succeeds {
+    follows_rows(old self, self, shift) and every i, was in old @layers {
+      rows.is_cut(was.track, @layers[i].track, span, old @length)
+    }
+  }
+
+  // The harm to avoid is a frame that's kept, but loses the hold that it was showing.
+  claim if succeeds {
+    every frame in 0..@length {
+      is_same_row(old self, if frame < span.start { frame } else { frame + span.length() }, self, frame)
+    }
+  }
+
+  if span.length() == @length { fail Refusal.no_frames_left }
+  layers = @layers.map(layer => Layer { ..layer, track: layer.cut(span, @length) })
+  @recording = rows.shifted_recording(@recording, @dialogue, Shift.cutting(span))
+  @dialogue = rows.shifted_syllables(@dialogue, Shift.cutting(span))
+  @layers = layers
+  @length -= span.length()
 }
 
 // Rubs out a span of one layer, and writes these exposures there.
