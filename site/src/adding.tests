@@ -8,9 +8,9 @@ import ./rules/sounds { beeps }
 
 with test_tabs
 
-fn open_greeting() -> BrowserTab { open_shot(12, ["1 . . . 2 . 3* . 4", "5 . 6 . 7 . x"]) }
+pub fn open_greeting() -> BrowserTab { open_shot(12, ["1 . . . 2 . 3* . 4", "5 . 6 . 7 . x"]) }
 
-fn ask_to_add(tab: BrowserTab, count: Str, after: Str) {
+pub fn ask_to_add(tab: BrowserTab, count: Str, after: Str) {
   choose(tab, "Add frames…")
   tab.type("Frames to add", count)
   tab.type("After frame", after)

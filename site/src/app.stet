@@ -16,7 +16,7 @@ import ./views/help { Help }
 import ./views/layers_dialog { LayersDialog }
 import ./views/recording_dialog { RecordingDialog }
 import ./views/retime_form { RetimeForm }
-import ./views/rows_forms { AddFramesForm }
+import ./views/rows_forms { AddFramesForm, CutFramesForm }
 import ./views/settings_form { SettingsForm }
 import ./views/slide_form { SlideForm }
 import ./views/toolbar { TopBar }
@@ -86,6 +86,7 @@ view OpenDialog() {
     :recording => <RecordingDialog/>
     :slide => <SlideForm/>
     :add_frames => <AddFramesForm/>
+    :cut_frames => <CutFramesForm/>
     :settings => <SettingsForm/>
     :help => <Help/>
   }

@@ -26,6 +26,7 @@ pub table Action | label: Str                       | keys: Str {
   recording      | "The dialogue's recording"       | ""
   slide          | "Slide the dialogue"             | ""
   add_frames | "Add frames" | ""
+  cut_frames | "Cut frames" | ""
   settings       | "Title, length and frame rate"   | ""
   select_all     | "Select everything"              | "mod+a"
   undo           | "Undo"                           | "mod+z"
@@ -34,7 +35,7 @@ pub table Action | label: Str                       | keys: Str {
   help           | "Help"                           | "?"
 }
 
-pub type Dialog = retime | cycle | layers | recording | slide | add_frames | settings | palette | help
+pub type Dialog = retime | cycle | layers | recording | slide | add_frames | cut_frames | settings | palette | help
 
 pub var dialog: Dialog? = none
 
@@ -88,6 +89,7 @@ pub fn run(id: Action) {
     :recording => @dialog = :recording
     :slide => @dialog = :slide
     :add_frames => @dialog = :add_frames
+    :cut_frames => @dialog = :cut_frames
     :settings => @dialog = :settings
     :palette => @dialog = :palette
     :help => @dialog = :help

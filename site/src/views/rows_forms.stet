@@ -29,6 +29,31 @@ pub view AddFramesForm() {
   </FormDialog>
 }
 
+pub view CutFramesForm() {
+  var first: Int? = selection.span.start + 1
+  var last: Int? = selection.span.end
+
+  live span = Span.typed(@first, @last, project.shot.length)
+  live outcome = outcome_of_cutting(project.shot, @first, @last)
+
+  fn accept() {
+    frames = copy @span else return
+    if project.change(shot => shot.cut_frames(frames)) {
+      selection.go_to_frame(min(frames.start, project.shot.length - 1))
+    }
+
+    commands.close_dialog()
+  }
+
+  <FormDialog title="Cut frames" accept="Apply" can_accept={@outcome is :done(_)} on.accept={accept()}>
+    <div class="row">
+      <NumberField label="From frame" number={edit @first} autofocus/>
+      <NumberField label="To frame" number={edit @last}/>
+    </div>
+    <Forecast outcome={@outcome}/>
+  </FormDialog>
+}
+
 view Forecast(outcome: Outcome) {
   match outcome {
     :done(shot) => <p class="muted" role="status">
@@ -48,4 +73,13 @@ fn outcome_of_adding(shot: Shot, after: Frame?, count: Int?) -> Outcome {
   } else {
     :refused("Give a number of frames to add, of 1 or more.")
   }
+}
+
+fn outcome_of_cutting(shot: Shot, first: Int?, last: Int?) -> Outcome {
+  if first is some(from) and last is some(to) and from > to {
+    return :refused("The last frame to cut can't come before the first.")
+  }
+
+  frames = Span.typed(first, last, shot.length) else return :refused("Give the first and last frames to cut, from 1 to {shot.length}.")
+  wording.rehearse(shot, it => it.cut_frames(frames))
 }

@@ -45,6 +45,7 @@ view FileButtons() {
     view label() { "Shot" <Icon name={icons.chevron_down}/> }
     <menus.MenuItem on.click={commands.run(:settings)}>"Title, length and rate…"</menus.MenuItem>
     <menus.MenuItem on.click={commands.run(:add_frames)}>"Add frames…"</menus.MenuItem>
+    <menus.MenuItem on.click={commands.run(:cut_frames)}>"Cut frames…"</menus.MenuItem>
     <menus.MenuItem on.click={commands.run(:slide)}>"Slide the dialogue…"</menus.MenuItem>
     <menus.MenuItem on.click={files.save()}>"Save as a file"</menus.MenuItem>
     <menus.MenuItem on.click={files.export_csv()}>"Export for a spreadsheet"</menus.MenuItem>
