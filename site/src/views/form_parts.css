@@ -13,6 +13,7 @@
 }
 
 .strip li {
+  container: run / inline-size;
   position: absolute;
   inset-block: 0;
   display: grid;
@@ -23,8 +24,14 @@
   background: color-mix(in srgb, var(--ink) 18%, var(--paper));
   color: var(--ink);
   font-size: 0.8rem;
+  font-variant-numeric: tabular-nums;
   font-weight: 700;
   transition: left 120ms, width 120ms;
 }
 
 .strip .pinned { background: var(--ink); color: var(--paper); }
+
+/* A number is left out unless there's about a space between it and the next, border included. */
+@container run (width < 1.35ch) { .strip span { display: none; } }
+@container run (width < 2.35ch) { .strip .two-digits { display: none; } }
+@container run (width < 3.35ch) { .strip .three-digits { display: none; } }

@@ -53,7 +53,9 @@ pub view Strip(shot: Shot, index: Size, window: Span, ...ol) {
         style.left="{F64(run.span.start - window.start) * percent}%"
         style.width="{F64(run.span.length()) * percent}%"
       >
-        "{run.drawing}"
+        <span class.two-digits={10 <= run.drawing < 100} class.three-digits={run.drawing >= 100}>
+          "{run.drawing}"
+        </span>
       </li>
     }
   </ol>
