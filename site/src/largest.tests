@@ -1,7 +1,8 @@
 import json
 import test_tabs { css, role, wait }
 import ./reading {
-  cell, choose, last_toast, open_saved, press_keys, problem, saved_shot, select, selected,
+  cell, choose, is_in_view, last_toast, open_saved, press_keys, problem, saved_shot, select,
+  selected,
 }
 import ./rules/cycle { Cycle }
 import ./rules/frames { max_frames }
@@ -83,4 +84,29 @@ test "the largest shot can be slid, with a syllable on every frame and every lay
   expect slid.layers.all(
     layer => layer.track.exposures[1].frame == 3 and layer.track.exposures[719].frame == 1439
   )
+}
+
+test "frames are cut from the largest shot and added again, and the cursor is scrolled into view" {
+  set_time_limit(120s)
+  var shot = largest_shot()
+  for frame in 0..max_frames { shot.set_syllable(frame, "la {frame + 1}") }
+  tab = open_saved(json.encode(shot))
+  choose(tab, "Cut frames…")
+  tab.press("enter")
+  expect tab.texts(cell(0, 1)) == ["la 2"] and tab.texts(cell(8, 1)) == ["1"]
+  choose(tab, "Add frames…")
+  tab.type("After frame", "1000")
+  tab.click("Apply")
+  expect selected(tab) == "Layer 8 · frame 1001" and is_in_view(tab, cell(1, 1001))
+  after = saved_shot(tab)
+  expect after.length == 1440 and after.dialogue.get(1439) == "la 1440"
+  expect after.layers.all(
+    layer => layer.track.exposures[1].frame == 1 and layer.track.exposures[719].frame == 1438
+  )
+
+  choose(tab, "Cut frames…")
+  tab.type("From frame", "201")
+  tab.type("To frame", "1440")
+  tab.click("Apply")
+  expect selected(tab) == "Layer 8 · frame 200" and is_in_view(tab, cell(1, 200))
 }

@@ -59,6 +59,13 @@ pub fn select(tab: BrowserTab, column: Int, first: Int, last: Int) {
   tab.drag(cell(column, first), cell(column, last))
 }
 
+// The headings cover the top of the sheet.
+pub fn is_in_view(tab: BrowserTab, target: Str) -> Bool {
+  (box, sheet) = (tab.bounding_box(target), tab.bounding_box(css("#sheet")))
+  headings = tab.bounding_box(css(".headings"))
+  headings.y + headings.height <= box.y and box.y + box.height <= sheet.y + sheet.height
+}
+
 // Each run of a strip, as in "Drawing 1, frames 1–2".
 pub fn runs(tab: BrowserTab, strip: Str) -> List<Text> {
   items = "[aria-label='{strip}'] li"

@@ -1,6 +1,6 @@
 import test_tabs { BrowserTab, css, open_tab }
 import ./reading {
-  cell, column_text, last_toast, open_shot, press_keys, problem, runs, select, selected,
+  cell, column_text, is_in_view, last_toast, open_shot, press_keys, problem, runs, select, selected,
 }
 
 with test_tabs
@@ -98,13 +98,6 @@ test "typing replaces the suggested frame, and Enter applies it" {
   tab = open_shot(8, ["1 2"])
   press_keys(tab, "shift+down r 6 enter")
   expect column_text(tab, 1, 6) == "1 | | 2 | |"
-}
-
-// The headings cover the top of the sheet.
-fn is_in_view(tab: BrowserTab, target: Str) -> Bool {
-  (box, sheet) = (tab.bounding_box(target), tab.bounding_box(css("#sheet")))
-  headings = tab.bounding_box(css(".headings"))
-  headings.y + headings.height <= box.y and box.y + box.height <= sheet.y + sheet.height
 }
 
 test "the form scrolls the end that moved into view, with its handle" {
