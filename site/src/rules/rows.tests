@@ -97,6 +97,14 @@ test "the recording follows the syllables that a cut keeps, unless they're on bo
   expect shot.recording?.start == start
 }
 
+test "a recording that a hand-edited file puts as far off as it can be is moved no further" {
+  var shot = recorded_greeting()
+  shot.line_up(1_000_000_000_000_000)
+  expect shot.add_frames(0, 1) fails Refusal.recording_too_far
+  shot.line_up(-1_000_000_000_000_000)
+  expect shot.cut_frames(numbered(1, 1)) fails Refusal.recording_too_far
+}
+
 // With only two drawings, a cut often joins a number to itself.
 table Cell | word: Str {
   blank    | "."

@@ -40,6 +40,7 @@ pub type Refusal =
   | cannot_slide(layer: Text, reason: CannotSlide)
   | syllable_off_sheet(syllable: Text, frame: Int)
   | would_split_recording(staying: Frame, moving: Frame)
+  | recording_too_far
   | no_frames_left
 
 pub type Layers = List<Layer> where 1 <= it.size <= max_layers
@@ -88,9 +89,15 @@ pub type Shot {
     }
   }
   // These hold for a method that's added later too, unless it's listed.
-  claim every method except [set_pin, slide, add_frames, cut_frames, add_layer, remove_layer, move_layer] {
-    has_same_pins(old @layers, @layers)
-  }
+  claim every method except [
+    set_pin,
+    slide,
+    add_frames,
+    cut_frames,
+    add_layer,
+    remove_layer,
+    move_layer,
+  ] { has_same_pins(old @layers, @layers) }
   claim every method except [
     set_made,
     add_stroke,
@@ -100,9 +107,14 @@ pub type Shot {
     remove_layer,
     move_layer,
   ] { has_same_artwork(old @layers, @layers) }
-  claim every method except [load_recording, remove_recording, line_up, slide, add_frames, cut_frames] {
-    @recording == old @recording
-  }
+  claim every method except [
+    load_recording,
+    remove_recording,
+    line_up,
+    slide,
+    add_frames,
+    cut_frames,
+  ] { @recording == old @recording }
   claim every method except [load_recording, remove_recording, line_up, set_syllable] {
     (@recording is none or @dialogue.is_empty() or @frame_rate == old @frame_rate)
       and keeps_syllables_on_their_sound(old @recording, old @dialogue, @recording, @dialogue)
@@ -436,9 +448,10 @@ pub spec fn is_same_row(before: Shot, was: Frame, after: Shot, now: Frame) -> Bo
 // Puts blank frames below the frame `after`.
 pub fn Shot.add_frames(edit self, after: Frame, count: Int) {
   require after < @length and count >= 1
+  claim never panics
   claim fails
     == (old @length + count > max_frames
-      or (old @recording is not none and rows.splits(old @dialogue, Shift.adding(after, count))))
+      or rows.cannot_follow(old @recording, old @dialogue, Shift.adding(after, count)))
 
   claim if fails { identical(self, old self) }
   claim if succeeds {
@@ -464,16 +477,39 @@ pub fn Shot.add_frames(edit self, after: Frame, count: Int) {
   @dialogue = rows.shifted_syllables(@dialogue, shift)
   @layers = @layers.map(layer => Layer { ..layer, track: rows.shifted_cells(layer.track, shift) })
   @length += count
+
+  prove every i, was in old @layers { rows.are_cells_shifted(was.track, @layers[i].track, shift) }
+  prove every i in 0..@layers.size {
+    every frame in 0..old @length {
+      rows.is_same_frame(
+        (old @layers)[i].track,
+        frame,
+        @layers[i].track,
+        if frame <= after { frame } else { frame + count },
+      )
+    }
+  } by {
+    rows.adding_keeps_frame((old @layers)[i].track, @layers[i].track, after, count, frame)
+  }
+
+  prove every i in 0..@layers.size {
+    every frame in after..=after + count {
+      @layers[i].track.drawing_at(frame) == (old @layers)[i].track.drawing_at(after)
+    }
+  } by {
+    rows.shows_after_shift((old @layers)[i].track, @layers[i].track, shift, frame)
+  }
 }
 
 // Takes these frames out, unless one has a pin, and closes the gap.
 pub fn Shot.cut_frames(edit self, span: Span) {
   require span.end <= @length
   spec shift = Shift.cutting(span)
+  claim never panics
   claim fails
     == (span.length() == old @length
       or (any layer in old @layers { layer.track.has_pin_in(span) })
-      or (old @recording is not none and rows.splits(old @dialogue, shift)))
+      or rows.cannot_follow(old @recording, old @dialogue, shift))
 
   claim if fails { identical(self, old self) }
   claim if succeeds {
@@ -485,7 +521,12 @@ pub fn Shot.cut_frames(edit self, span: Span) {
   // The harm to avoid is a frame that's kept, but loses the hold that it was showing.
   claim if succeeds {
     every frame in 0..@length {
-      is_same_row(old self, if frame < span.start { frame } else { frame + span.length() }, self, frame)
+      is_same_row(
+        old self,
+        if frame < span.start { frame } else { frame + span.length() },
+        self,
+        frame,
+      )
     }
   }
 
@@ -495,6 +536,74 @@ pub fn Shot.cut_frames(edit self, span: Span) {
   @dialogue = rows.shifted_syllables(@dialogue, Shift.cutting(span))
   @layers = layers
   @length -= span.length()
+
+  prove every i, was in old @layers { rows.is_cut(was.track, @layers[i].track, span, old @length) }
+  prove every i in 0..@layers.size {
+    every frame in 0..@length {
+      rows.is_same_frame(
+        (old @layers)[i].track,
+        if frame < span.start { frame } else { frame + span.length() },
+        @layers[i].track,
+        frame,
+      )
+    }
+  } by {
+    rows.cutting_keeps_frame((old @layers)[i].track, @layers[i].track, span, old @length, frame)
+  }
+
+  prove every i in 0..@layers.size {
+    every cell in @layers[i].track.exposures {
+      cell.frame < @length and (not cell.is_pinned or @dialogue.has(cell.frame))
+    }
+  } by {
+    prove rows.comes_from((old @layers)[i].track, cell, shift)
+      or (cell.frame == span.start and span.end < old @length and not cell.is_pinned)
+  }
+}
+
+// This is only here for its claim: frames that have just been added can always be cut again, and
+// that gives the shot back.
+pub fn added_and_cut(shot: Shot, after: Frame, count: FrameCount) -> Shot? {
+  require after < shot.length
+  claim result == shot
+  claim never panics
+
+  var longer = copy shot
+  longer.add_frames(after, count) catch _ { return longer }
+  added = Span { start: after + 1, end: after + 1 + count }
+
+  prove every frame, _ in shot.dialogue {
+    longer.dialogue.has(if frame <= after { frame } else { frame + count })
+  }
+
+  prove every frame, _ in longer.dialogue {
+    shot.dialogue.has(if frame <= after { frame } else { frame - count })
+  }
+
+  prove rows.moves_a_syllable(longer.dialogue, Shift.cutting(added))
+    == rows.moves_a_syllable(shot.dialogue, Shift.adding(after, count))
+  prove not rows.cannot_follow(longer.recording, longer.dialogue, Shift.cutting(added))
+  prove every layer in longer.layers { not layer.track.has_pin_in(added) }
+
+  var last = copy longer
+  last.cut_frames(added) catch _ { return none }
+
+  prove every i in 0..shot.layers.size { last.layers[i].track == shot.layers[i].track } by {
+    rows.cutting_restores_track(
+      shot.layers[i].track,
+      longer.layers[i].track,
+      last.layers[i].track,
+      after,
+      count,
+      longer.length,
+    )
+  }
+
+  prove last.layers == shot.layers
+  prove every frame: Frame { last.dialogue.get(frame) == shot.dialogue.get(frame) }
+  prove last.dialogue == shot.dialogue
+  prove last.recording == shot.recording
+  last
 }
 
 // Rubs out a span of one layer, and writes these exposures there.

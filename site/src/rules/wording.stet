@@ -29,6 +29,7 @@ pub fn explain(refusal: Refusal) -> Text {
     :cannot_slide(layer, reason) => explain_slide(layer, reason)
     :syllable_off_sheet(syllable, frame) => "The syllable “{syllable}” would go {beyond(frame)}."
     :would_split_recording(staying, moving) => "The recording can't be split between the syllables on frames {staying + 1} and {moving + 1}, so one would leave its sound. Remove the recording first."
+    :recording_too_far => "The recording is too far from the shot to be moved. Line it up first."
     :no_frames_left => "That would cut the whole shot, which has to keep at least one frame."
     :too_much_text => "That's too much text for one cell."
   }

@@ -25,8 +25,8 @@ pub table Action | label: Str                       | keys: Str {
   layers         | "Layers"                         | "l"
   recording      | "The dialogue's recording"       | ""
   slide          | "Slide the dialogue"             | ""
-  add_frames | "Add frames" | ""
-  cut_frames | "Cut frames" | ""
+  add_frames     | "Add frames"                     | ""
+  cut_frames     | "Cut frames"                     | ""
   settings       | "Title, length and frame rate"   | ""
   select_all     | "Select everything"              | "mod+a"
   undo           | "Undo"                           | "mod+z"
@@ -35,7 +35,17 @@ pub table Action | label: Str                       | keys: Str {
   help           | "Help"                           | "?"
 }
 
-pub type Dialog = retime | cycle | layers | recording | slide | add_frames | cut_frames | settings | palette | help
+pub type Dialog =
+  | retime
+  | cycle
+  | layers
+  | recording
+  | slide
+  | add_frames
+  | cut_frames
+  | settings
+  | palette
+  | help
 
 pub var dialog: Dialog? = none
 

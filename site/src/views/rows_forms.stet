@@ -20,7 +20,12 @@ pub view AddFramesForm() {
     commands.close_dialog()
   }
 
-  <FormDialog title="Add frames" accept="Apply" can_accept={@outcome is :done(_)} on.accept={accept()}>
+  <FormDialog
+    title="Add frames"
+    accept="Apply"
+    can_accept={@outcome is :done(_)}
+    on.accept={accept()}
+  >
     <div class="row">
       <NumberField label="Frames to add" number={edit @count} autofocus/>
       <NumberField label="After frame" number={edit @after}/>
@@ -45,7 +50,12 @@ pub view CutFramesForm() {
     commands.close_dialog()
   }
 
-  <FormDialog title="Cut frames" accept="Apply" can_accept={@outcome is :done(_)} on.accept={accept()}>
+  <FormDialog
+    title="Cut frames"
+    accept="Apply"
+    can_accept={@outcome is :done(_)}
+    on.accept={accept()}
+  >
     <div class="row">
       <NumberField label="From frame" number={edit @first} autofocus/>
       <NumberField label="To frame" number={edit @last}/>
@@ -80,6 +90,7 @@ fn outcome_of_cutting(shot: Shot, first: Int?, last: Int?) -> Outcome {
     return :refused("The last frame to cut can't come before the first.")
   }
 
-  frames = Span.typed(first, last, shot.length) else return :refused("Give the first and last frames to cut, from 1 to {shot.length}.")
+  frames = Span.typed(first, last, shot.length)
+    else return :refused("Give the first and last frames to cut, from 1 to {shot.length}.")
   wording.rehearse(shot, it => it.cut_frames(frames))
 }
