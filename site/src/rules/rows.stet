@@ -42,25 +42,6 @@ pub fn shifted_cells(track: Track, shift: Shift) -> Track {
   Track(above + moved)
 }
 
-// A row that has moved shows what it did, if a cell at or above it has moved too. Any other goes by
-// the cells that stayed.
-pub proof fn shows_after_shift(before: Track, after: Track, shift: Shift, frame: Frame) {
-  require are_cells_shifted(before, after, shift) and -max_frames <= shift.distance <= max_frames
-
-  spec was = frame - shift.distance
-  spec has_moved = any cell in before.exposures { shift.end <= cell.frame <= was }
-  spec source = if has_moved { was } else { min(frame, shift.start - 1) }
-  claim after.drawing_at(frame) == before.drawing_at(source)
-
-  if after.exposure_at(frame) is some(shown) { prove comes_from(before, shown, shift) }
-  if before.exposure_at(source) is some(shown) {
-    prove after.exposures.has(Exposure {
-      ..shown,
-      frame: shown.frame + if has_moved { shift.distance } else { 0 },
-    })
-  }
-}
-
 // The cells that are kept have closed up. The only other is on the frame that closes the gap, and
 // only if that was blank, and would now show something else.
 pub spec fn is_cut(before: Track, after: Track, span: Span, old_length: Int) -> Bool {
@@ -88,6 +69,104 @@ pub fn cut(track: Track, span: Span, old_length: FrameCount) -> Track {
   proof shows_after_shift(track, closed, Shift.cutting(span), span.start)
   if span.end >= old_length or closed.drawing_at(span.start) == drawing { return closed }
   closed.overwritten(Span.single(span.start), [Exposure { frame: span.start, drawing }])
+}
+
+pub spec fn are_syllables_shifted(
+  before: Map<Frame, Name>,
+  after: Map<Frame, Name>,
+  shift: Shift,
+) -> Bool {
+  every frame: Frame {
+    after.get(frame)
+      == if frame < shift.start {
+        before.get(frame)
+      } else if shift.end <= frame - shift.distance < max_frames {
+        before.get(frame - shift.distance)
+      } else {
+        none
+      }
+  }
+}
+
+pub fn shifted_syllables(dialogue: Map<Frame, Name>, shift: Shift) -> Map<Frame, Name> {
+  require every frame, _ in dialogue { frame + shift.distance < max_frames }
+  claim are_syllables_shifted(dialogue, result, shift)
+
+  var shifted = Map<Frame, Name>()
+  for frame, syllable in dialogue {
+    invariant every to: Frame {
+      from = if to < shift.start { to } else { to - shift.distance }
+      is_done = (to < shift.start or shift.end <= from < max_frames) and not _rest.has(from)
+      shifted.get(to) == if is_done { dialogue.get(from) } else { none }
+    }
+
+    if frame < shift.start { shifted[frame] = syllable }
+    if frame >= shift.end { shifted[frame + shift.distance] = syllable }
+  }
+
+  shifted
+}
+
+pub spec fn moves_a_syllable(dialogue: Map<Frame, Name>, shift: Shift) -> Bool {
+  any frame, _ in dialogue { frame >= shift.end }
+}
+
+// One syllable would move while another stays, or the recording's start would be out of bounds.
+pub spec fn cannot_follow(loaded: Recording?, dialogue: Map<Frame, Name>, shift: Shift) -> Bool {
+  was = loaded else return false
+  moves_a_syllable(dialogue, shift)
+    and ((any frame, _ in dialogue { frame < shift.start })
+      or Start.of(was.start + shift.distance) is none)
+}
+
+// The recording is all in one piece, so it can follow the syllables only if they move as one.
+pub fn shifted_recording(
+  loaded: Recording?,
+  dialogue: Map<Frame, Name>,
+  shift: Shift,
+) -> Recording? {
+  claim fails == cannot_follow(loaded, dialogue, shift)
+  claim if succeeds { follows_syllables(loaded, result, dialogue, shift) }
+
+  was = try loaded
+  moving = dialogue.keys().filter(frame => frame >= shift.end).min() else return was
+  if dialogue.keys().filter(frame => frame < shift.start).max() is some(staying) {
+    fail Refusal.would_split_recording(staying, moving)
+  }
+
+  start = Start.of(was.start + shift.distance) else fail Refusal.recording_too_far
+  Recording { ..was, start }
+}
+
+pub spec fn follows_syllables(
+  before: Recording?,
+  after: Recording?,
+  dialogue: Map<Frame, Name>,
+  shift: Shift,
+) -> Bool {
+  was = before else return after is none
+  now = after else return false
+  (now.id, now.name) == (was.id, was.name)
+    and now.start == was.start + if moves_a_syllable(dialogue, shift) { shift.distance } else { 0 }
+}
+
+// A row that has moved shows what it did, if a cell at or above it has moved too. Any other goes by
+// the cells that stayed.
+pub proof fn shows_after_shift(before: Track, after: Track, shift: Shift, frame: Frame) {
+  require are_cells_shifted(before, after, shift) and -max_frames <= shift.distance <= max_frames
+
+  spec was = frame - shift.distance
+  spec has_moved = any cell in before.exposures { shift.end <= cell.frame <= was }
+  spec source = if has_moved { was } else { min(frame, shift.start - 1) }
+  claim after.drawing_at(frame) == before.drawing_at(source)
+
+  if after.exposure_at(frame) is some(shown) { prove comes_from(before, shown, shift) }
+  if before.exposure_at(source) is some(shown) {
+    prove after.exposures.has(Exposure {
+      ..shown,
+      frame: shown.frame + if has_moved { shift.distance } else { 0 },
+    })
+  }
 }
 
 // Frame `now` has the drawing and the pin that frame `was` had.
@@ -189,94 +268,7 @@ pub proof fn cutting_restores_track(
   require is_cut(longer, last, Span { start: held + 1, end: held + 1 + count }, length)
   claim last == first
 
-  prove every cell in longer.exposures { cell.frame <= held or cell.frame > held + count }
-  prove every cell in first.exposures { last.exposures.has(cell) } by {
-    prove longer.exposures.has(Exposure {
-      ..cell,
-      frame: cell.frame + if cell.frame > held { count } else { 0 },
-    })
-  }
-
-  prove every cell in last.exposures { first.exposures.has(cell) }
+  prove every cell in first.exposures { last.exposures.has(cell) }
 
   same_members_sorted(first.exposures, last.exposures, (one, other) => one.frame < other.frame)
-}
-
-pub spec fn are_syllables_shifted(
-  before: Map<Frame, Name>,
-  after: Map<Frame, Name>,
-  shift: Shift,
-) -> Bool {
-  every frame: Frame {
-    after.get(frame)
-      == if frame < shift.start {
-        before.get(frame)
-      } else if shift.end <= frame - shift.distance < max_frames {
-        before.get(frame - shift.distance)
-      } else {
-        none
-      }
-  }
-}
-
-pub fn shifted_syllables(dialogue: Map<Frame, Name>, shift: Shift) -> Map<Frame, Name> {
-  require every frame, _ in dialogue { frame + shift.distance < max_frames }
-  claim are_syllables_shifted(dialogue, result, shift)
-
-  var shifted = Map<Frame, Name>()
-  for frame, syllable in dialogue {
-    invariant every to: Frame {
-      from = if to < shift.start { to } else { to - shift.distance }
-      is_done = (to < shift.start or shift.end <= from < max_frames) and not _rest.has(from)
-      shifted.get(to) == if is_done { dialogue.get(from) } else { none }
-    }
-
-    if frame < shift.start { shifted[frame] = syllable }
-    if frame >= shift.end { shifted[frame + shift.distance] = syllable }
-  }
-
-  shifted
-}
-
-pub spec fn moves_a_syllable(dialogue: Map<Frame, Name>, shift: Shift) -> Bool {
-  any frame, _ in dialogue { frame >= shift.end }
-}
-
-// One syllable would move while another stays, or the recording's start would be out of bounds.
-pub spec fn cannot_follow(loaded: Recording?, dialogue: Map<Frame, Name>, shift: Shift) -> Bool {
-  was = loaded else return false
-  moves_a_syllable(dialogue, shift)
-    and ((any frame, _ in dialogue { frame < shift.start })
-      or Start.of(was.start + shift.distance) is none)
-}
-
-// The recording is all in one piece, so it can follow the syllables only if they move as one.
-pub fn shifted_recording(
-  loaded: Recording?,
-  dialogue: Map<Frame, Name>,
-  shift: Shift,
-) -> Recording? {
-  claim fails == cannot_follow(loaded, dialogue, shift)
-  claim if succeeds { follows_syllables(loaded, result, dialogue, shift) }
-
-  was = try loaded
-  moving = dialogue.keys().filter(frame => frame >= shift.end).min() else return was
-  if dialogue.keys().filter(frame => frame < shift.start).max() is some(staying) {
-    fail Refusal.would_split_recording(staying, moving)
-  }
-
-  start = Start.of(was.start + shift.distance) else fail Refusal.recording_too_far
-  Recording { ..was, start }
-}
-
-pub spec fn follows_syllables(
-  before: Recording?,
-  after: Recording?,
-  dialogue: Map<Frame, Name>,
-  shift: Shift,
-) -> Bool {
-  was = before else return after is none
-  now = after else return false
-  (now.id, now.name) == (was.id, was.name)
-    and now.start == was.start + if moves_a_syllable(dialogue, shift) { shift.distance } else { 0 }
 }
