@@ -57,7 +57,8 @@ It's written in Stet, whose pages are experimental. It has only been tried in Ch
 - **Adding and cutting frames act on whole rows.** Blank frames go in after a frame, or a range is taken
   out, and everything below moves, dialogue and pins included. If a layer would show something else on
   the frame that closes the gap, the number that it was showing is written there, or an X for nothing.
-  The frames that are named must be in the shot, which still has 1 to 1,440.
+  The frames that are named must be in the shot, which still has 1 to 1,440. A pin or a recording can
+  stand in the way: see "Where the brief is silent".
 - **Every frame that's kept shows the same drawings, beside the same syllable.** Adding frames and then
   cutting just those gives the shot back, and a refused request changes nothing.
 - **Both forms give the new length, or the obstacle, before Apply,** and each is one step to undo. The
@@ -73,6 +74,7 @@ It's written in Stet, whose pages are experimental. It has only been tried in Ch
   spread out between the pins. Later ones slide along as far as the next pin, or make the shot
   longer if they pass its end. Drag down the frame numbers to retime every layer together.
 - **Cycle** (C) fills a range with drawings that repeat, or go back and forth.
+- **Add frames** and **Cut frames,** in the Shot menu, lengthen a pause or trim the shot, in every column.
 - **Play** (Space) loops the selection, or the whole shot. **Sketch** (S) draws on the paper, and the
   sketch then shows wherever that drawing is used.
 - **Recording,** in the top bar, loads a sound file, lines it up or removes it. Its waveform runs down
@@ -132,13 +134,30 @@ Editing
   suggests when there's none, is only tested.
 - **Pinning and unpinning** change one cell, and no frame's picture. Pinning is refused just when the
   frame has no syllable or no drawing, and unpinning never is. Every pin has a syllable on its frame.
-- **Shortening the shot** drops just what's past the new end, and is refused just when that has a pin.
+- **Shortening the shot** in its settings drops just what's past the new end, and is refused just when
+  that has a pin.
 - **No edit loses a pin, a tick or a sketch,** except one that's meant to: unpinning, unticking,
-  wiping a sketch or deleting a layer. Each of those touches only what it's given, and a slide takes
-  its pins along. A method that's added to `Shot` later has to keep this too. Undo and opening another
-  shot replace the whole shot.
-- Retiming, typing, pasting, rubbing out, cycles and pinning can't panic, given a range and layers
-  that are on the sheet.
+  wiping a sketch or deleting a layer. Each of those touches only what it's given. Sliding, and adding or
+  cutting frames, take the pins along. A method that's added to `Shot` later has to keep this too. Undo
+  and opening another shot replace the whole shot.
+- Retiming, typing, pasting, rubbing out, cycles, pinning, and adding or cutting frames can't panic,
+  given a range and layers that are on the sheet.
+
+Adding and cutting frames
+
+- **Every frame that's kept has the drawings, the pins and the syllable that it had,** and those frames
+  stay in order. A new frame is blank, and holds the picture above it. The shot's length changes by just
+  the frames that were added or cut. The names, the ticks and the sketches stay.
+- **A cut writes a cell only on the frame that closes the gap,** and just when that layer would otherwise
+  show something else there.
+- **Frames that have just been added can always be cut again, and that gives the shot back,** with its
+  recording where it was.
+- **The recording moves just when a syllable does,** and by as much.
+- **A request is refused just when** the shot wouldn't have 1 to 1,440 frames, a pin would be cut, or a
+  recording couldn't follow its syllables, and then nothing changes. A recording can't follow if one
+  syllable would move and another stay, or if its start would be over 10^15 frames away, which takes a
+  file that's edited by hand. That the forms refuse frames outside the shot, or fewer than one to add, is
+  only tested.
 
 The recording, and sliding
 
@@ -194,6 +213,8 @@ What's shown
   loudspeaker. A speaker that's late or runs fast is tried with a fake.
 - That the recording outlasts a reload, reaches other tabs and travels in the file, and the warnings
   when it can't be kept or is lost.
+- Where the cursor goes after frames are added or cut.
+- That a strip leaves out the numbers that have no room, which is measured in Chromium.
 - All of the page itself: which range and layers a gesture passes to the rules, how the marks and
   the preview are drawn, the pin and the wording that a refusal gives, playback, sketching, Undo,
   other tabs, saving (even when the browser is killed) and files. gestures.tests compares the page

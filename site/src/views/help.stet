@@ -28,6 +28,10 @@ pub view Help() {
           "Select a range, and pull the handle on either end. Its drawings spread out between the pins, and later ones slide along as far as the next pin. Layers that are selected together stay in step. If a pin would move or a drawing would be lost, nothing changes."
         </p>
         <p>
+          <b>"Lengthen a pause, or trim it. "</b>
+          "“Add frames” and “Cut frames” in the Shot menu move everything below, in every column. Neither splits a recorded line, and a pinned frame can't be cut."
+        </p>
+        <p>
           <b>"Watch it. "</b>
           "Play loops the selection, or the whole shot. Each drawing is a numbered card until you sketch it."
         </p>
