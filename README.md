@@ -96,26 +96,25 @@ page passes to those functions, and what it draws from their answers, is tested.
 
 Retiming
 
-- **A retime never moves a pinned pose,** and the drawing that's on screen on a pinned frame is the
-  same afterward. A drawing doesn't move if its own layer has a pin between it and the range.
+- **A retime never moves a pinned pose,** and its layer still shows it on that frame. A drawing doesn't
+  move if its own layer has a pin between it and the range.
 - **A retime never reorders, adds or drops a drawing, or leaves one with less than a frame.** What
   was above, inside or below the old range ends up above, inside or below the new one.
 - **It changes nothing else but the shot's length.** The dialogue, the recording, the other layers,
   the names, the ticks and the sketches all stay.
-- **The shot grows just enough** for the new range, the last thing that's written, and each closing
-  pose below the range to keep six frames, or all that it had if that was fewer, up to 1,440. It never
-  gets shorter, except that a retime which carries on from the last gives back frames that were added
-  since the first of them. What a closing pose had is then what it had before that first one.
+- **The shot grows just enough,** up to 1,440 frames, for the new range and all that's written. If a
+  layer's last cell is a drawing below the range, the shot also makes room for that closing pose to keep
+  six frames, or all that it had if that was fewer. A single retime never makes the shot shorter.
 - **A retime is refused only if there's no way to meet those conditions,** and then nothing changes.
   Each X and each written number needs a frame, even a number that repeats the one above it.
-- **All that holds against the shot that's on screen,** even when a retime carries on from the last
-  and so starts from an earlier timing. Pulling the range back to where it began restores the shot,
-  so long as nothing else was changed in between.
 - **Layers that are retimed together stay in step whenever there's any way to.** Cells that shared a
-  frame in the starting timing still share one, and the others keep their order across the layers. A
-  cell doesn't move if any of those layers has a pin on its frame, or between it and the range. The
-  rules report that the layers may be out of step only if no timing would keep that order. Showing
-  that warning is only tested.
+  frame still share one, and the others keep their order across the layers. A cell then doesn't move if
+  any of those layers has a pin on its frame, or between it and the range. If there's no way, each layer
+  is retimed alone, and only its own pins hold it. Showing the warning about that is only tested.
+- **Retiming the same cells again, with no other change in between, keeps these rules too.** But the
+  shot's length, and which cells are in step, go by the shot as it was before the first of those retimes.
+  So a later one can give back frames that an earlier one added, and pulling the range back to where it
+  began restores the shot.
 
 Editing
 
@@ -140,8 +139,9 @@ Editing
   wiping a sketch or deleting a layer. Each of those touches only what it's given. Sliding, and adding or
   cutting frames, take the pins along. A method that's added to `Shot` later has to keep this too. Undo
   and opening another shot replace the whole shot.
-- Retiming, typing, pasting, rubbing out, cycles, pinning, and adding or cutting frames can't panic,
-  given a range and layers that are on the sheet.
+- Retiming, typing, pasting, rubbing out, cycles, pinning, and adding or cutting frames can't crash,
+  given a range and layers that are on the sheet. That isn't proved of sliding, which can crash if a
+  hand-edited file starts the recording 10^15 frames away.
 
 Adding and cutting frames
 
@@ -152,7 +152,8 @@ Adding and cutting frames
   show something else there.
 - **Frames that have just been added can always be cut again, and that gives the shot back,** with its
   recording where it was.
-- **The recording moves just when a syllable does,** and by as much.
+- **The recording moves just when a syllable does,** and by as much. It's never cut or lengthened, so a
+  frame with no syllable may end up with another part of the sound.
 - **A request is refused just when** the shot wouldn't have 1 to 1,440 frames, a pin would be cut, or a
   recording couldn't follow its syllables, and then nothing changes. A recording can't follow if one
   syllable would move and another stay, or if its start would be over 10^15 frames away, which takes a
@@ -174,11 +175,11 @@ The recording, and sliding
   closing pose to keep six frames, or all that it had if that was fewer, up to 1,440.
 - **A slide is refused just when** a syllable or a cell would leave frames 1–1,440, or a cell would land
   on one that stays, and then nothing changes. Which obstacle the form names is only tested.
-- **Each sample is counted toward the frame that its time falls in.** Finding the loudest of them is
-  only tested.
-- **However long a range loops, the frames that are cued are those that the picture goes through,** in
-  the same order and at the same count. Turning those frames into seconds, and keeping time with the
-  speaker, are only tested.
+- **Each sample belongs to the frame that its time falls in.** Only the sum that finds that frame is
+  proved. Building the waveform and the levels from it is only tested.
+- **However long a range loops, the sound and the picture count through the same frames,** and stay
+  inside the range. That each loop goes back to the range's first frame, and that the speaker plays each
+  frame's sound on time, are only tested.
 
 What's shown
 
