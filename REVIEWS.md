@@ -63,3 +63,71 @@ I saw each of these. They look deliberate or are left open, but could hurt.
    `1 . 2 . 3 . . . 4 . . . 5 . . . 6*`, retiming 1–4 to 1–13 cuts 3, 4 and 5 from four frames each to one.
 7. **Should a file whose recording starts 10^15 frames away be refused?** It opens, and "Slide the dialogue"
    then panics. The shot isn't harmed, and only a file that's edited by hand can do this.
+
+## 2027-01-09, at 28c7f4a
+
+A second look at the same code, where the review above didn't go. Two more bugs turned up, and the first
+can put a wrong syllable on the sheet with no warning. No proved rule was broken.
+
+### What I tried
+
+I drove the built page in Chromium.
+
+- About 400 retimes by dragging either handle, on one layer or two. The shot's new length agreed with a
+  separate model every time, and so did the spacing in the 293 where no cells competed for a frame.
+- About 18,000 random keys, clicks, drags and resizes, some during playback, a drag or an open form. Nothing
+  panicked, and outside a drag the sheet, the cards and the count to make agreed with the saved shot.
+- Typing after using other controls, with an input method, and while the window changes its layout. Keys on
+  the handles, the wheel during a drag, keys and pastes behind a dialog, and renaming and reordering layers.
+- Copying blocks that end in blanks, and odd text (NUL, half an emoji, Hebrew, line breaks) through a
+  reload, a saved file and an export.
+- WAVs with wrong sizes in the header or 100 KB of other data first, WebM, and MP3s of varying bit rate.
+- 4 MB and 18 MB of sketches, where no edit took much over a second. Undo 200 deep, a damaged shot in
+  storage, going Back to the page after another tab's change, and a phone on its side.
+
+I didn't listen to the sound, or try another browser. The MP3s were made by hand, of silent frames.
+
+### Bugs
+
+**1. After the slider is used, a typed syllable is lost, or goes in without its first letters.**
+
+- Input: in the example, click a cell in Dialogue. Drag the preview's slider to frame 29, as you would to
+  find a sound. The status bar says "Dialogue · frame 29" and "Type a syllable where it's heard". Type
+  "smile" and Enter.
+- Right: frame 29 has "smile", as the status bar invites. It should never get some other word.
+- Seen: frame 29 has "mile", and the pencil is picked up. With a recording, "most" goes in as "ost" and
+  mutes the sound. "hello" writes nothing and opens Layers, and "won-" does nothing at all. In Mouth, 12 and
+  Enter are ignored too, though X is written. After ticking a drawing or "Save as a file", "so" likewise
+  goes in as "o". None of these gives a warning.
+
+**2. A 90-second MP3 can be refused as "over two minutes".**
+
+- Input: load a 2.8 MB MP3 of varying bit rate that has no Xing (length) header, and is at a low rate for
+  its first two seconds, as it would be over an opening silence. Mine was 48 kHz mono: 83 frames at 32 kbit/s,
+  then 3,667 at 256. This writes it:
+
+      python3 -c "f=lambda i,n: bytes([255,251,i*16+4,192]).ljust(n,b'\0'); open('line.mp3','wb').write(f(1,96)*83+f(13,768)*3667)"
+
+- Right: it loads. The README allows "any sound file that the browser can read, of up to 20 MB and two
+  minutes", and Chromium decodes this one to exactly 90 seconds.
+- Seen: it's refused with "… is over two minutes, which is the longest that a recording can be." So is one of
+  80 seconds. The 90-second file loads if it's given the header, which most MP3s have, or if its low rate
+  lasts only one second.
+
+### For the owner to decide
+
+I saw each of these. They look deliberate or are left open, but could hurt.
+
+1. **Should keys edit the sheet while it's playing?** They act on the cursor, which playback may have scrolled
+   out of sight. In the example, click Mouth on frame 7, play, and press P as "world!" goes by. That unpins
+   frame 7 without a word, so a later retime can move it. Delete rubs out the cursor's cell in the same way.
+2. **Should a number that's used afresh still count as made?** Rub out all of the example's Background, and
+   type 1 for a new one. It goes straight under "made", and never shows among the drawings to make.
+3. **Should pasted lines of dialogue keep their speech marks apart?** Pasting the four lines `"Hel-`, `lo,"`,
+   `she` and `said` as plain text puts the first two in one cell, as a spreadsheet would. So "she" and
+   "said" are each a frame early.
+4. **Should 23.976 frames a second be allowed?** It's refused with "The rate has to be from 1 to 60", which
+   doesn't say that the rate must be whole.
+5. **Should the Retime form say when the shot will get shorter?** Retime all of a 24-frame shot of 12
+   drawings to 200%, then open the form again and choose 50%. It doesn't say that the shot goes back to 24
+   frames, and "Before" shows only the first six drawings, against all 12 in "After".
