@@ -49,3 +49,96 @@ test "a syllable goes in whole after a drawing is ticked, or the shot is saved" 
   type_word(tab, "so")
   expect tab.texts(cell(0, 30)) == ["so"] and tab.downloads().size == 1
 }
+
+// A tile's button is left out, since it takes the cursor to a layer.
+const controls = "button:not(.tile *), input:not([type=file]), select, [role=separator], h2, #stage"
+
+// The cursor is on Dialogue's frame 2. In a narrow window, the preview may be hiding the sheet.
+fn open_on_dialogue(width: Int, shows_preview: Bool) -> BrowserTab {
+  tab = open_shot(6, ["1"])
+  tab.resize(width, 800)
+  tab.click(cell(0, 2))
+  if shows_preview { tab.click(role(:tab, "Preview and work list")) }
+  tab
+}
+
+// Each of these letters would be a shortcut in a layer.
+fn expect_word_to_go_in(tab: BrowserTab) {
+  type_word(tab, "scrl")
+  frame = selected(tab).strip_prefix("Dialogue · frame ")?.to_int() else panic("{selected(tab)}")
+  expect tab.texts(cell(0, frame - 1)) == ["scrl"]
+}
+
+// This finds the controls on the page, so it tries one that's added later too.
+test "whichever control was clicked last, what's typed goes in the cell that the page names" {
+  set_time_limit(3m)
+  (width, shows_preview) = each((1280, false), (390, true))
+  for box in open_on_dialogue(width, shows_preview).bounding_boxes(css(controls)) {
+    tab = open_on_dialogue(width, shows_preview)
+    tab.point_at(css("main"), box.x + box.width / 2.0, box.y + box.height / 2.0)
+    tab.pointer_down()
+    tab.pointer_up()
+    if tab.count(css("dialog, [role=menu], select:focus")) > 0 { tab.press("escape") }
+    expect_word_to_go_in(tab)
+    tab.close()
+  }
+}
+
+test "whichever control was reached by keyboard, what's typed goes in the cell that the page names" {
+  set_time_limit(3m)
+  tab = open_shot(24, ["1"])
+  tab.click(cell(0, 1))
+  for (key, stops) in [("tab", 9), ("shift+tab", 9)] {
+    for presses in 1..=stops {
+      for _ in 0..presses { tab.press(key) }
+      expect not tab.is_focused("Exposure sheet")
+      expect_word_to_go_in(tab)
+    }
+  }
+}
+
+test "a control that was clicked leaves Enter, Space and the arrows to the sheet" {
+  set_time_limit(120s)
+  tab = open_tab("/")
+  for use in 0..7 {
+    tab.click(cell(0, 20))
+    match use {
+      0 => {
+        drag_slider(tab, 29)
+        drag_slider(tab, 20)
+      }
+      1 => tab.click("Mouth 2 is made")
+      2 => choose(tab, "Save as a file")
+      3 => tab.click(css(".work-list .segmented button:last-child"))
+      4 => tab.click(css("[role=separator]"))
+      5 => {
+        tab.click("Typing step")
+        tab.press("escape")
+      }
+      else => {
+        choose(tab, "Start a blank shot")
+        tab.click("Cancel")
+      }
+    }
+
+    press_keys(tab, "down right enter")
+    expect selected(tab) == "Mouth · frame 21" and tab.is_focused("Drawing number")
+    press_keys(tab, "escape space")
+    expect tab.is_visible("Pause")
+    press_keys(tab, "ctrl+up")
+  }
+}
+
+test "a control that's reached by keyboard keeps its own keys" {
+  tab = open_shot(8, ["1"])
+  tab.focus("Play")
+  press_keys(tab, "tab right right right left")
+  expect selected(tab) == "Mouth · frame 3" and tab.is_focused(css("input[type=range]"))
+  tab.press_in("0 made", "enter")
+  expect tab.attribute("0 made", "aria-pressed") == "true" and tab.is_focused("0 made")
+  tab.press_in("Typing step", "down")
+  expect tab.value("Typing step") == "3"
+  tab.press_in("Shot", "enter")
+  press_keys(tab, "7 escape")
+  expect tab.is_focused("Shot") and tab.is_disabled("Undo")
+}
