@@ -64,6 +64,9 @@ It's written in Stet, whose pages are experimental. It has only been tried in Ch
 - **Both forms give the new length, or the obstacle, before Apply,** and each is one step to undo. The
   cursor keeps its column, and goes to the first new frame, the one that closed the gap, or else the last.
 - **A strip leaves out a number that hasn't room to be read alone.** The drawing still has its block.
+- **What's typed goes in whole, in the cell that the page names, or the page says why not.** Unless a
+  form or a menu is open, typing acts as if the cursor's cell had been clicked, whichever control was
+  used last. A control that's reached by keyboard keeps its own keys, such as the slider's arrows.
 
 ## Using it
 
@@ -214,6 +217,7 @@ What's shown
   loudspeaker. A speaker that's late or runs fast is tried with a fake.
 - That the recording outlasts a reload, reaches other tabs and travels in the file, and the warnings
   when it can't be kept or is lost.
+- That typing goes in whole after any control. focusing.tests finds the page's controls, and tries each.
 - Where the cursor goes after frames are added or cut.
 - That a strip leaves out the numbers that have no room, which is measured in Chromium.
 - All of the page itself: which range and layers a gesture passes to the rules, how the marks and
@@ -232,6 +236,8 @@ Run the checks with `stet prove --thorough` and `stet test --thorough --scripts`
 - While the next entry is due past the last frame, the cursor waits on that frame, and pinning,
   rubbing out and pasting act there. Enter with nothing typed keeps the place. Undo brings it back with
   the shot's end, so the entry that was undone can be typed again.
+- A control's own keys are Space, Enter and the ones that move, and never letters or digits. One that's
+  clicked hands even those back to the sheet. In a narrow window, starting to type opens the Sheet tab.
 - An X needs a frame of its own in a retime, as a drawing does.
 - A retime that carries on from the last one starts again from the same timing. So rounding doesn't
   build up, and pulling a handle back restores what was there.

@@ -1,11 +1,13 @@
 // An exposure sheet, on which an animator times a shot's drawings against its dialogue.
 import browser
+import extra/data_table/cells
 import widgets/dialog
 import widgets/shortcuts
 import widgets/toasts
 import widgets/tooltips
 import ./state/clipboard
 import ./state/commands
+import ./state/focus
 import ./state/project
 import ./state/selection
 import ./state/sound_files
@@ -18,6 +20,7 @@ import ./views/recording_dialog { RecordingDialog }
 import ./views/retime_form { RetimeForm }
 import ./views/rows_forms { AddFramesForm, CutFramesForm }
 import ./views/settings_form { SettingsForm }
+import ./views/sheet
 import ./views/slide_form { SlideForm }
 import ./views/toolbar { TopBar }
 import ./views/workspace { Workspace }
@@ -30,9 +33,17 @@ with Speaker = BrowserSpeaker {}
 view Page() {
   var listener = shortcuts.Listener()
 
+  // A select has to keep the focus after a click, or its list would close.
+  var is_select_clicked = false
+
   fn press_key(event: KeyEvent) {
-    if event.in_text_field or is_in_menu(event.handle) or presses_a_control(event) { return }
-    id = @listener.press(event, commands.available + commands.aliases) else return
+    if not is_for_the_sheet(event.handle) { return }
+    if works_a_control(event) and not @is_select_clicked { return }
+    if sheet.press_key(event) { return }
+
+    // The listener would take a select for a text field, and leave it the letters.
+    key = KeyEvent { ..event, in_text_field: false }
+    id = @listener.press(key, commands.available + commands.aliases) else return
     if event.repeat and id is :play | :pin | :sketch | :mute { return }
     commands.run(id)
   }
@@ -40,8 +51,10 @@ view Page() {
   <main
     class="desk"
     on.keydown={press_key(event)}
+    on.pointerdown={@is_select_clicked = has_target(event.handle, "select")}
+    on.focusout={if has_target(event.handle, "select") { @is_select_clicked = false }}
     on.paste={
-      if event.in_text_field or is_in_menu(event.handle) or commands.dialog is not none { return }
+      if not is_for_the_sheet(event.handle) { return }
       clipboard.paste(event.text)
     }
   >
@@ -56,13 +69,18 @@ view Page() {
   </main>
 }
 
-// Space belongs to a button or a checkbox that has the focus.
-fn presses_a_control(event: KeyEvent) -> Bool {
-  event.key == " " and has_target(event.handle, "button, [type=checkbox]")
+// Keys and pastes go to the sheet wherever the focus is, unless a cell, a form or a menu is open.
+fn is_for_the_sheet(event: EventHandle) -> Bool {
+  not has_target(event, "#editor, [role=menu], [role=menu] *") and not focus.is_form_or_menu_open()
 }
 
-// Unlike a dialog, a menu passes on the keys that it has no use for.
-fn is_in_menu(event: EventHandle) -> Bool { has_target(event, "[role=menu], [role=menu] *") }
+// A control that has the focus keeps the keys that work it. Alt with an arrow opens a select.
+fn works_a_control(event: KeyEvent) -> Bool {
+  if event.key == " " { return has_target(event.handle, "button, select, [type=checkbox]") }
+  if event.key == "Enter" { return has_target(event.handle, "button, select") }
+  if cells.move_for(event.key, false, false) is none { return false }
+  has_target(event.handle, if event.alt { "select" } else { "button, input, select, [role=separator]" })
+}
 
 fn has_target(event: EventHandle, selector: Str) -> Bool {
   target = browser.event_of(event)?.target?.as<Element>() else return false

@@ -47,10 +47,7 @@ pub fn go_to(cell: Cell, extend: Bool = false) {
 }
 
 // Unlike a move, this keeps a place that's past the last frame.
-pub fn go_to_entry() {
-  (@head, @anchor) = (@entry_cell, @entry_cell)
-  reveal_cursor()
-}
+pub fn go_to_entry() { (@head, @anchor) = (@entry_cell, @entry_cell) }
 
 pub fn step_from(cell: Cell, step: FrameCount) {
   go_to(Cell { ..cell, line: cell.line + step })

@@ -30,7 +30,6 @@ pub view Sheet() {
     tabindex="0"
     autofocus
     style.--layers={@shot.layers.size}
-    on.keydown={if event.target_is_self { press_key(event) }}
   >
     <Headings layers={@shot.layers}/>
     <div
@@ -47,20 +46,21 @@ pub view Sheet() {
   </div>
 }
 
-// Any key that isn't used here goes on to the page's shortcuts.
-fn press_key(event: KeyEvent) {
+// Returns false if the sheet has no use for the key, which leaves it to the page's shortcuts.
+pub fn press_key(event: KeyEvent) -> Bool {
   if not event.alt and cells.move_for(event.key, event.ctrl or event.meta, false) is some(step) {
     selection.move(step, extend: event.shift)
+    Window.focus("sheet")
   } else if event.key is "Enter" | "F2" {
     typing.begin(none)
   } else if starts_typing(event) {
     typing.begin(event.key)
   } else {
-    return
+    return false
   }
 
   event.prevent_default()
-  event.stop_propagation()
+  true
 }
 
 // A layer takes only digits, which leaves the letters free for shortcuts.

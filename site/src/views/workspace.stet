@@ -1,6 +1,7 @@
 // Lays out the sheet beside the preview and the work list, or on a phone as two tabs.
 import extra/panes { Pane, Panes }
 import widgets/tabs
+import ../state/focus
 import ./preview { Preview }
 import ./sheet { Sheet }
 import ./status_bar { StatusBar }
@@ -24,18 +25,16 @@ task follow_window {
 fn has_narrow_window() -> Bool { Window.size().0 < 760 }
 
 pub view Workspace() {
-  var open_tab = 0
-
   <div class="workspace">
     if @is_narrow {
-      <tabs.Panel id="halves" class="panel"><Half index={@open_tab}/></tabs.Panel>
+      <tabs.Panel id="halves" class="panel"><Half index={focus.open_half}/></tabs.Panel>
       <tabs.Tabs
         id="halves"
         class="switcher"
         aria-label="Show"
         items={[0, 1]}
-        selected={@open_tab}
-        on.select={@open_tab = value}
+        selected={focus.open_half}
+        on.select={focus.open(value)}
       >
         view label(index) { {layout[index].label} }
       </tabs.Tabs>
