@@ -1,5 +1,7 @@
 import test_tabs { BrowserTab, css, open_tab, wait }
-import ./reading { cell, column_text, open_shot, select, selected }
+import ./reading {
+  cell, column_text, is_in_view, last_toast, open_shot, press_keys, select, selected,
+}
 
 with test_tabs
 
@@ -92,4 +94,43 @@ test "the frame rate sets the speed, the seconds that are marked and a range's d
   tab.press("space")
   wait(1s)
   expect 10 <= frame_shown(tab) <= 11
+}
+
+const unchanged = "Playback has stopped, and nothing was changed."
+
+// Plays the example from a cell, until that has been scrolled out of sight.
+fn play_from(column: Int, frame: Int) -> BrowserTab {
+  tab = open_tab("/")
+  tab.click(cell(column, frame))
+  tab.press("space")
+  wait(2100ms)
+  expect tab.is_visible("Pause") and not is_in_view(tab, css("#cursor"))
+  tab
+}
+
+test "P during playback only stops it and shows the cursor, and then P unpins" {
+  tab = play_from(1, 7)
+  tab.press("p")
+  expect tab.texts(cell(1, 7)) == ["2 pinned"] and tab.is_disabled("Undo")
+  expect tab.is_visible("Play") and last_toast(tab) == unchanged
+  expect selected(tab) == "Mouth · frame 7" and is_in_view(tab, cell(1, 7))
+  tab.press("p")
+  expect tab.texts(cell(1, 7)) == ["2"]
+}
+
+test "Delete during playback rubs nothing out, even if it's held down" {
+  tab = play_from(2, 1)
+  tab.key_down("delete")
+  tab.key_repeat("delete")
+  tab.key_up("delete")
+  expect tab.texts(cell(2, 1)) == ["1"] and tab.is_disabled("Undo") and tab.is_visible("Play")
+}
+
+test "typing stops playback and shows the cursor, and the entry goes in whole" {
+  tab = play_from(2, 1)
+  tab.press("1")
+  wait(1s)
+  expect tab.is_visible("Play") and is_in_view(tab, cell(2, 1)) and last_toast(tab) == ""
+  press_keys(tab, "2 enter")
+  expect tab.texts(cell(2, 1)) == ["12"]
 }
