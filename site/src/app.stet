@@ -5,14 +5,19 @@ import widgets/dialog
 import widgets/shortcuts
 import widgets/toasts
 import widgets/tooltips
+import ./example/example
+import ./rules/entry
+import ./rules/shot { Shot }
 import ./state/clipboard
 import ./state/commands
 import ./state/focus
+import ./state/playback
 import ./state/project
 import ./state/selection
 import ./state/sound_files
 import ./state/soundtrack
 import ./state/speaker { BrowserSpeaker, Speaker }
+import ./state/typing
 import ./views/cycle_form { CycleForm }
 import ./views/help { Help }
 import ./views/layers_dialog { LayersDialog }
@@ -27,6 +32,19 @@ import ./views/workspace { Workspace }
 
 // Only project.confirm makes sure that a yes is about the shot that's there now.
 claim never uses dialog.confirm except [project.confirm]
+
+// Playback can scroll the cursor out of sight, so nothing edits the cells under it until that
+// stops.
+claim before commands.toggle_pin() { not playback.is_playing }
+claim before commands.clear() { not playback.is_playing }
+claim before typing.cross() { not playback.is_playing }
+claim before clipboard.paste(_) { not playback.is_playing }
+
+// There's no other way to those edits.
+claim never uses Shot.set_pin except [commands.toggle_pin, example.hello_frog]
+claim never uses entry.clear except [commands.clear]
+claim never uses entry.type_in except [typing.cross, typing.finish]
+claim never uses entry.paste except [clipboard.paste]
 
 with Speaker = BrowserSpeaker {}
 
@@ -76,10 +94,16 @@ fn is_for_the_sheet(event: EventHandle) -> Bool {
 
 // A control that has the focus keeps the keys that work it. Alt with an arrow opens a select.
 fn works_a_control(event: KeyEvent) -> Bool {
-  if event.key == " " { return has_target(event.handle, "button, select, [type=checkbox]") }
+  if event.key == " " {
+    return has_target(event.handle, "button, select, [type=checkbox]")
+  }
+
   if event.key == "Enter" { return has_target(event.handle, "button, select") }
   if cells.move_for(event.key, false, false) is none { return false }
-  has_target(event.handle, if event.alt { "select" } else { "button, input, select, [role=separator]" })
+  has_target(
+    event.handle,
+    if event.alt { "select" } else { "button, input, select, [role=separator]" },
+  )
 }
 
 fn has_target(event: EventHandle, selector: Str) -> Bool {

@@ -1,4 +1,4 @@
-import test_tabs { BrowserTab, css, open_tab, wait }
+import test_tabs { BrowserTab, css, open_tab, role, wait }
 import ./reading {
   cell, column_text, is_in_view, last_toast, open_shot, press_keys, select, selected,
 }
@@ -133,4 +133,50 @@ test "typing stops playback and shows the cursor, and the entry goes in whole" {
   expect tab.is_visible("Play") and is_in_view(tab, cell(2, 1)) and last_toast(tab) == ""
   press_keys(tab, "2 enter")
   expect tab.texts(cell(2, 1)) == ["12"]
+}
+
+type Way = key | button | palette
+
+test "each edit of a playing shot, however it's asked for, only stops it and shows the selection" {
+  set_time_limit(120s)
+  tab = open_tab("/")
+  select(tab, 3, 9, 1)
+  for way in Way.all {
+    for (key, button, search) in [
+      ("p", "Pin", "p i n"), ("x", "Empty", "e m p"), ("backspace", "Rub out", "r u b"),
+    ] {
+      tab.click("Play")
+      match way {
+        :key => tab.press(key)
+        :button => tab.click(button)
+        :palette => press_keys(tab, "ctrl+k {search} enter")
+      }
+
+      expect tab.is_visible("Play") and tab.is_disabled("Undo") and last_toast(tab) == unchanged
+      expect selected(tab).starts_with("Background · frames 1–9")
+      tab.click(css(".toast button"))
+    }
+  }
+
+  tab.click("Play")
+  tab.paste("Exposure sheet", "9")
+  expect tab.is_visible("Play") and tab.is_disabled("Undo") and last_toast(tab) == unchanged
+}
+
+test "in a narrow window, a key that stops playback brings back the sheet" {
+  tab = open_shot(48, ["1*"])
+  tab.resize(390, 800)
+  tab.click(role(:tab, "Preview and work list"))
+  tab.click("Play")
+  tab.press("p")
+  expect tab.texts(cell(1, 1)) == ["1 pinned"] and last_toast(tab) == unchanged
+}
+
+test "retiming and Undo work while it plays" {
+  tab = open_shot(12, ["1 . 2"])
+  select(tab, 1, 4, 1)
+  press_keys(tab, "space alt+down alt+down")
+  expect column_text(tab, 1, 4) == "1 | | 2" and tab.is_visible("Pause")
+  press_keys(tab, "ctrl+z ctrl+z")
+  expect column_text(tab, 1, 4) == "1 | 2 |" and tab.is_visible("Pause")
 }

@@ -60,9 +60,9 @@ pub live all = Action.all.map(id => Command { id, label: id.label, keys: Keys(id
 pub live available = @all.filter(command => is_available(command.id))
 
 // These keys work too, but aren't listed.
-pub const aliases: List<Command<Action>> = [
-  Command { id: :clear, label: "", keys: "backspace" },
-  Command { id: :redo, label: "", keys: "mod+y" },
+pub live aliases: List<Command<Action>> = [
+  Command { id: :clear, label: "", keys: Keys("backspace") },
+  Command { id: :redo, label: "", keys: Keys("mod+y") },
 ]
 
 pub live is_on_pin = selection.layer is some(index)
@@ -113,13 +113,13 @@ pub fn close_dialog() {
   Window.focus("sheet")
 }
 
-fn toggle_pin() {
+pub fn toggle_pin() {
   index = selection.layer else return
   (frame, is_pinned) = (selection.cursor.line, not @is_on_pin)
   project.change(shot => shot.set_pin(index, frame, is_pinned))
 }
 
-fn clear() {
+pub fn clear() {
   (block, span) = (selection.block, selection.span)
   project.change(shot => entry.clear(edit shot, block.left, block.right, span))
 }
