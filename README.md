@@ -67,6 +67,9 @@ It's written in Stet, whose pages are experimental. It has only been tried in Ch
 - **What's typed goes in whole, in the cell that the page names, or the page says why not.** Unless a
   form or a menu is open, typing acts as if the cursor's cell had been clicked, whichever control was
   used last. A control that's reached by keyboard keeps its own keys, such as the slider's arrows.
+- **Pin, Empty, Rub out and pasting never change a playing shot.** They stop it, bring the cursor into
+  view where it was, and say that nothing was changed. Starting to type stops it and shows the cursor
+  too, and the entry goes in whole. Retiming and Undo work while it plays.
 
 ## Using it
 
@@ -94,8 +97,9 @@ page says when it can't save more. The recording is kept apart, and takes none o
 
 ### Proved
 
-These hold for every input to the functions in site/src/rules. That's where the proofs stop: what the
-page passes to those functions, and what it draws from their answers, is tested.
+These hold for every input to the functions in site/src/rules. Apart from the rule about playback, that's
+where the proofs stop: what the page passes to those functions, and what it draws from their answers, is
+tested.
 
 Retiming
 
@@ -136,6 +140,8 @@ Editing
   suggests when there's none, is only tested.
 - **Pinning and unpinning** change one cell, and no frame's picture. Pinning is refused just when the
   frame has no syllable or no drawing, and unpinning never is. Every pin has a syllable on its frame.
+- **No key, button or command pins, unpins, empties, rubs out or pastes while the shot is playing.** That
+  they stop it, show the cursor and say so is only tested, and so is that typing stops it.
 - **Shortening the shot** in its settings drops just what's past the new end, and is refused just when
   that has a pin.
 - **No edit loses a pin, a tick or a sketch,** except one that's meant to: unpinning, unticking,

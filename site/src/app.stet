@@ -53,6 +53,7 @@ view Page() {
 
   // A select has to keep the focus after a click, or its list would close.
   var is_select_clicked = false
+  var was_playing = false
 
   fn press_key(event: KeyEvent) {
     if not is_for_the_sheet(event.handle) { return }
@@ -63,6 +64,10 @@ view Page() {
     key = KeyEvent { ..event, in_text_field: false }
     id = @listener.press(key, commands.available + commands.aliases) else return
     if event.repeat and id is :play | :pin | :sketch | :mute { return }
+
+    // A key that only stopped playback doesn't go on to make its edit when it's held down.
+    if not event.repeat { @was_playing = playback.is_playing }
+    if event.repeat and @was_playing and id is :cross | :clear { return }
     commands.run(id)
   }
 
@@ -72,7 +77,7 @@ view Page() {
     on.pointerdown={@is_select_clicked = has_target(event.handle, "select")}
     on.focusout={if has_target(event.handle, "select") { @is_select_clicked = false }}
     on.paste={
-      if not is_for_the_sheet(event.handle) { return }
+      if not is_for_the_sheet(event.handle) or playback.stop_instead_of_editing() { return }
       clipboard.paste(event.text)
     }
   >

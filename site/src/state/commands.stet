@@ -87,9 +87,9 @@ pub fn run(id: Action) {
     :stretch => retiming.nudge_end(1)
     :squeeze => retiming.nudge_end(-1)
     :cycle => @dialog = :cycle
-    :pin => toggle_pin()
-    :cross => typing.cross()
-    :clear => clear()
+    :pin => if not playback.stop_instead_of_editing() { toggle_pin() }
+    :cross => if not playback.stop_instead_of_editing() { typing.cross() }
+    :clear => if not playback.stop_instead_of_editing() { clear() }
     :copy_block => clipboard.copy_block()
     :sketch => sketching.toggle_pencil()
     :select_all => selection.select(project.shot.whole(), 0, project.shot.layers.size)

@@ -1,6 +1,8 @@
 // Playing the shot. When it's stopped, the preview shows the cursor's frame.
+import widgets/toasts
 import ../rules/cue
 import ../rules/frames { Frame, Span }
+import ./focus
 import ./hearing
 import ./project
 import ./retiming
@@ -49,7 +51,17 @@ task follow_the_cursor {
   stop()
 }
 
-fn stop() {
+// An edit under the cursor calls this first, since the cursor may be out of sight. If this returns
+// true, the edit isn't made.
+pub fn stop_instead_of_editing() -> Bool {
+  if not @is_playing { return false }
+  stop()
+  focus.show_cursor()
+  toasts.show("Playback has stopped, and nothing was changed.")
+  true
+}
+
+pub fn stop() {
   (@is_playing, @cursor_frame) = (false, selection.cursor.line)
 }
 

@@ -3,6 +3,7 @@ import extra/data_table/cells { Cell }
 import ../rules/entry
 import ../rules/frames { FrameCount }
 import ./focus
+import ./playback
 import ./project
 import ./selection
 
@@ -26,6 +27,7 @@ pub fn begin(typed: Str?) {
   cell = selection.entry_cell
   was = entry.texts_of(project.shot, cell.column).get(cell.line) else ""
   selection.go_to_entry()
+  playback.stop()
   focus.show_cursor()
   @draft = Draft { cell, text: typed else was, was }
 }
