@@ -4,6 +4,7 @@ import test_tabs { css, wait }
 import ./reading { cell, column_text, last_toast, open_shot, press_keys, saved_shot, selected }
 import ./rules/entry
 import ./rules/frames { max_frames }
+import ./rules/notation { tracks }
 
 with test_tabs
 
@@ -119,6 +120,36 @@ test "an entry that's undone can be typed again in the same place" {
   expect selected(tab) == "Mouth · the next entry goes on frame 5"
   press_keys(tab, "x 9 enter")
   expect column_text(tab, 1, 8) == "1 | 2 | x . 9 |" and saved_shot(tab).length == 8
+}
+
+test "Down after an entry on the last frame leads past it, and with nothing typed it stops" {
+  tab = open_shot(4, [each("", "1 2 3 4")])
+  press_keys(tab, "1 down 2 down 3 down 4 down 5 down 6 down")
+  expect saved_shot(tab).length == 6 and column_text(tab, 1, 6) == "1 2 3 4 5 6"
+  expect selected(tab) == "Mouth · the next entry goes on frame 7"
+  for keys in ["down", "down", "enter down"] {
+    press_keys(tab, keys)
+    expect selected(tab) == "Mouth · frame 6"
+  }
+}
+
+test "Tab after an entry in the last column acts as Enter, and with nothing typed it stays" {
+  tab = open_shot(4, [])
+  press_keys(tab, "1 tab 2 tab enter tab 3 tab 4 tab")
+  expect tracks(saved_shot(tab)) == ["1", "2", "3 . 4"]
+  expect selected(tab) == "Background · the next entry goes on frame 5"
+}
+
+test "Undo brings back an entry's place when the steps differed" {
+  tab = open_shot(4, [])
+  press_keys(tab, "1 enter 2 enter 3 enter")
+  tab.type("Typing step", "On threes")
+  press_keys(tab, "4 enter")
+  expect tracks(saved_shot(tab))[0] == "1 . 2 . 3 . 4" and saved_shot(tab).length == 9
+  press_keys(tab, "ctrl+z ctrl+z")
+  expect selected(tab) == "Mouth · the next entry goes on frame 5"
+  press_keys(tab, "3 enter")
+  expect tracks(saved_shot(tab))[0] == "1 . 2 . 3" and saved_shot(tab).length == 7
 }
 
 test "a shot that's made longer takes in the place that was past its end" {
