@@ -1,6 +1,6 @@
 // Typing on past the shot's last frame.
 import random
-import test_tabs { css, wait }
+import test_tabs { BrowserTab, css, wait }
 import ./reading { cell, column_text, last_toast, open_shot, press_keys, saved_shot, selected }
 import ./rules/entry
 import ./rules/frames { max_frames }
@@ -195,5 +195,39 @@ test "every entry in a run gets the frame that its step led to, and none replace
     }
 
     expect entry.texts_of(saved_shot(tab), column) == cells
+  }
+}
+
+// The cell that the status bar names, as its column and its frame.
+fn named_cell(tab: BrowserTab) -> (Size, Size) {
+  words = selected(tab).words().list()
+  column = ["Dialogue", "Mouth", "Body", "Background"].find(words[0]) else panic("it's a column")
+  (column, (words[words.size - 1].to_int() else panic("it ends with a frame")) - 1)
+}
+
+test "however entries are ended, each stays where the page said, and Undo and Redo retrace them" {
+  set_time_limit(120s)
+  var dice = random.new(each(1, 2, 3, 4))
+  var places = List<(Size, Size)>()
+  tab = open_shot(3, [])
+  tab.click(cell(dice.below(4), 2))
+  for number in 1..=9 {
+    tab.type("Typing step", step_names[dice.below(step_names.size)])
+    tab.focus("Exposure sheet")
+    places.push(named_cell(tab))
+    press_keys(tab, "{number} {["enter", "down", "tab"][dice.below(3)]}")
+    shot = saved_shot(tab)
+    for i, (column, frame) in places { expect entry.texts_of(shot, column).get(frame) == "{i + 1}" }
+  }
+
+  next = named_cell(tab)
+  for place in reverse places {
+    tab.press("ctrl+z")
+    expect named_cell(tab) == place
+  }
+
+  for place in places[1..] + [next] {
+    tab.press("ctrl+y")
+    expect named_cell(tab) == place
   }
 }
