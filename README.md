@@ -15,7 +15,8 @@ It's written in Stet, whose pages are experimental. It has only been tried in Ch
   it, the next entry goes on the frame that the step leads to, which is shown under the sheet. Only
   then does the shot grow, to the end of that entry's step, up to 1,440 frames. Moving the cursor gives
   that place up, and one Undo takes back the entry with its frames. An entry past frame 1,440 is
-  refused. So an entry that follows Enter or X never replaces the one before it.
+  refused. After an entry, Down leads past the last frame too, and Tab in the last column acts as Enter.
+  So an entry that follows Enter, Down, Tab or X never replaces the one before it.
 - **A retime doesn't cut the closing pose to a flash.** If a retimed layer's last written cell is a
   drawing below the range, and it slides later, it keeps six frames, or all that it had if that was
   fewer. The shot grows just enough for that. It stops at 1,440, and no retime is refused for want of
@@ -242,6 +243,9 @@ Run the checks with `stet prove --thorough` and `stet test --thorough --scripts`
 - While the next entry is due past the last frame, the cursor waits on that frame, and pinning,
   rubbing out and pasting act there. Enter with nothing typed keeps the place. Undo brings it back with
   the shot's end, so the entry that was undone can be typed again.
+- With nothing typed, Down stops at the last frame and Tab at the last column. Up on frame 1 and Shift+Tab
+  in Dialogue have nowhere to lead, so they stay on the entry. An entry past the last frame grows the shot
+  by the typing step, whichever key ends it.
 - A control's own keys are Space, Enter and the ones that move, and never letters or digits. One that's
   clicked hands even those back to the sheet. In a narrow window, starting to type opens the Sheet tab.
 - An X needs a frame of its own in a retime, as a drawing does.

@@ -1,5 +1,6 @@
 // Typing into the cell under the cursor, or the one past the last frame that a step has led to.
-import extra/data_table/cells { Cell }
+import unicode
+import extra/data_table/cells { Cell, Move }
 import ../rules/entry
 import ../rules/frames { FrameCount }
 import ./focus
@@ -7,7 +8,8 @@ import ./playback
 import ./project
 import ./selection
 
-pub data Draft { cell: Cell, text: Text, was: Text }
+// A cell that has only been opened isn't typed in. One that's given the text that it had is.
+pub data Draft { cell: Cell, text: Text, was: Text, is_typed: Bool }
 
 pub var draft: Draft? = none
 
@@ -29,11 +31,11 @@ pub fn begin(typed: Str?) {
   selection.go_to_entry()
   playback.stop()
   focus.show_cursor()
-  @draft = Draft { cell, text: typed else was, was }
+  @draft = Draft { cell, text: typed else was, was, is_typed: typed is not none }
 }
 
 pub fn set_text(text: Str) {
-  if edit @draft is some(open) { open.text = text }
+  if edit @draft is some(open) { (open.text, open.is_typed) = (text, true) }
 }
 
 pub fn cancel() { @draft = none }
@@ -48,6 +50,21 @@ pub fn finish() -> Bool {
 pub fn finish_and_step() {
   cell = @draft?.cell else return
   if finish() and cell.line < project.shot.length { selection.step_from(cell, step_in(cell)) }
+}
+
+// A move stops at the sheet's edge, where the next entry would replace this one. So after an entry,
+// a move down goes on past the last frame, and one out of the last column takes Enter's step.
+pub fn finish_and_move(move: Move) {
+  done = copy @draft else return
+  if not finish() { return }
+  is_entry = done.is_typed and not unicode.trim(done.text).is_empty()
+  if is_entry and move == :down {
+    selection.step_from(done.cell, 1)
+  } else if is_entry and move == :forward and done.cell.column == project.shot.layers.size {
+    selection.step_from(done.cell, step_in(done.cell))
+  } else {
+    selection.move(move)
+  }
 }
 
 pub fn cross() {

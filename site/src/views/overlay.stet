@@ -117,11 +117,9 @@ view Editor(draft: Draft) {
 fn press_in_editor(event: KeyEvent) {
   match event.key {
     "Enter" => typing.finish_and_step()
-    "ArrowDown" => if typing.finish() { selection.move(:down) }
-    "ArrowUp" => if typing.finish() { selection.move(:up) }
-    "Tab" => if typing.finish() {
-      selection.move(if event.shift { :back } else { :forward })
-    }
+    "ArrowDown" => typing.finish_and_move(:down)
+    "ArrowUp" => typing.finish_and_move(:up)
+    "Tab" => typing.finish_and_move(if event.shift { :back } else { :forward })
     "Escape" => typing.cancel()
     else => return
   }
