@@ -17,6 +17,7 @@ It's written in Stet, whose pages are experimental. It has only been tried in Ch
   that place up, and one Undo takes back the entry with its frames. An entry past frame 1,440 is
   refused. After an entry, Down leads past the last frame too, and Tab in the last column acts as Enter.
   So an entry that follows Enter, Down, Tab or X never replaces the one before it.
+- **Undo brings back an undone entry's place,** whatever the steps were, so that it can be typed again.
 - **A retime doesn't cut the closing pose to a flash.** If a retimed layer's last written cell is a
   drawing below the range, and it slides later, it keeps six frames, or all that it had if that was
   fewer. The shot grows just enough for that. It stops at 1,440, and no retime is refused for want of
@@ -211,7 +212,8 @@ What's shown
 - That a retime spaces the drawings in proportion, slides later ones along and moves earlier ones only
   when it has to. That's compared with exact arithmetic. Also that rounding doesn't build up, and
   that layers in step get the spacing that one column would.
-- Which frame the step after an entry leads to, and so that no entry replaces the one before it.
+- Which frame the step after an entry leads to, and so that no entry replaces the one before it. Also
+  where Undo and Redo put the cursor.
 - That none of a refused entry, paste or rubbing out goes in. The rules may stop partway, and the page
   throws that copy away.
 - Reading a cycle's list of drawings, the clipboard's format, and that a copied block shows the same
@@ -241,8 +243,10 @@ Run the checks with `stet prove --thorough` and `stet test --thorough --scripts`
 - A pin locks its pose against every edit of cells, and not just against retiming. Pinning a held
   drawing writes its number again on that frame. Deleting a layer deletes its pins, after asking.
 - While the next entry is due past the last frame, the cursor waits on that frame, and pinning,
-  rubbing out and pasting act there. Enter with nothing typed keeps the place. Undo brings it back with
-  the shot's end, so the entry that was undone can be typed again.
+  rubbing out and pasting act there. Enter with nothing typed keeps the place.
+- Undo brings back the place of any entry, even inside the shot or after the cursor has been moved, and
+  Redo goes back to where the cursor was before that Undo. Neither stops playback for that, and both
+  leave the selection alone while it's looping.
 - With nothing typed, Down stops at the last frame and Tab at the last column. Up on frame 1 and Shift+Tab
   in Dialogue have nowhere to lead, so they stay on the entry. An entry past the last frame grows the shot
   by the typing step, whichever key ends it.

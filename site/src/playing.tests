@@ -180,3 +180,13 @@ test "retiming and Undo work while it plays" {
   press_keys(tab, "ctrl+z ctrl+z")
   expect column_text(tab, 1, 4) == "1 | 2 |" and tab.is_visible("Pause")
 }
+
+test "undoing an entry doesn't stop the shot, or change the range that's looping" {
+  tab = open_shot(12, [])
+  press_keys(tab, "1 enter 2 enter space ctrl+z")
+  expect tab.is_visible("Pause") and selected(tab) == "Mouth · frame 3"
+  select(tab, 1, 5, 9)
+  press_keys(tab, "space ctrl+z")
+  expect tab.is_visible("Pause") and selected(tab).starts_with("Mouth · frames 5–9")
+  expect column_text(tab, 1, 4) == ". . . ."
+}

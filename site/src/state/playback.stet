@@ -1,4 +1,5 @@
 // Playing the shot. When it's stopped, the preview shows the cursor's frame.
+import extra/data_table/cells { Cell }
 import widgets/toasts
 import ../rules/cue
 import ../rules/frames { Frame, Span }
@@ -11,8 +12,8 @@ import ./selection
 pub var is_playing = false
 var playhead: Frame = 0
 
-// The frame that the cursor was last seen on.
-var cursor_frame: Size = 0
+// The cell that the cursor was last seen on.
+var seen_cursor: Cell = selection.cursor
 
 pub live frame: Frame =
   min(if @is_playing { @playhead } else { selection.cursor.line }, retiming.shown_shot.length - 1)
@@ -44,11 +45,19 @@ pub fn toggle() {
 task follow_the_cursor {
   restart on selection.cursor
 
-  if not @is_playing and selection.cursor.line != @cursor_frame {
+  if selection.cursor == @seen_cursor { return }
+  if not @is_playing and selection.cursor.line != @seen_cursor.line {
     hearing.scrub(selection.cursor.line)
   }
 
   stop()
+}
+
+// Undo and Redo take the cursor back without stopping the shot, and leave a range that's looping.
+pub fn return_cursor_to(place: Cell) {
+  if @is_playing and @is_looping_range { return }
+  selection.go_to_place(place)
+  if @is_playing { @seen_cursor = selection.cursor } else { selection.reveal_cursor() }
 }
 
 // An edit under the cursor calls this first, since the cursor may be out of sight. If this returns
@@ -62,7 +71,7 @@ pub fn stop_instead_of_editing() -> Bool {
 }
 
 pub fn stop() {
-  (@is_playing, @cursor_frame) = (false, selection.cursor.line)
+  (@is_playing, @seen_cursor) = (false, selection.cursor)
 }
 
 task play_aloud {

@@ -1,6 +1,7 @@
 // The shot that's being worked on, which is saved in the browser after every change.
 import json
 import storage
+import extra/data_table/cells { Cell }
 import extra/undo
 import widgets/dialog
 import widgets/toasts
@@ -20,7 +21,14 @@ live store = storage.slot(
   on.outside_change: forget_history(),
 )
 
-var history = undo.History<Shot>.new(max_steps: max_undo_steps)
+// Where an entry was typed, and where the next was due when it was undone.
+data Entry { cell: Cell, next: Cell }
+
+// A shot, with the entry that made it if it was made by typing.
+data Version { shot: Shot, entry: Entry? }
+
+var history = undo.History<Version>.new(max_steps: max_undo_steps)
+var latest_entry: Entry? = none
 
 // This counts the changes that other tabs make, after which a half-made edit no longer applies.
 pub var outside_changes = 0
@@ -52,21 +60,24 @@ task move_older_shot {
 }
 
 // Makes the whole change, as one step to undo, or else makes none of it and says why.
-pub fn change(make_change: fn(edit Shot) fails Refusal) -> ignorable Bool {
+pub fn change(make_change: fn(edit Shot) fails Refusal, typed_in: Cell? = none) -> ignorable Bool {
   if not is_up_to_date() { return false }
   var changed = copy @shot
-  @history.change(edit changed, it => make_change(edit it)) catch refusal {
+  make_change(edit changed) catch refusal {
     toasts.show(wording.explain(refusal), kind: :error)
     return false
   }
 
-  if changed != @shot { save(changed) }
+  if changed == @shot { return true }
+  @history.record(Version { shot: @shot, entry: @latest_entry })
+  @latest_entry = typed_in.map(cell => Entry { cell, next: cell })
+  save(changed)
   true
 }
 
-pub fn change_and_announce_growth(make_change: fn(edit Shot) fails Refusal) -> Bool {
+pub fn change_and_announce_growth(make_change: fn(edit Shot) fails Refusal, typed_in: Cell? = none) -> Bool {
   length_before = @shot.length
-  if not change(it => make_change(edit it)) { return false }
+  if not change(it => make_change(edit it), typed_in: typed_in) { return false }
   if @shot.length > length_before { announce_growth() }
   true
 }
@@ -84,16 +95,27 @@ action announce_growth() {
   if are_about_growth.find(true) != oldest { Window.click_match(".toast button", oldest) }
 }
 
-pub fn undo() {
-  if not is_up_to_date() { return }
-  var earlier = copy @shot
-  if @history.undo(edit earlier) { save(earlier) }
+// If it's an entry that's undone, this returns its cell, and keeps `next` for Redo to return.
+pub fn undo(next: Cell) -> Cell? {
+  if not is_up_to_date() { return none }
+  undone = @latest_entry.map(entry => Entry { ..entry, next })
+  var version = Version { shot: @shot, entry: undone }
+  if not @history.undo(edit version) { return none }
+  restore(version)
+  undone?.cell
 }
 
-pub fn redo() {
-  if not is_up_to_date() { return }
-  var later = copy @shot
-  if @history.redo(edit later) { save(later) }
+pub fn redo() -> Cell? {
+  if not is_up_to_date() { return none }
+  var version = Version { shot: @shot, entry: @latest_entry }
+  if not @history.redo(edit version) { return none }
+  restore(version)
+  version.entry?.next
+}
+
+fn restore(version: Version) {
+  @latest_entry = version.entry
+  save(version.shot)
 }
 
 // This asks the browser, since another tab may have saved a shot that this one hasn't heard of.
@@ -151,5 +173,6 @@ pub fn warn_of_other_tab() {
 // Otherwise Undo would erase the other tab's work.
 fn forget_history() {
   @history.clear()
+  @latest_entry = none
   @outside_changes += 1
 }

@@ -17,8 +17,8 @@ pub live cursor = fitted(@head, @last_cell)
 pub live block = Block.between(fitted(@anchor, @last_cell), @cursor)
 pub live span = Span { start: @block.top, end: @block.bottom + 1 }
 
-// Where the next entry goes, while the cursor waits on the last frame. If Undo takes frames back,
-// this comes back with them by whole steps, so that the entry which was undone can be typed again.
+// Where the next entry goes, while the cursor waits on the last frame. If the shot gets shorter,
+// this comes back with its end by whole steps.
 pub live place_past_end: Cell? = if @step_past_end is some(step) and @head.line > @last_cell.line {
   Cell { ..@cursor, line: project.shot.length + (@head.line - project.shot.length) % step }
 } else {
@@ -53,6 +53,12 @@ pub fn step_from(cell: Cell, step: FrameCount) {
   go_to(Cell { ..cell, line: cell.line + step })
   if @head.line > @last_cell.line { @step_past_end = step }
   reveal_cursor()
+}
+
+// The cell may be past the last frame.
+pub fn go_to_place(cell: Cell) {
+  go_to(cell)
+  @step_past_end = FrameCount.of(cell.line - @last_cell.line)
 }
 
 pub fn go_to_frame(frame: Size) {

@@ -74,7 +74,8 @@ pub fn cross() {
 
 fn write(cell: Cell, text: Text) -> Bool {
   project.change_and_announce_growth(
-    shot => entry.type_in(edit shot, cell.column, cell.line, text, step_in(cell))
+    shot => entry.type_in(edit shot, cell.column, cell.line, text, step_in(cell)),
+    typed_in: cell,
   )
 }
 
