@@ -62,7 +62,7 @@ view Page() {
 
     // The listener would take a select for a text field, and leave it the letters.
     key = KeyEvent { ..event, in_text_field: false }
-    id = @listener.press(key, commands.available + commands.aliases) else return
+    id = @listener.press(key, commands.available + commands.aliases()) else return
     if event.repeat and id is :play | :pin | :sketch | :mute { return }
 
     // A key that only stopped playback doesn't go on to make its edit when it's held down.

@@ -85,7 +85,7 @@ test "no shortcut or paste reaches the sheet while a menu or a dialog is open" {
   saved = tab.stored(:unsent, "shot")
   tab.click(opener)
   for keys in Action.all.map(id => Text(id.keys))
-      + commands.aliases.map(alias => Text(alias.keys)) {
+      + commands.aliases().map(alias => Text(alias.keys)) {
     // Space presses the control that has the focus.
     if keys is "" | "space" { continue }
     tab.press(keys.replace("mod", "ctrl"))

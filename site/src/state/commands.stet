@@ -60,10 +60,12 @@ pub live all = Action.all.map(id => Command { id, label: id.label, keys: Keys(id
 pub live available = @all.filter(command => is_available(command.id))
 
 // These keys work too, but aren't listed.
-pub live aliases: List<Command<Action>> = [
-  Command { id: :clear, label: "", keys: Keys("backspace") },
-  Command { id: :redo, label: "", keys: Keys("mod+y") },
-]
+pub fn aliases() -> List<Command<Action>> {
+  [
+    Command { id: :clear, label: "", keys: Keys("backspace") },
+    Command { id: :redo, label: "", keys: Keys("mod+y") },
+  ]
+}
 
 pub live is_on_pin = selection.layer is some(index)
   and project.shot.layers[index].track.is_pinned_at(selection.cursor.line)
