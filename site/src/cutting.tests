@@ -10,7 +10,7 @@ import ./rules/sounds { beeps }
 
 with test_tabs
 
-fn ask_to_cut(tab: BrowserTab, first: Str, last: Str) {
+pub fn ask_to_cut(tab: BrowserTab, first: Str, last: Str) {
   choose(tab, "Cut frames…")
   tab.type("From frame", first)
   tab.type("To frame", last)
