@@ -65,6 +65,10 @@ It's written in Stet, whose pages are experimental. It has only been tried in Ch
   cutting just those gives the shot back, and a refused request changes nothing.
 - **Both forms give the new length, or the obstacle, before Apply,** and each is one step to undo. The
   cursor keeps its column, and goes to the first new frame, the one that closed the gap, or else the last.
+- **They warn before the picture leaves its sound.** With a recording, they name the kept frames that will
+  be beside another part of it, by their present numbers: those below the change if it stays, and those
+  above if it moves. Cut frames also names the first five syllables that go, and how many more, and with a
+  recording says that their sound isn't cut.
 - **A strip leaves out a number that hasn't room to be read alone.** The drawing still has its block.
 - **What's typed goes in whole, in the cell that the page names, or the page says why not.** Unless a
   form or a menu is open, typing acts as if the cursor's cell had been clicked, whichever control was
@@ -165,6 +169,9 @@ Adding and cutting frames
   recording where it was.
 - **The recording moves just when a syllable does,** and by as much. It's never cut or lengthened, so a
   frame with no syllable may end up with another part of the sound.
+- **The frames that are found to leave their sound are just the kept ones that end up beside another
+  moment of the recording,** counting the silence before and after it. That the forms show them, and which
+  syllables they name, is only tested.
 - **A request is refused just when** the shot wouldn't have 1 to 1,440 frames, a pin would be cut, or a
   recording couldn't follow its syllables, and then nothing changes. A recording can't follow if one
   syllable would move and another stay, or if its start would be over 10^15 frames away, which takes a

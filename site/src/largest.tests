@@ -107,6 +107,8 @@ test "frames are cut from the largest shot and added again, and the cursor is sc
   choose(tab, "Cut frames…")
   tab.type("From frame", "201")
   tab.type("To frame", "1440")
+  expect problem(tab)
+    == "The syllables “la 202”, “la 203”, “la 204”, “la 205”, “la 206” and 1,234 more will go."
   tab.click("Apply")
   expect selected(tab) == "Layer 8 · frame 200" and is_in_view(tab, cell(1, 200))
 }

@@ -8,6 +8,8 @@ import ./track { Exposure, max_drawing }
 pub const out_of_step =
   "There's no room to move these layers as one, so each is retimed alone. They may be out of step."
 
+const max_named_syllables = 5
+
 pub type Outcome = done(Shot) | refused(reason: Text)
 
 // Tries a change on a copy, so that the page can show its result before it's made.
@@ -32,6 +34,28 @@ pub fn explain(refusal: Refusal) -> Text {
     :recording_too_far => "The recording is too far from the shot to be moved. Line it up first."
     :no_frames_left => "That would cut the whole shot, which has to keep at least one frame."
     :too_much_text => "That's too much text for one cell."
+  }
+}
+
+pub fn warn_of_cut_syllables(syllables: [Text], has_recording: Bool) -> Text {
+  require not syllables.is_empty()
+
+  var names = syllables[..min(syllables.size, max_named_syllables)].map(text => "“{text}”")
+  if syllables.size > names.size {
+    names.push("{(syllables.size - names.size).with_commas()} more")
+  }
+
+  last = names[names.size - 1]
+  (subject, whose) = if names.size == 1 {
+    ("The syllable {last}", "its")
+  } else {
+    ("The syllables {names[..names.size - 1].join(", ")} and {last}", "their")
+  }
+
+  if has_recording {
+    "{subject} will go, but {whose} sound isn't cut."
+  } else {
+    "{subject} will go."
   }
 }
 
@@ -73,3 +97,9 @@ expect explain_retime("Body", :crowded(1, 6, 5))
 
 expect explain_retime("Body", :crowded(2, 1440, 1439))
   == "Body needs 2 frames more than the longest shot has."
+
+expect warn_of_cut_syllables(["a", "b", "c", "d", "e"], false)
+  == "The syllables “a”, “b”, “c”, “d” and “e” will go."
+
+expect warn_of_cut_syllables(["a", "b", "c", "d", "e", "f"], true)
+  == "The syllables “a”, “b”, “c”, “d”, “e” and 1 more will go, but their sound isn't cut."

@@ -1,5 +1,7 @@
 // The forms that add and cut frames, and say what would come of that before it's applied.
-import ../rules/frames { Frame, Span }
+import ../rules/frames { Frame, FrameCount, Span }
+import ../rules/losses
+import ../rules/rows { Shift }
 import ../rules/shot { Shot }
 import ../rules/wording { Outcome }
 import ../state/commands
@@ -30,7 +32,7 @@ pub view AddFramesForm() {
       <NumberField label="Frames to add" number={edit @count} autofocus/>
       <NumberField label="After frame" number={edit @after}/>
     </div>
-    <Forecast outcome={@outcome}/>
+    <Forecast outcome={@outcome} shift={shift_of_adding(@held, @count)}/>
   </FormDialog>
 }
 
@@ -60,20 +62,42 @@ pub view CutFramesForm() {
       <NumberField label="From frame" number={edit @first} autofocus/>
       <NumberField label="To frame" number={edit @last}/>
     </div>
-    <Forecast outcome={@outcome}/>
+    <Forecast outcome={@outcome} shift={@span.map(frames => Shift.cutting(frames))}/>
   </FormDialog>
 }
 
-view Forecast(outcome: Outcome) {
+view Forecast(outcome: Outcome, shift: Shift?) {
   match outcome {
-    :done(shot) => <p class="muted" role="status">
-      "The shot will have {shot.length.with_noun("frame", "frames")}."
-      if shot.recording != project.shot.recording and shot.recording is some(moved) {
-        " The recording will move with its syllables, to start on frame {moved.start + 1}."
-      }
-    </p>
+    :done(shot) => {
+      <p class="muted" role="status">
+        "The shot will have {shot.length.with_noun("frame", "frames")}."
+        if shot.recording != project.shot.recording and shot.recording is some(moved) {
+          " The recording will move with its syllables, to start on frame {moved.start + 1}."
+        }
+      </p>
+      if shift is some(rows) { <Losses after={shot} shift={rows}/> }
+    }
     :refused(reason) => <Problem reason={reason}/>
   }
+}
+
+view Losses(after: Shot, shift: Shift) {
+  syllables = losses.cut_syllables(project.shot, shift)
+
+  if not syllables.is_empty() {
+    <p class="alert warning" role="alert">
+      {wording.warn_of_cut_syllables(syllables, after.recording is not none)}
+    </p>
+  }
+  if losses.frames_leaving_their_sound(project.shot, after, shift) is some(frames) {
+    <p class="alert warning" role="alert">
+      "What's now on {frames.label()} will be beside another part of the recording."
+    </p>
+  }
+}
+
+fn shift_of_adding(after: Frame?, count: Int?) -> Shift? {
+  Shift.adding(try after, try FrameCount.of(try count))
 }
 
 fn outcome_of_adding(shot: Shot, after: Frame?, count: Int?) -> Outcome {
