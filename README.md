@@ -69,7 +69,9 @@ It's written in Stet, whose pages are experimental. It has only been tried in Ch
   be beside another part of it, by their present numbers: those below the change if it stays, and those
   above if it moves. Cut frames also names the first five syllables that go, and how many more, and with a
   recording says that their sound isn't cut.
-- **A strip leaves out a number that hasn't room to be read alone.** The drawing still has its block.
+- **A strip leaves out a number that hasn't room to be read alone.** It's still colored wherever the
+  layer shows a drawing, as a plain band where blocks are too narrow to tell apart, and every pin has a
+  solid mark.
 - **What's typed goes in whole, in the cell that the page names, or the page says why not.** Unless a
   form or a menu is open, typing acts as if the cursor's cell had been clicked, whichever control was
   used last. A control that's reached by keyboard keeps its own keys, such as the slider's arrows.
@@ -235,7 +237,8 @@ What's shown
   when it can't be kept or is lost.
 - That typing goes in whole after any control. focusing.tests finds the page's controls, and tries each.
 - Where the cursor goes after frames are added or cut.
-- That a strip leaves out the numbers that have no room, which is measured in Chromium.
+- That a strip leaves out the numbers that have no room, which is measured in Chromium, and that it's
+  painted where it should be, which is read from pictures of the page.
 - All of the page itself: which range and layers a gesture passes to the rules, how the marks and
   the preview are drawn, the pin and the wording that a refusal gives, playback, sketching, Undo,
   other tabs, saving (even when the browser is killed) and files. gestures.tests compares the page
@@ -291,7 +294,7 @@ Run the checks with `stet prove --thorough` and `stet test --thorough --scripts`
 In site/src, rules/ has plain types and functions, state/ has the vars and what changes them, views/
 has the markup and styles, and example/ has the frog. The page tests are beside app.stet.
 site/test has scripts that drive a real Chromium: one kills it, to see that saved work outlasts that,
-one listens to its sound, and one times the largest recording.
+one listens to its sound, one reads the strips' pixels, and one times the largest recording.
 
 Three of Stet's parts that might have fitted were left.
 

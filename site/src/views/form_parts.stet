@@ -50,7 +50,7 @@ pub view Strip(shot: Shot, index: Size, window: Span, ...ol) {
       <li
         class.pinned={run.is_pinned}
         title="Drawing {run.drawing}, {run.span.label()}"
-        style.left="{F64(run.span.start - window.start) * percent}%"
+        style.--left="{F64(run.span.start - window.start) * percent}%"
         style.width="{F64(run.span.length()) * percent}%"
       >
         <span class.two-digits={10 <= run.drawing < 100} class.three-digits={run.drawing >= 100}>
