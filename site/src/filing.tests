@@ -1,7 +1,7 @@
 import json
 import test_tabs { BrowserTab, becomes_true, css, open_tab }
 import ./reading {
-  choose, column_text, last_toast, load, open_shot, saved_shot, shows_sound, start_on,
+  choose, column_text, last_toast, load, open_shot, problem, saved_shot, shows_sound, start_on,
 }
 import ./rules/notation { shot_of }
 import ./rules/shot { Shot }
@@ -125,4 +125,17 @@ test "the export has a row for each frame" {
   choose(tab, "Export for a spreadsheet")
   expect tab.downloads().map(file => file.body.utf8_lossy().replace("\r\n", "/"))
     == ["\u{feff}Frame,Dialogue,Mouth,Body,Background/1,,1,,4/2,la,2*,,/3,,x,,/"]
+}
+
+test "a file that's edited to start its recording 10^15 frames away can't be slid further" {
+  set_time_limit(120s)
+  tab = open_shot(12, ["1 2*"])
+  load(tab, "beeps.wav", beeps())
+  edited = save_file(tab).utf8_lossy().replace(`"start":0`, `"start":1000000000000000`)
+  open_file(tab, edited.bytes)
+  tab.click("Replace")
+  expect becomes_true(30s, () => saved_shot(tab).recording?.start == 1_000_000_000_000_000)
+  choose(tab, "Slide the dialogue…")
+  expect problem(tab) == "The recording is too far from the shot to be moved. Line it up first."
+  expect tab.is_disabled("Apply") and not tab.has_text(css("body"), "Something went wrong")
 }

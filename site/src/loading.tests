@@ -25,6 +25,20 @@ test "loading, lining up and removing a recording are each one step to undo" {
   }
 }
 
+test "a start that isn't a whole number is refused, and the field goes back" {
+  tab = open_shot(12, [])
+  load(tab, "beeps.wav", beeps())
+  start_on(tab, 12)
+  tab.click("Recording")
+  tab.type("Starts on frame", each("2.5", ""))
+  tab.press("enter")
+  expect last_toast(tab) == "The recording's start has to be a whole number."
+  expect tab.value("Starts on frame") == "12" and saved_shot(tab).recording?.start == 11
+  tab.click("Done")
+  tab.press("ctrl+z")
+  expect saved_shot(tab).recording?.start == 0
+}
+
 test "a replacement starts where the old one did, and its last sample gets a frame" {
   tab = open_shot(12, [])
   load(tab, "beeps.wav", beeps())
