@@ -39,6 +39,34 @@ test "a start that isn't a whole number is refused, and the field goes back" {
   expect saved_shot(tab).recording?.start == 0
 }
 
+test "whatever is typed as the start is used or refused, and the field shows where it really is" {
+  set_time_limit(120s)
+  (not_whole, too_far) =
+    ("The recording's start has to be a whole number.", "That's too far from the shot.")
+  tab = open_shot(12, [])
+  load(tab, "beeps.wav", beeps())
+  tab.click(css(".toast button"))
+  tab.click("Recording")
+  for (typed, start, reason) in [
+    ("-3", -3, ""),
+    ("-0.5", -3, not_whole),
+    ("007", 7, ""),
+    ("-", 7, not_whole),
+    ("1e", 7, not_whole),
+    ("1e-1", 7, not_whole),
+    ("2147483647", 2147483647, ""),
+    ("2147483648", 2147483647, too_far),
+    ("99999999999999999999", 2147483647, too_far),
+    ("12.0", 12, ""),
+  ] {
+    tab.type("Starts on frame", typed)
+    tab.press("tab")
+    expect last_toast(tab) == reason and saved_shot(tab).recording?.start == start - 1
+    expect tab.value("Starts on frame") == "{start}"
+    if reason != "" { tab.click(css(".toast button")) }
+  }
+}
+
 test "a replacement starts where the old one did, and its last sample gets a frame" {
   tab = open_shot(12, [])
   load(tab, "beeps.wav", beeps())

@@ -373,6 +373,7 @@ fn Shot.length_for_slide(self, dialogue: Map<Frame, Name>, layers: [Layer]) -> F
 
 // Moves the recording, the syllables, the layers that have a pin and those that are ticked.
 pub fn Shot.slide(edit self, distance: i32, ticked: Set<LayerId>) {
+  claim never panics
   claim fails
     == (slide.leaves_sheet(old @dialogue, distance) or any layer in old @layers {
       goes_with_dialogue(layer, ticked) and slide.is_blocked(layer.track, distance)

@@ -1,5 +1,7 @@
+import json
 import ../example/example
 import ./notation { shot_of, tracks }
+import ./recording { Start }
 import ./shot { LayerId, Shot }
 import ./wording
 
@@ -104,4 +106,17 @@ test "a slide matches one that's made on paper" (column: [Cell; 8], distance: Di
   had = 8 - (column.find_last_where(cell => cell != :blank) else 0)
   closing_frames = if expected.last() == :cross { 1 } else { min(had, 6) }
   expect shot.length == max(8, expected.size - 1 + closing_frames)
+}
+
+test "however far off the recording starts, a slide is refused or gives a shot that opens again" (
+  start: Start,
+  distance: i32,
+) {
+  var shot = shot_of(4, ["1"])
+  shot.load_recording("a", "line.wav", 4)
+  shot.line_up(each(start, -1_000_000_000_000_000, 1_000_000_000_000_000))
+  match wording.rehearse(shot, it => it.slide(distance, Set())) {
+    :done(slid) => expect json.try_decode<Shot>(json.encode(slid)) == slid
+    :refused(reason) => expect reason.starts_with("The recording is too far")
+  }
 }
