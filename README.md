@@ -50,7 +50,10 @@ It's written in Stet, whose pages are experimental. It has only been tried in Ch
 - **Sliding the dialogue** moves the recording, every syllable, each layer that has a pin and any others
   that are ticked. An unpinned cell on frame 1 stays. The shot never shrinks, and grows just enough for
   the syllables, the cells and each closing pose, as in a retime. A slide is refused just when a
-  syllable or a cell would leave frames 1–1,440, or a cell would land on one that stays.
+  syllable or a cell would leave frames 1–1,440, a cell would land on one that stays, or the recording
+  is too far away to be moved, which takes a file that's edited by hand.
+- **A start that isn't a whole number is refused,** and its field goes back.
+- **Every shot that the page saves opens again.**
 - **Loading, removing, lining up and sliding are each one step to undo.** The recording outlasts a
   reload, reaches other tabs and travels inside the saved file, but isn't in the spreadsheet. If the
   browser can't keep it, or has lost it, the page says so and the sheet still works.
@@ -156,9 +159,8 @@ Editing
   wiping a sketch or deleting a layer. Each of those touches only what it's given. Sliding, and adding or
   cutting frames, take the pins along. A method that's added to `Shot` later has to keep this too. Undo
   and opening another shot replace the whole shot.
-- Retiming, typing, pasting, rubbing out, cycles, pinning, and adding or cutting frames can't crash,
-  given a range and layers that are on the sheet. That isn't proved of sliding, which can crash if a
-  hand-edited file starts the recording 10^15 frames away.
+- Retiming, typing, pasting, rubbing out, cycles, pinning, sliding, and adding or cutting frames can't
+  crash, given a range and layers that are on the sheet.
 
 Adding and cutting frames
 
@@ -193,8 +195,9 @@ The recording, and sliding
   pinned, and the other layers, the names, the ticks and the sketches stay as they were.
 - **After a slide, the shot is just long enough** for what it was, the syllables, the cells, and each
   closing pose to keep six frames, or all that it had if that was fewer, up to 1,440.
-- **A slide is refused just when** a syllable or a cell would leave frames 1–1,440, or a cell would land
-  on one that stays, and then nothing changes. Which obstacle the form names is only tested.
+- **A slide is refused just when** a syllable or a cell would leave frames 1–1,440, a cell would land
+  on one that stays, or the recording's start would be over 10^15 frames away, and then nothing changes.
+  Which obstacle the form names is only tested.
 - **Each sample belongs to the frame that its time falls in.** Only the sum that finds that frame is
   proved. Building the waveform and the levels from it is only tested.
 - **However long a range loops, the sound and the picture count through the same frames,** and stay

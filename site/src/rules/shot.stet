@@ -375,9 +375,11 @@ fn Shot.length_for_slide(self, dialogue: Map<Frame, Name>, layers: [Layer]) -> F
 pub fn Shot.slide(edit self, distance: i32, ticked: Set<LayerId>) {
   claim never panics
   claim fails
-    == (slide.leaves_sheet(old @dialogue, distance) or any layer in old @layers {
-      goes_with_dialogue(layer, ticked) and slide.is_blocked(layer.track, distance)
-    })
+    == (slide.leaves_sheet(old @dialogue, distance)
+      or (old @recording is some(was) and Start.of(was.start + distance) is none)
+      or any layer in old @layers {
+        goes_with_dialogue(layer, ticked) and slide.is_blocked(layer.track, distance)
+      })
 
   claim if fails { identical(self, old self) }
   claim @title == old @title and @frame_rate == old @frame_rate
@@ -413,8 +415,12 @@ pub fn Shot.slide(edit self, distance: i32, ticked: Set<LayerId>) {
 
   dialogue = slide.slid_syllables(@dialogue, distance)
   layers = @layers.map(layer => layer.slid(distance, ticked))
-  @length = @length_for_slide(dialogue, layers)
-  if edit @recording is some(it) { it.start += distance }
+  length = @length_for_slide(dialogue, layers)
+  if edit @recording is some(it) {
+    it.start = Start.of(it.start + distance) else fail Refusal.recording_too_far
+  }
+
+  @length = length
   @dialogue = dialogue
   @layers = layers
 }

@@ -95,7 +95,9 @@ pub fn run(id: Action) {
     :copy_block => clipboard.copy_block()
     :sketch => sketching.toggle_pencil()
     :select_all => selection.select(project.shot.whole(), 0, project.shot.layers.size)
-    :undo => if project.undo(copy selection.entry_cell) is some(cell) { playback.return_cursor_to(cell) }
+    :undo => if project.undo(copy selection.entry_cell) is some(cell) {
+      playback.return_cursor_to(cell)
+    }
     :redo => if project.redo() is some(cell) { playback.return_cursor_to(cell) }
     :layers => @dialog = :layers
     :recording => @dialog = :recording

@@ -70,9 +70,7 @@ pub fn stop_instead_of_editing() -> Bool {
   true
 }
 
-pub fn stop() {
-  (@is_playing, @seen_cursor) = (false, selection.cursor)
-}
+pub fn stop() { (@is_playing, @seen_cursor) = (false, selection.cursor) }
 
 task play_aloud {
   run while @is_playing and hearing.is_audible

@@ -75,7 +75,10 @@ pub fn change(make_change: fn(edit Shot) fails Refusal, typed_in: Cell? = none) 
   true
 }
 
-pub fn change_and_announce_growth(make_change: fn(edit Shot) fails Refusal, typed_in: Cell? = none) -> Bool {
+pub fn change_and_announce_growth(
+  make_change: fn(edit Shot) fails Refusal,
+  typed_in: Cell? = none,
+) -> Bool {
   length_before = @shot.length
   if not change(it => make_change(edit it), typed_in: typed_in) { return false }
   if @shot.length > length_before { announce_growth() }

@@ -52,7 +52,7 @@ view Loaded(loaded: Recording) {
     <input
       type="number"
       aria-label="Starts on frame"
-      value={Int(loaded.start + 1)}
+      value="{loaded.start + 1}"
       on.change={start_on(value)}
     />
     <small>
@@ -61,7 +61,18 @@ view Loaded(loaded: Recording) {
   </label>
 }
 
-fn start_on(typed: Int) {
-  number = i32.of(typed) else return toasts.show("That's too far from the shot.", kind: :error)
+// The field's value is text, since a handler isn't run for a number that can't be read.
+fn start_on(typed: Str) {
+  whole = whole_number_in(typed)
+    else return toasts.show("The recording's start has to be a whole number.", kind: :error)
+  number =
+    frame_number_of(whole) else return toasts.show("That's too far from the shot.", kind: :error)
   soundtrack.start_on(number)
 }
+
+fn whole_number_in(typed: Str) -> F64? {
+  number = try typed.to_float()
+  if number == number.floor() { number } else { none }
+}
+
+fn frame_number_of(whole: F64) -> i32? { i32.of(try whole.to_int()) }
