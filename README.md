@@ -236,6 +236,7 @@ What's shown
 - That the waveform, scrubbing and playback agree on each frame's sound, and that the picture stays
   within a frame of it. real_sound.mjs listens to Chromium's output for 40 loops, though with no real
   loudspeaker. A speaker that's late or runs fast is tried with a fake.
+- That every shot which is saved opens again, which is tried on generated shots.
 - That the recording outlasts a reload, reaches other tabs and travels in the file, and the warnings
   when it can't be kept or is lost.
 - That typing goes in whole after any control. focusing.tests finds the page's controls, and tries each.
