@@ -73,6 +73,15 @@ test "the shot outlasts a reload, and two tabs keep each other's work" {
   expect column_text(first, 1, 4) == "1 | | |" and column_text(first, 2, 4) == "2 | | |"
 }
 
+test "the page says so when another tab's change drops what's being typed, and not otherwise" {
+  (keys, notice) =
+    each(("left s", "Another tab has changed the shot. Have a look, and try again."), ("left", ""))
+  tab = open_shot(4, [])
+  press_keys(tab, keys)
+  tab.store(:unsent, "shot", json.encode(shot_of(4, [". 5"])))
+  expect not tab.is_visible("Syllable") and last_toast(tab) == notice
+}
+
 test "a shot that an earlier version saved is moved, unless there's a newer one" {
   tab = open_blank_tab()
   tab.store(:local, "shot", json.encode(shot_of(4, ["7"])))
