@@ -19,7 +19,7 @@ pub var step: FrameCount = 2
 task drop_stale_draft {
   restart on project.outside_changes
 
-  @draft = none
+  if @draft.take() is not none { project.warn_of_other_tab() }
 }
 
 pub fn set_step(frames: FrameCount) { @step = frames }
