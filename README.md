@@ -265,7 +265,9 @@ Run the checks with `stet prove --thorough` and `stet test --thorough --scripts`
   in Dialogue have nowhere to lead, so they stay on the entry. An entry past the last frame grows the shot
   by the typing step, whichever key ends it.
 - A control's own keys are Space, Enter and the ones that move, and never letters or digits. One that's
-  clicked hands even those back to the sheet. In a narrow window, starting to type opens the Sheet tab.
+  clicked hands even those back to the sheet, if that's showing. In a narrow window, starting to type
+  opens the Sheet tab, and so does an edit that stops playback. Letters are shortcuts whenever the
+  selection takes in a layer.
 - An X needs a frame of its own in a retime, as a drawing does.
 - A retime that carries on from the last one starts again from the same timing. So rounding doesn't
   build up, and pulling a handle back restores what was there.

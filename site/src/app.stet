@@ -53,6 +53,8 @@ view Page() {
 
   // A select has to keep the focus after a click, or its list would close.
   var is_select_clicked = false
+
+  // Whether the shot was playing when the latest shortcut was first pressed.
   var was_playing = false
 
   fn press_key(event: KeyEvent) {

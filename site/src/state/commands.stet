@@ -117,6 +117,7 @@ pub fn close_dialog() {
   Window.focus("sheet")
 }
 
+// These two are public only so that the page's claims can name them.
 pub fn toggle_pin() {
   index = selection.layer else return
   (frame, is_pinned) = (selection.cursor.line, not @is_on_pin)

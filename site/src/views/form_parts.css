@@ -39,7 +39,13 @@
 
 /* Blocks that have no room for a line between them make a plain band. */
 @container run (width >= 4px) {
-  .strip li + li::before { content: ""; position: absolute; inset: 0; width: 1px; background: var(--paper); }
+  .strip li + li::before {
+    content: "";
+    position: absolute;
+    inset: 0;
+    width: 1px;
+    background: var(--paper);
+  }
 }
 
 /* A number is left out unless there's about a space between it and the next. */
