@@ -1,6 +1,6 @@
 // Helpers that the page tests share. Frames count from 1 here, as they do on the page.
 import json
-import test_tabs { BrowserTab, becomes_true, css, open_tab }
+import test_tabs { BrowserTab, becomes_true, css, open_tab, wait }
 import ./rules/frames { FrameCount }
 import ./rules/notation { shot_of }
 import ./rules/shot { Shot }
@@ -88,7 +88,15 @@ pub fn load(tab: BrowserTab, name: Str, contents: [u8]) {
   tab.click("Recording")
   tab.add_file(name, "audio/wav", contents)
   tab.type(css("dialog input[type=file]"), name)
-  expect becomes_true(30s, () => not tab.is_visible("Reading the file…"))
+
+  // The file is read in real time. If that ended just as `becomes_true` skipped to the next timer,
+  // the timer would be the one that takes away the notice about it. So time passes in short steps.
+  for _ in 0..300 {
+    if not tab.is_visible("Reading the file…") { break }
+    wait(100ms)
+  }
+
+  expect not tab.is_visible("Reading the file…")
   tab.click("Done")
 }
 
