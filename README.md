@@ -151,8 +151,8 @@ Editing
   suggests when there's none, is only tested.
 - **Pinning and unpinning** change one cell, and no frame's picture. Pinning is refused just when the
   frame has no syllable or no drawing, and unpinning never is. Every pin has a syllable on its frame.
-- **No key, button or command pins, unpins, empties, rubs out or pastes while the shot is playing.** That
-  they stop it, show the cursor and say so is only tested, and so is that typing stops it.
+- **Pin, Empty, Rub out and pasting never act while the shot is playing,** by any key, button or command.
+  That they stop it, show the cursor and say so is only tested, and so is that typing stops it.
 - **Shortening the shot** in its settings drops just what's past the new end, and is refused just when
   that has a pin.
 - **No edit loses a pin, a tick or a sketch,** except one that's meant to: unpinning, unticking,
