@@ -295,6 +295,17 @@ Run the checks with `stet prove --thorough` and `stet test --thorough --scripts`
   recorded line can only be changed once the recording is removed.
 - A cut is refused if one of its frames has a pin. A syllable with no pin is cut with its frame.
 
+## Limits
+
+- An MP3 of varying bit rate with no length header can be refused as too long when it isn't.
+- The frame rate must be a whole number.
+- A number that's rubbed out and used afresh keeps its tick.
+- Pasted text is read as a spreadsheet's, so lines between speech marks go in one cell.
+- Right moves within an entry, and doesn't end it.
+- A stretch squeezes what follows against the next pin, with no warning.
+- The Retime form doesn't say when a second retime gives frames back, and "Before" then stops at the
+  new length.
+
 ## The code
 
 In site/src, rules/ has plain types and functions, state/ has the vars and what changes them, views/
