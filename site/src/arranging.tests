@@ -1,6 +1,6 @@
 import json
 import test_tabs { BrowserTab, css }
-import ./reading { cell, column_text, last_toast, open_shot, press_keys, problem, selected }
+import ./reading { cell, choose, column_text, last_toast, open_shot, press_keys, problem, selected }
 import ./rules/notation { shot_of }
 
 with test_tabs
@@ -76,4 +76,11 @@ test "the title, length and rate can be changed, but a pin can't be cut off" {
   tab.click("Apply")
   expect tab.texts(css("hgroup > *")) == ["Scene 4", "5 frames at 12 a second"]
   expect tab.texts(css(".tile")) == ["1 3 frames", "2 2 frames"]
+}
+
+test "a frame rate that isn't a whole number is refused" {
+  tab = open_shot(4, [])
+  choose(tab, "Title, length and rate…")
+  tab.type("Frames a second", "23.976")
+  expect problem(tab) == "The rate has to be from 1 to 60." and tab.is_disabled("Apply")
 }

@@ -112,3 +112,48 @@ test "the palette runs a command, and Help gives the keys back when it closes" {
   press_keys(tab, "escape down")
   expect selected(tab) == "Dialogue · frame 2"
 }
+
+test "Undo takes the cursor to the entry, and Redo takes it back to where it was" {
+  tab = open_shot(8, [])
+  press_keys(tab, "1 enter")
+  tab.click(cell(3, 6))
+  tab.press("ctrl+z")
+  expect column_text(tab, 1, 2) == ". ." and selected(tab) == "Mouth · frame 1"
+  tab.click(cell(2, 4))
+  tab.press("ctrl+y")
+  expect column_text(tab, 1, 2) == "1 |" and selected(tab) == "Background · frame 6"
+  tab.press("ctrl+z")
+  expect selected(tab) == "Mouth · frame 1"
+}
+
+test "Undo and Redo leave the cursor alone for a change that wasn't an entry" {
+  tab = open_shot(8, [])
+  press_keys(tab, "1 enter 2 enter ctrl+z ctrl+up delete down")
+  for (keys, frame) in [
+    ("ctrl+z", 2), ("down ctrl+z", 1), ("ctrl+y", 3), ("down ctrl+y", 4), ("ctrl+z", 4),
+  ] {
+    press_keys(tab, keys)
+    expect selected(tab) == "Mouth · frame {frame}"
+  }
+}
+
+test "each form gives the keys back to the sheet when Escape closes it" {
+  set_time_limit(120s)
+  tab = open_shot(8, [])
+  for (search, form) in [
+    ("r e t i m e", "Retime a range"),
+    ("c y c l e", "Fill Mouth with a cycle"),
+    ("l a y e r s", "Layers"),
+    ("r e c o r d", "The dialogue's recording"),
+    ("s l i d e", "Slide the dialogue"),
+    ("a d d", "Add frames"),
+    ("c u t", "Cut frames"),
+    ("t i t l e", "Shot settings"),
+    ("h e l p", "How the sheet works"),
+  ] {
+    press_keys(tab, "ctrl+up ctrl+k {search} enter")
+    expect tab.attribute(css("dialog"), "aria-label") == form
+    press_keys(tab, "escape down")
+    expect tab.count(css("dialog")) == 0 and selected(tab) == "Mouth · frame 2"
+  }
+}

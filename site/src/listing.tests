@@ -32,6 +32,15 @@ test "a drawing that's ticked off stays made when it's used again" {
   expect counts(tab) == ["3 to make", "0 made"] and tab.is_visible("Play")
 }
 
+test "a number that's rubbed out and used afresh keeps its tick" {
+  tab = open_shot(8, ["1"])
+  tab.click("Mouth 1 is made")
+  tab.press("delete")
+  expect counts(tab) == ["0 to make", "0 made"]
+  press_keys(tab, "1 enter")
+  expect counts(tab) == ["0 to make", "1 made"]
+}
+
 test "a tick is for one layer's drawing, and not for another's with that number" {
   tab = open_shot(8, ["1", "1"])
   tab.click("Body 1 is made")

@@ -42,6 +42,13 @@ test "cells from a spreadsheet fill the dialogue and the layers" {
   expect column_text(tab, 1, 4) == "1 | 2 9" and column_text(tab, 2, 4) == "5 | | |"
 }
 
+test "lines that are pasted between speech marks go in one cell" {
+  tab = open_shot(4, [])
+  tab.press("left")
+  tab.paste(sheet, "\"Hel-\nlo,\"\nshe\nsaid")
+  expect column_text(tab, 0, 4) == "Hel- lo, she said ."
+}
+
 test "a pasted 2* is drawing 2, and the page says that its pin was left behind" {
   tab = open_shot(4, [])
   tab.click(cell(0, 1))

@@ -126,6 +126,19 @@ test "Delete during playback rubs nothing out, even if it's held down" {
   expect tab.texts(cell(2, 1)) == ["1"] and tab.is_disabled("Undo") and tab.is_visible("Play")
 }
 
+test "X that's held down only stops playback, and empties the layer once it's pressed again" {
+  tab = open_shot(8, ["1"])
+  press_keys(tab, "down down space")
+  tab.key_down("x")
+  for _ in 0..3 { tab.key_repeat("x") }
+  tab.key_up("x")
+  expect tab.is_visible("Play") and last_toast(tab) == unchanged and tab.is_disabled("Undo")
+  tab.key_down("x")
+  expect column_text(tab, 1, 5) == "1 | x . ." and selected(tab) == "Mouth · frame 5"
+  tab.key_repeat("x")
+  expect column_text(tab, 1, 5) == "1 | x . x"
+}
+
 test "typing stops playback and shows the cursor, and the entry goes in whole" {
   tab = play_from(2, 1)
   tab.press("1")

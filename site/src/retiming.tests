@@ -1,7 +1,10 @@
 import test_tabs { BrowserTab, css, open_tab }
+import ./example/example
 import ./reading {
-  cell, column_text, is_in_view, last_toast, open_shot, press_keys, problem, runs, select, selected,
+  cell, column_text, is_in_view, last_toast, open_shot, press_keys, problem, runs, saved_shot,
+  select, selected,
 }
+import ./rules/notation { tracks }
 
 with test_tabs
 
@@ -142,4 +145,25 @@ test "a key's retime that's refused scrolls nowhere" {
   tab = open_shot(100, ["{". ".repeat(99)}1*"])
   press_keys(tab, "ctrl+a alt+up")
   expect last_toast(tab).starts_with("That would move the pose") and is_in_view(tab, cell(1, 2))
+}
+
+// README.md walks through this.
+test "the example's Body can't be stretched over a pin, and can be stretched from one" {
+  tab = open_tab("/")
+  tab.click(css("[role=columnheader]", text: "Body"))
+  tab.press("r")
+  tab.type("To frame", "12")
+  tab.type("New last frame", "14")
+  expect problem(tab) == "That would move the pose that Body has pinned on frame 13."
+  tab.type("From frame", "51")
+  tab.type("To frame", "62")
+  tab.type("New first frame", "51")
+  tab.type("New last frame", "68")
+  tab.click("Apply")
+  (before, after) = (example.hello_frog(), saved_shot(tab))
+  expect tracks(before)[1].ends_with(" 8* . . . . . . . . . . . 7 . 9 . 1")
+  expect tracks(after)[1] == tracks(before)[1].replace("8*", "8* . . . . . .")
+  expect after.layers[1].track.is_pinned_at(50) and after.dialogue.get(50) == "world!"
+  expect (before.length, after.length) == (72, 78) and after.dialogue == before.dialogue
+  expect after.layers[0] == before.layers[0] and after.layers[2] == before.layers[2]
 }

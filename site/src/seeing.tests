@@ -2,7 +2,6 @@ import test_tabs { css, open_tab }
 import ./reading {
   cell, choose, column_text, level, load, open_shot, press_keys, saved_shot, start_on, waveform,
 }
-import ./rules/entry
 import ./rules/sounds { beep_samples, beeps, silence, wav_of }
 
 with test_tabs

@@ -26,6 +26,20 @@ test "Escape drops what was typed, and a click elsewhere keeps it" {
   expect selected(tab) == "Body · frame 4"
 }
 
+test "Up on frame 1 and Shift+Tab in Dialogue stay on the entry, so the next replaces it" {
+  tab = open_shot(4, [])
+  press_keys(tab, "1 up 2 up")
+  expect column_text(tab, 1, 4) == "2 | | |" and selected(tab) == "Mouth · frame 1"
+  press_keys(tab, "left h i shift+tab y o shift+tab")
+  expect column_text(tab, 0, 4) == "yo . . ." and selected(tab) == "Dialogue · frame 1"
+}
+
+test "Right moves within an entry, and doesn't end it" {
+  tab = open_shot(4, [])
+  press_keys(tab, "1 right 2 right 3 enter")
+  expect column_text(tab, 1, 4) == "123 | | |"
+}
+
 test "a cell can be opened, to change it or to rub it out" {
   tab = open_shot(4, ["1 . 2"])
   press_keys(tab, "enter 0 enter")

@@ -1,7 +1,9 @@
 // Typing on past the shot's last frame.
 import random
 import test_tabs { BrowserTab, css, wait }
-import ./reading { cell, column_text, last_toast, open_shot, press_keys, saved_shot, selected }
+import ./reading {
+  cell, choose, column_text, last_toast, open_shot, press_keys, saved_shot, selected,
+}
 import ./rules/entry
 import ./rules/frames { max_frames }
 import ./rules/notation { tracks }
@@ -230,4 +232,31 @@ test "however entries are ended, each stays where the page said, and Undo and Re
     tab.press("ctrl+y")
     expect named_cell(tab) == place
   }
+}
+
+fn shorten(tab: BrowserTab, length: Int) {
+  choose(tab, "Title, length and rate…")
+  tab.type("Length in frames", "{length}")
+  tab.click("Apply")
+}
+
+test "the place past the end comes back by whole steps when the shot is shortened" {
+  tab = open_shot(12, [])
+  tab.click(cell(1, 11))
+  press_keys(tab, "1 enter")
+  expect selected(tab) == "Mouth · the next entry goes on frame 13"
+  shorten(tab, 5)
+  expect selected(tab) == "Mouth · the next entry goes on frame 7"
+  press_keys(tab, "2 enter")
+  expect tracks(saved_shot(tab))[0] == ". . . . . . 2" and saved_shot(tab).length == 8
+}
+
+test "a place that Undo brought back comes back by its distance from the last frame" {
+  (length, place) = each((12, 6), (11, 7))
+  tab = open_shot(length, [])
+  tab.click(cell(1, 11))
+  press_keys(tab, "1 enter 2 enter ctrl+z")
+  expect selected(tab) == "Mouth · the next entry goes on frame 13"
+  shorten(tab, 5)
+  expect selected(tab) == "Mouth · the next entry goes on frame {place}"
 }

@@ -1,6 +1,6 @@
 import json
 import ../example/example
-import ./notation { shot_of, tracks }
+import ./notation { shot_of, stretch, tracks }
 import ./recording { Start }
 import ./shot { LayerId, Shot }
 import ./wording
@@ -57,6 +57,15 @@ test "a pinned pose leaves frame 1 with its syllable, and keeps its closing fram
   expect tracks(shot)[0] == ". . . 1*" and shot.length == 7
   shot.slide(-3, Set())
   expect tracks(shot)[0] == "1*"
+}
+
+test "a closing pose gets the same room from a slide as from a retime" {
+  (closing, length) = each(("3", 17), (". . . 3", 17), ("x", 13))
+  var slid = shot_of(12, ["1 . 2* . . . . {closing}"])
+  var retimed = shot_of(12, ["1 . 2 . . . . {closing}"])
+  slid.slide(5, Set())
+  retimed.retime(0, 0, stretch(2, 7))
+  expect slid.length == length and retimed.length == length
 }
 
 test "the recording goes with the dialogue, and the shot doesn't grow for it" {
