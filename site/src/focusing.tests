@@ -142,3 +142,21 @@ test "a control that's reached by keyboard keeps its own keys" {
   press_keys(tab, "7 escape")
   expect tab.is_focused("Shot") and tab.is_disabled("Undo")
 }
+
+test "a button that's pressed by keyboard to find a drawing gives the focus to the sheet" {
+  tab = open_shot(8, [". . 1"])
+  tab.press_in("Find Mouth 1", "enter")
+  tab.press("down")
+  expect selected(tab) == "Mouth · frame 4"
+}
+
+test "a finger's drag on a handle or the paper takes the focus from the select" {
+  target = css(each(".handle.at-end", "#stage"))
+  tab = open_shot(8, ["1 2"])
+  press_keys(tab, "shift+down s")
+  tab.focus("Typing step")
+  tab.finger_down(target, 8.0, 4.0)
+  tab.finger_move(target, 8.0, 52.0)
+  tab.finger_up()
+  expect tab.is_focused("Exposure sheet") and tab.is_enabled("Undo")
+}

@@ -2,6 +2,7 @@
 import widgets/shortcuts { Command, Keys }
 import ../rules/entry
 import ./clipboard
+import ./focus
 import ./hearing
 import ./playback
 import ./project
@@ -109,12 +110,12 @@ pub fn run(id: Action) {
     :help => @dialog = :help
   }
 
-  if @dialog is none { Window.focus("sheet") }
+  if @dialog is none { focus.give_to_sheet() }
 }
 
 pub fn close_dialog() {
   @dialog = none
-  Window.focus("sheet")
+  focus.give_to_sheet()
 }
 
 // These two are public only so that the page's claims can name them.

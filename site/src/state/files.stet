@@ -7,6 +7,7 @@ import widgets/toasts
 import ../rules/entry
 import ../rules/shot { Shot }
 import ../rules/shot_file { ShotFile }
+import ./focus
 import ./project
 import ./selection
 import ./sound_files
@@ -65,7 +66,7 @@ fn replace_shot(next: Shot, sound: File?) {
 
   project.change(shot => shot = next)
   selection.go_to_top()
-  Window.focus("sheet")
+  focus.give_to_sheet()
 }
 
 // A hold is a blank cell, as it is on paper, and a star marks a pin.

@@ -1,31 +1,37 @@
-// Bringing the sheet into sight, and giving it the keys.
+// Bringing the sheet into sight, and giving it the focus.
 import ./selection
 
-// In a narrow window, the sheet takes turns with the preview. The sheet is half 0.
-pub var open_half = 0
+// In a narrow window, these take turns.
+pub type Half = sheet | preview
 
-pub fn open(half: Int) { @open_half = half }
+pub var open_half = Half.sheet
+
+pub fn open(half: Half) { @open_half = half }
 
 pub fn show_cursor() {
-  @open_half = 0
+  @open_half = :sheet
   selection.reveal_cursor()
 }
 
-pub fn is_form_or_menu_open() -> Bool { is_on_page("dialog, [role=menu]") }
-
-fn is_on_page(selector: Str) -> Bool { not Window.find(selector, "id").is_empty() }
+// No click needs to call this, since `return_after_pointer` does. It's for what that task misses:
+// - a command, a form or a button that's worked by keyboard
+// - a choice in the select, which has kept the focus for its list
+// - a finger's drag, which leaves the focus in an open cell or the select
+pub fn give_to_sheet() { Window.focus("sheet") }
 
 // A control that's worked with the pointer doesn't keep the focus, unless it has opened something
 // that needs it. This listens to the window, which also hears a control that its click removes.
-task return_to_sheet {
+task return_after_pointer {
   loop {
     await Window.wait_for(["pointerup"])
 
     // A finger's drag ends with no click.
     await race(() => await Window.wait_for(["click"]), () => await sleep(100ms))
     await next_draw()
-    if not is_form_or_menu_open() and not is_on_page("#editor, select:focus") {
-      Window.focus("sheet")
-    }
+    if not is_form_or_menu_open() and not is_on_page("#editor, select:focus") { give_to_sheet() }
   }
 }
+
+pub fn is_form_or_menu_open() -> Bool { is_on_page("dialog, [role=menu]") }
+
+fn is_on_page(selector: Str) -> Bool { not Window.find(selector, "id").is_empty() }

@@ -4,6 +4,7 @@ import page
 import extra/data_table/cells { Block, Cell }
 import extra/panes/divider { Divider }
 import ../rules/frames { max_frames }
+import ../state/focus
 import ../state/playback
 import ../state/project
 import ../state/retiming { Edge }
@@ -73,7 +74,7 @@ view Handle(edge: Edge, label: Str, frame: Int) {
     on.move={move(value)}
     on.pointermove={follow()}
     on.release={retiming.release()}
-    on.pointerup={Window.focus("sheet")}
+    on.pointerup={focus.give_to_sheet()}
     on.keydown={if event.key is "ArrowUp" | "ArrowDown" { retiming.reveal_edge(edge) }}
   />
 }
@@ -114,6 +115,7 @@ view Editor(draft: Draft) {
   </Area>
 }
 
+// Each of these keys closes the cell, and the focus then falls to the sheet that's round it.
 fn press_in_editor(event: KeyEvent) {
   match event.key {
     "Enter" => typing.finish_and_step()
@@ -126,7 +128,6 @@ fn press_in_editor(event: KeyEvent) {
 
   event.prevent_default()
   event.stop_propagation()
-  Window.focus("sheet")
 }
 
 view Area(block: Block, children: view(), ...div) {

@@ -5,6 +5,7 @@ import ../rules/frames { Frame, max_frames }
 import ../rules/marks { Mark }
 import ../rules/shot { Layer, Shot }
 import ../rules/waveform
+import ../state/focus
 import ../state/project
 import ../state/retiming
 import ../state/selection
@@ -50,7 +51,7 @@ pub view Sheet() {
 pub fn press_key(event: KeyEvent) -> Bool {
   if not event.alt and cells.move_for(event.key, event.ctrl or event.meta, false) is some(step) {
     selection.move(step, extend: event.shift)
-    Window.focus("sheet")
+    focus.give_to_sheet()
   } else if event.key is "Enter" | "F2" {
     typing.begin(none)
   } else if starts_typing(event) {

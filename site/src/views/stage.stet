@@ -3,6 +3,7 @@ import ../rules/frames { Frame }
 import ../rules/shot { Layer, Shot }
 import ../rules/sketch { Point, height, width }
 import ../rules/track { Drawing }
+import ../state/focus
 import ../state/sketching
 
 pub view Stage(shot: Shot, frame: Frame) {
@@ -16,7 +17,7 @@ pub view Stage(shot: Shot, frame: Frame) {
     on.pointermove={sketching.follow(event.id, point_of(event))}
     on.pointerup={
       sketching.finish(event.id)
-      Window.focus("sheet")
+      focus.give_to_sheet()
     }
     on.pointercancel={sketching.cancel()}
   >

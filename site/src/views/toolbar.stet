@@ -6,6 +6,7 @@ import ../example/example
 import ../rules/shot { Shot }
 import ../state/commands { Action }
 import ../state/files
+import ../state/focus
 import ../state/project
 import ../state/typing
 
@@ -76,7 +77,7 @@ pub view Toolbar() {
       value={typing.step}
       on.change={
         typing.set_step(value)
-        Window.focus("sheet")
+        focus.give_to_sheet()
       }
     >
       <option value="1">"On ones"</option>

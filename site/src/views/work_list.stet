@@ -3,6 +3,7 @@ import extra/data_table/cells { Cell }
 import ../rules/shot { Layer }
 import ../rules/sketch { Sketch }
 import ../rules/work { Item }
+import ../state/focus
 import ../state/playback
 import ../state/project
 import ../state/selection
@@ -61,7 +62,7 @@ view Tile(index: Size, layer: Layer, item: Item, is_showing: Bool) {
   fn find() {
     selection.go_to(Cell { line: item.first_frame, column: index + 1 })
     selection.reveal_cursor()
-    Window.focus("sheet")
+    focus.give_to_sheet()
   }
 
   fn set_made(is_made: Bool) {

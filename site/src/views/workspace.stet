@@ -1,17 +1,19 @@
 // Lays out the sheet beside the preview and the work list, or on a phone as two tabs.
 import extra/panes { Pane, Panes }
 import widgets/tabs
-import ../state/focus
+import ../state/focus { Half }
 import ./preview { Preview }
 import ./sheet { Sheet }
 import ./status_bar { StatusBar }
 import ./toolbar { Toolbar }
 import ./work_list { WorkList }
 
-const layout = [
-  Pane { label: "Sheet", least: 400 },
-  Pane { label: "Preview and work list", least: 340 },
-]
+table pane_for(half: Half) -> Pane {
+  :sheet   => Pane { label: "Sheet", least: 400 }
+  :preview => Pane { label: "Preview and work list", least: 340 }
+}
+
+const layout = Half.all.map(pane_for)
 
 var is_narrow = has_narrow_window()
 
@@ -27,27 +29,27 @@ fn has_narrow_window() -> Bool { Window.size().0 < 760 }
 pub view Workspace() {
   <div class="workspace">
     if @is_narrow {
-      <tabs.Panel id="halves" class="panel"><Half index={focus.open_half}/></tabs.Panel>
+      <tabs.Panel id="halves" class="panel"><Contents half={focus.open_half}/></tabs.Panel>
       <tabs.Tabs
         id="halves"
         class="switcher"
         aria-label="Show"
-        items={[0, 1]}
+        items={Half.all}
         selected={focus.open_half}
         on.select={focus.open(value)}
       >
-        view label(index) { {layout[index].label} }
+        view label(half) { {pane_for(half).label} }
       </tabs.Tabs>
     } else {
       <Panes panes={layout}>
-        view pane(index) { <Half index={index}/> }
+        view pane(index) { <Contents half={Half.all[index]}/> }
       </Panes>
     }
   </div>
 }
 
-view Half(index: Int) {
+view Contents(half: Half) {
   <div class="half">
-    if index == 0 { <Toolbar/> <Sheet/> <StatusBar/> } else { <Preview/> <WorkList/> }
+    if half == :sheet { <Toolbar/> <Sheet/> <StatusBar/> } else { <Preview/> <WorkList/> }
   </div>
 }
