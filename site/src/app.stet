@@ -1,6 +1,4 @@
 // An exposure sheet, on which an animator times a shot's drawings against its dialogue.
-import browser
-import extra/data_table/cells
 import widgets/dialog
 import widgets/shortcuts
 import widgets/toasts
@@ -11,6 +9,7 @@ import ./rules/shot { Shot }
 import ./state/clipboard
 import ./state/commands
 import ./state/focus
+import ./state/keys
 import ./state/playback
 import ./state/project
 import ./state/selection
@@ -25,7 +24,6 @@ import ./views/recording_dialog { RecordingDialog }
 import ./views/retime_form { RetimeForm }
 import ./views/rows_forms { AddFramesForm, CutFramesForm }
 import ./views/settings_form { SettingsForm }
-import ./views/sheet
 import ./views/slide_form { SlideForm }
 import ./views/toolbar { TopBar }
 import ./views/workspace { Workspace }
@@ -49,39 +47,12 @@ claim never uses entry.paste except [clipboard.paste]
 with Speaker = BrowserSpeaker {}
 
 view Page() {
-  var listener = shortcuts.Listener()
-
-  // A select has to keep the focus after a click, or its list would close.
-  var is_select_clicked = false
-
-  // Whether the shot was playing when the latest shortcut was first pressed.
-  var was_playing = false
-
-  fn press_key(event: KeyEvent) {
-    if not is_for_the_sheet(event.handle) { return }
-    if works_a_control(event) and not @is_select_clicked { return }
-    if sheet.press_key(event) { return }
-
-    // The listener would take a select for a text field, and leave it the letters.
-    key = KeyEvent { ..event, in_text_field: false }
-    id = @listener.press(key, commands.available + commands.aliases()) else return
-    if event.repeat and id is :play | :pin | :sketch | :mute { return }
-
-    // A key that only stopped playback doesn't go on to make its edit when it's held down.
-    if not event.repeat { @was_playing = playback.is_playing }
-    if event.repeat and @was_playing and id is :cross | :clear { return }
-    commands.run(id)
-  }
-
   <main
     class="desk"
-    on.keydown={press_key(event)}
-    on.pointerdown={@is_select_clicked = has_target(event.handle, "select")}
-    on.focusout={if has_target(event.handle, "select") { @is_select_clicked = false }}
-    on.paste={
-      if not is_for_the_sheet(event.handle) or playback.stop_instead_of_editing() { return }
-      clipboard.paste(event.text)
-    }
+    on.keydown={keys.press(event)}
+    on.paste={keys.paste(event.handle, event.text)}
+    on.pointerdown={focus.note_press(event.handle)}
+    on.focusout={focus.note_leaving(event.handle)}
   >
     <TopBar/>
     <StorageWarning/>
@@ -92,30 +63,6 @@ view Page() {
     <toasts.ToastList/>
     <tooltips.Tooltips/>
   </main>
-}
-
-// Keys and pastes go to the sheet wherever the focus is, unless a cell, a form or a menu is open.
-fn is_for_the_sheet(event: EventHandle) -> Bool {
-  not has_target(event, "#editor, [role=menu], [role=menu] *") and not focus.is_form_or_menu_open()
-}
-
-// A control that has the focus keeps the keys that work it. Alt with an arrow opens a select.
-fn works_a_control(event: KeyEvent) -> Bool {
-  if event.key == " " {
-    return has_target(event.handle, "button, select, [type=checkbox]")
-  }
-
-  if event.key == "Enter" { return has_target(event.handle, "button, select") }
-  if cells.move_for(event.key, false, false) is none { return false }
-  has_target(
-    event.handle,
-    if event.alt { "select" } else { "button, input, select, [role=separator]" },
-  )
-}
-
-fn has_target(event: EventHandle, selector: Str) -> Bool {
-  target = browser.event_of(event)?.target?.as<Element>() else return false
-  target.matches(selector)
 }
 
 view OpenDialog() {

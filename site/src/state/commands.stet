@@ -36,6 +36,12 @@ pub table Action | label: Str                       | keys: Str {
   help           | "Help"                           | "?"
 }
 
+// These edit the cells under the cursor. The claims in app.stet fail if one is left out.
+pub fn Action.edits_cells(self) -> Bool { self is :pin | :cross | :clear }
+
+// Each of these goes back to how it was when it's run again.
+pub fn Action.is_switch(self) -> Bool { self is :play | :mute | :pin | :sketch }
+
 pub type Dialog =
   | retime
   | cycle
@@ -83,6 +89,11 @@ pub fn is_available(id: Action) -> Bool {
 }
 
 pub fn run(id: Action) {
+  if not (id.edits_cells() and playback.stop_instead_of_editing()) { carry_out(id) }
+  if @dialog is none { focus.give_to_sheet() }
+}
+
+fn carry_out(id: Action) {
   match id {
     :play => playback.toggle()
     :mute => hearing.toggle_mute()
@@ -90,9 +101,9 @@ pub fn run(id: Action) {
     :stretch => retiming.nudge_end(1)
     :squeeze => retiming.nudge_end(-1)
     :cycle => @dialog = :cycle
-    :pin => if not playback.stop_instead_of_editing() { toggle_pin() }
-    :cross => if not playback.stop_instead_of_editing() { typing.cross() }
-    :clear => if not playback.stop_instead_of_editing() { clear() }
+    :pin => toggle_pin()
+    :cross => typing.cross()
+    :clear => clear()
     :copy_block => clipboard.copy_block()
     :sketch => sketching.toggle_pencil()
     :select_all => selection.select(project.shot.whole(), 0, project.shot.layers.size)
@@ -109,8 +120,6 @@ pub fn run(id: Action) {
     :palette => @dialog = :palette
     :help => @dialog = :help
   }
-
-  if @dialog is none { focus.give_to_sheet() }
 }
 
 pub fn close_dialog() {
@@ -118,14 +127,13 @@ pub fn close_dialog() {
   focus.give_to_sheet()
 }
 
-// These two are public only so that the page's claims can name them.
-pub fn toggle_pin() {
+fn toggle_pin() {
   index = selection.layer else return
   (frame, is_pinned) = (selection.cursor.line, not @is_on_pin)
   project.change(shot => shot.set_pin(index, frame, is_pinned))
 }
 
-pub fn clear() {
+fn clear() {
   (block, span) = (selection.block, selection.span)
   project.change(shot => entry.clear(edit shot, block.left, block.right, span))
 }

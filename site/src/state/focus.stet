@@ -1,10 +1,15 @@
 // Bringing the sheet into sight, and giving it the focus.
+import browser
 import ./selection
 
 // In a narrow window, these take turns.
 pub type Half = sheet | preview
 
 pub var open_half = Half.sheet
+
+// A select that's clicked has to keep the focus, or its list would close. It's only lent that, so
+// the keys are still the sheet's.
+pub var is_lent_to_select = false
 
 pub fn open(half: Half) { @open_half = half }
 
@@ -30,6 +35,17 @@ task return_after_pointer {
     await next_draw()
     if not is_form_or_menu_open() and not is_on_page("#editor, select:focus") { give_to_sheet() }
   }
+}
+
+pub fn note_press(event: EventHandle) { @is_lent_to_select = has_target(event, "select") }
+
+pub fn note_leaving(event: EventHandle) {
+  if has_target(event, "select") { @is_lent_to_select = false }
+}
+
+pub fn has_target(event: EventHandle, selector: Str) -> Bool {
+  target = browser.event_of(event)?.target?.as<Element>() else return false
+  target.matches(selector)
 }
 
 pub fn is_form_or_menu_open() -> Bool { is_on_page("dialog, [role=menu]") }

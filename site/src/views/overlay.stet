@@ -5,6 +5,7 @@ import extra/data_table/cells { Block, Cell }
 import extra/panes/divider { Divider }
 import ../rules/frames { max_frames }
 import ../state/focus
+import ../state/keys
 import ../state/playback
 import ../state/project
 import ../state/retiming { Edge }
@@ -110,24 +111,9 @@ view Editor(draft: Draft) {
       value={draft.text}
       on.input={typing.set_text(value)}
       on.blur={_ = typing.finish()}
-      on.keydown={press_in_editor(event)}
+      on.keydown={keys.press_in_open_cell(event)}
     />
   </Area>
-}
-
-// Each of these keys closes the cell, and the focus then falls to the sheet that's round it.
-fn press_in_editor(event: KeyEvent) {
-  match event.key {
-    "Enter" => typing.finish_and_step()
-    "ArrowDown" => typing.finish_and_move(:down)
-    "ArrowUp" => typing.finish_and_move(:up)
-    "Tab" => typing.finish_and_move(if event.shift { :back } else { :forward })
-    "Escape" => typing.cancel()
-    else => return
-  }
-
-  event.prevent_default()
-  event.stop_propagation()
 }
 
 view Area(block: Block, children: view(), ...div) {

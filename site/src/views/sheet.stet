@@ -1,11 +1,9 @@
 // The exposure sheet, with a row for each frame, and a column for the dialogue and each layer.
 import icons { Icon }
-import extra/data_table/cells
 import ../rules/frames { Frame, max_frames }
 import ../rules/marks { Mark }
 import ../rules/shot { Layer, Shot }
 import ../rules/waveform
-import ../state/focus
 import ../state/project
 import ../state/retiming
 import ../state/selection
@@ -45,30 +43,6 @@ pub view Sheet() {
       <Overlay/>
     </div>
   </div>
-}
-
-// Returns false if the sheet has no use for the key, which leaves it to the page's shortcuts.
-pub fn press_key(event: KeyEvent) -> Bool {
-  if not event.alt and cells.move_for(event.key, event.ctrl or event.meta, false) is some(step) {
-    selection.move(step, extend: event.shift)
-    focus.give_to_sheet()
-  } else if event.key is "Enter" | "F2" {
-    typing.begin(none)
-  } else if starts_typing(event) {
-    typing.begin(event.key)
-  } else {
-    return false
-  }
-
-  event.prevent_default()
-  true
-}
-
-// A layer takes only digits, which leaves the letters free for shortcuts.
-fn starts_typing(event: KeyEvent) -> Bool {
-  is_shortcut = event.meta or (event.ctrl and not event.alt)
-  if is_shortcut or event.key.char_count() != 1 or event.key == " " { return false }
-  selection.layers is none or event.key[0].is_digit()
 }
 
 view Headings(layers: [Layer]) {
