@@ -10,8 +10,10 @@ import ./state/clipboard
 import ./state/commands
 import ./state/focus
 import ./state/keys
+import ./state/other_tabs
 import ./state/playback
 import ./state/project
+import ./state/saving
 import ./state/selection
 import ./state/sound_files
 import ./state/soundtrack
@@ -28,8 +30,11 @@ import ./views/slide_form { SlideForm }
 import ./views/toolbar { TopBar }
 import ./views/workspace { Workspace }
 
-// Only project.confirm makes sure that a yes is about the shot that's there now.
-claim never uses dialog.confirm except [project.confirm]
+// Only other_tabs.confirm makes sure that a yes is about the shot that's there now.
+claim never uses dialog.confirm except [other_tabs.confirm]
+
+// Any other way to save a shot would go round the history, and the check on other tabs.
+claim never uses saving.save except [project.change, project.restore, saving.move_older_shot]
 
 // Playback can scroll the cursor out of sight, so nothing edits the cells under it until that
 // stops.
@@ -89,11 +94,11 @@ view OpenDialog() {
 }
 
 view StorageWarning() {
-  if project.has_save_failed {
+  if saving.has_failed {
     <p class="alert danger" role="alert">
       "This browser couldn't save your latest changes. To keep them, save the shot as a file."
     </p>
-  } else if project.is_unreadable {
+  } else if saving.is_unreadable {
     <p class="alert warning" role="alert">
       "The saved shot couldn't be read, so this is the example."
     </p>

@@ -4,6 +4,8 @@ import ../rules/entry
 import ./clipboard
 import ./focus
 import ./hearing
+import ./history
+import ./other_tabs
 import ./playback
 import ./project
 import ./retiming
@@ -58,7 +60,7 @@ pub var dialog: Dialog? = none
 
 // A form describes the shot as it was when it opened.
 task close_stale_dialog {
-  restart on project.outside_changes
+  restart on other_tabs.changes
 
   @dialog = none
 }
@@ -82,8 +84,8 @@ pub fn is_available(id: Action) -> Bool {
     :retime | :stretch | :squeeze | :cycle => selection.layers is not none
     :pin | :cross => selection.layer is not none
     :mute => project.shot.recording is not none
-    :undo => project.can_undo
-    :redo => project.can_redo
+    :undo => history.can_undo
+    :redo => history.can_redo
     else => true
   }
 }

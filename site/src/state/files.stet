@@ -8,6 +8,8 @@ import ../rules/entry
 import ../rules/shot { Shot }
 import ../rules/shot_file { ShotFile }
 import ./focus
+import ./history
+import ./other_tabs
 import ./project
 import ./selection
 import ./sound_files
@@ -56,12 +58,12 @@ pub action start(shot: Shot) {
 }
 
 fn replace_shot(next: Shot, sound: File?) {
-  detail = "This browser keeps one shot at a time, so save this one as a file if you may need it. Undo can't bring it back once you've made {project.max_undo_steps} more changes, reloaded or closed the page, or changed the shot in another tab."
-  if not await project.confirm("Replace “{project.shot.title}”?", detail, "Replace") { return }
+  detail = "This browser keeps one shot at a time, so save this one as a file if you may need it. Undo can't bring it back once you've made {history.max_steps} more changes, reloaded or closed the page, or changed the shot in another tab."
+  if not await other_tabs.confirm("Replace “{project.shot.title}”?", detail, "Replace") { return }
   if next.recording is some(recording) and sound is some(file) {
-    changes_when_confirmed = project.outside_changes
+    changes_when_confirmed = other_tabs.changes
     await sound_files.keep(recording.id, file)
-    if project.outside_changes != changes_when_confirmed { return project.warn_of_other_tab() }
+    if other_tabs.changes != changes_when_confirmed { return other_tabs.warn() }
   }
 
   project.change(shot => shot = next)

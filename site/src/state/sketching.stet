@@ -1,6 +1,7 @@
 // Sketching on the drawing that's under the cursor.
 import ../rules/sketch { Point, Stroke }
 import ../rules/track { Drawing }
+import ./other_tabs
 import ./playback
 import ./project
 import ./selection
@@ -17,7 +18,7 @@ pub live is_sketching = @has_pencil and not playback.is_playing
 pub live target: Target? = if @is_sketching { target_under_cursor() } else { none }
 
 task drop_stale_stroke {
-  restart on @target, project.outside_changes
+  restart on @target, other_tabs.changes
 
   cancel()
 }

@@ -2,6 +2,7 @@
 import storage
 import ./decoding { Unusable }
 import ./project
+import ./saving
 
 const prefix = "recording/"
 
@@ -46,7 +47,7 @@ pub fn bytes_of(id: Text) -> List<u8>? {
 
 // A tab whose shot isn't saved can't tell which files are needed.
 task keep_just_the_shots_file {
-  run while not project.has_save_failed
+  run while not saving.has_failed
   restart on project.recording_id, @changes
 
   await put_back()
@@ -66,7 +67,7 @@ fn put_back() {
 
 fn tidy() {
   for (key, _) in (await Storage.files(prefix)) else [] {
-    if not project.may_have_recording(key[prefix.size..]) { _ = await Storage.set_file(key, none) }
+    if not saving.may_have_recording(key[prefix.size..]) { _ = await Storage.set_file(key, none) }
   }
 }
 

@@ -5,6 +5,7 @@ import widgets/toasts
 import ../rules/frames { Frame }
 import ../rules/waveform { Percent, Waveform }
 import ./decoding { Unusable }
+import ./other_tabs
 import ./project
 import ./sound_files
 
@@ -69,7 +70,7 @@ pub fn level_at(frame: Frame) -> Percent? {
 pub action load(chosen: File) {
   queue if running
 
-  (id, name, changes_when_chosen) = (page.uuid(), Files.name(chosen), project.outside_changes)
+  (id, name, changes_when_chosen) = (page.uuid(), Files.name(chosen), other_tabs.changes)
   samples = {
     file = await decoding.copy_of(chosen)
     await decoding.refuse_if_plainly_too_long(file)
@@ -80,7 +81,7 @@ pub action load(chosen: File) {
     return toasts.show(unusable.explain(name), kind: :error)
   }
 
-  if project.outside_changes != changes_when_chosen { return project.warn_of_other_tab() }
+  if other_tabs.changes != changes_when_chosen { return other_tabs.warn() }
   frames = decoding.frames_in(samples, project.shot.frame_rate)
   if project.change_and_announce_growth(shot => shot.load_recording(id, name, frames)) {
     @decoded = Clip { id, samples }

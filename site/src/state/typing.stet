@@ -4,6 +4,7 @@ import extra/data_table/cells { Cell, Move }
 import ../rules/entry
 import ../rules/frames { FrameCount }
 import ./focus
+import ./other_tabs
 import ./playback
 import ./project
 import ./selection
@@ -17,9 +18,9 @@ pub var draft: Draft? = none
 pub var step: FrameCount = 2
 
 task drop_stale_draft {
-  restart on project.outside_changes
+  restart on other_tabs.changes
 
-  if @draft.take() is not none { project.warn_of_other_tab() }
+  if @draft.take() is not none { other_tabs.warn() }
 }
 
 pub fn set_step(frames: FrameCount) { @step = frames }
@@ -75,7 +76,7 @@ pub fn cross() {
 fn write(cell: Cell, text: Text) -> Bool {
   project.change_and_announce_growth(
     shot => entry.type_in(edit shot, cell.column, cell.line, text, step_in(cell)),
-    typed_in: cell,
+    place: cell,
   )
 }
 

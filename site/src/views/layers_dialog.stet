@@ -6,6 +6,7 @@ import widgets/dialog
 import widgets/toasts
 import ../rules/shot { Layer, LayerId, Name, max_layers }
 import ../state/commands
+import ../state/other_tabs
 import ../state/project
 
 pub view LayersDialog() {
@@ -68,7 +69,12 @@ action remove(id: LayerId) {
   layer = copy project.shot.layers[index_of(id) else return]
   if not layer.track.exposures.is_empty() or not layer.sketches.is_empty() {
     detail = "Its timing, pins and sketches go with it."
-    if not await project.confirm("Delete {layer.name}?", detail, "Delete", is_destructive: true) {
+    if not await other_tabs.confirm(
+      "Delete {layer.name}?",
+      detail,
+      "Delete",
+      is_destructive: true,
+    ) {
       return
     }
   }
