@@ -109,10 +109,10 @@ fn carry_out(id: Action) {
     :copy_block => clipboard.copy_block()
     :sketch => sketching.toggle_pencil()
     :select_all => selection.select(project.shot.whole(), 0, project.shot.layers.size)
-    :undo => if project.undo(copy selection.entry_cell) is some(cell) {
-      playback.return_cursor_to(cell)
+    :undo => if project.undo(copy selection.place) is some(place) {
+      playback.return_to_place(place)
     }
-    :redo => if project.redo() is some(cell) { playback.return_cursor_to(cell) }
+    :redo => if project.redo() is some(place) { playback.return_to_place(place) }
     :layers => @dialog = :layers
     :recording => @dialog = :recording
     :slide => @dialog = :slide

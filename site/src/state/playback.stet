@@ -54,9 +54,9 @@ task follow_the_cursor {
 }
 
 // Undo and Redo take the cursor back without stopping the shot, and leave a range that's looping.
-pub fn return_cursor_to(place: Cell) {
+pub fn return_to_place(place: Cell) {
   if @is_playing and @is_looping_range { return }
-  selection.go_to_place(place)
+  selection.set_place(place)
   if @is_playing { @seen_cursor = selection.cursor } else { selection.reveal_cursor() }
 }
 

@@ -1,5 +1,8 @@
 // The cell cursor, and the block that's selected from its anchor to it. A cell's line is its frame.
 // Column 0 is the dialogue, and the layers follow it.
+//
+// The *place* is where the next entry goes. That's the cursor's cell, unless typing or Undo has put
+// it past the last frame. Then the cursor waits on that frame, and any move gives the place up.
 import extra/data_table/cells { Block, Cell, Move }
 import ../rules/frames { FrameCount, Span }
 import ./project
@@ -8,8 +11,9 @@ var anchor = Cell { line: 0, column: 1 }
 var head = Cell { line: 0, column: 1 }
 var is_dragging = false
 
-// The length of the typing step that took the head past the last frame, until the cursor is moved.
-var step_past_end: FrameCount? = none
+// This is some while the head may be past the last frame. If the shot gets shorter, the place comes
+// back with its end, by this many frames at a time.
+var stride: FrameCount? = none
 
 // Undo or another tab can shrink the shot, so these are fitted to it whenever they're read.
 live last_cell = Cell { line: project.shot.length - 1, column: project.shot.layers.size }
@@ -17,15 +21,13 @@ pub live cursor = fitted(@head, @last_cell)
 pub live block = Block.between(fitted(@anchor, @last_cell), @cursor)
 pub live span = Span { start: @block.top, end: @block.bottom + 1 }
 
-// Where the next entry goes, while the cursor waits on the last frame. If the shot gets shorter,
-// this comes back with its end by whole steps.
-pub live place_past_end: Cell? = if @step_past_end is some(step) and @head.line > @last_cell.line {
-  Cell { ..@cursor, line: project.shot.length + (@head.line - project.shot.length) % step }
+pub live place = if @stride is some(stride) and @head.line > @last_cell.line {
+  Cell { ..@cursor, line: project.shot.length + (@head.line - project.shot.length) % stride }
 } else {
-  none
+  @cursor
 }
 
-pub live entry_cell = @place_past_end else @cursor
+pub live is_place_past_end = @place.line > @last_cell.line
 
 // The position of the cursor's layer, which is none in the dialogue.
 pub live layer: Size? = Size.of(@cursor.column - 1)
@@ -42,24 +44,20 @@ fn fitted(cell: Cell, last: Cell) -> Cell {
 }
 
 pub fn go_to(cell: Cell, extend: Bool = false) {
-  (@head, @step_past_end) = (cell, none)
+  (@head, @stride) = (cell, none)
   if not extend { @anchor = cell }
 }
 
-// Unlike a move, this keeps a place that's past the last frame.
-pub fn go_to_entry() { (@head, @anchor) = (@entry_cell, @entry_cell) }
-
-pub fn step_from(cell: Cell, step: FrameCount) {
-  go_to(Cell { ..cell, line: cell.line + step })
-  if @head.line > @last_cell.line { @step_past_end = step }
-  reveal_cursor()
-}
-
-// The cell may be past the last frame.
-pub fn go_to_place(cell: Cell) {
+// Unlike `go_to`, this can go past the last frame. The stride is then the step that led there, or
+// if none did, the distance from that frame.
+pub fn set_place(cell: Cell, step: FrameCount? = none) {
   go_to(cell)
-  @step_past_end = FrameCount.of(cell.line - @last_cell.line)
+  if cell.line <= @last_cell.line { return }
+  @stride = if step is none { FrameCount.of(cell.line - @last_cell.line) } else { step }
 }
+
+// Drops the rest of the selection, and leaves the place where it is.
+pub fn collapse() { (@head, @anchor) = (@place, @place) }
 
 pub fn go_to_frame(frame: Size) {
   go_to(Cell { ..@cursor, line: frame })

@@ -1,4 +1,4 @@
-// Typing into the cell under the cursor, or the one past the last frame that a step has led to.
+// Typing an entry at the selection's place, and stepping on to the next.
 import unicode
 import extra/data_table/cells { Cell, Move }
 import ../rules/entry
@@ -27,9 +27,9 @@ pub fn set_step(frames: FrameCount) { @step = frames }
 
 // The cell starts with the key that was typed, or else with what it has.
 pub fn begin(typed: Str?) {
-  cell = selection.entry_cell
+  cell = selection.place
   was = entry.texts_of(project.shot, cell.column).get(cell.line) else ""
-  selection.go_to_entry()
+  selection.collapse()
   playback.stop()
   focus.show_cursor()
   @draft = Draft { cell, text: typed else was, was, is_typed: typed is not none }
@@ -50,7 +50,7 @@ pub fn finish() -> Bool {
 // A place past the last frame waits until something is entered there.
 pub fn finish_and_step() {
   cell = @draft?.cell else return
-  if finish() and cell.line < project.shot.length { selection.step_from(cell, step_in(cell)) }
+  if finish() and cell.line < project.shot.length { step_down(cell, step_in(cell)) }
 }
 
 // A move stops at the sheet's edge, where the next entry would replace this one. So after an entry,
@@ -60,17 +60,17 @@ pub fn finish_and_move(move: Move) {
   if not finish() { return }
   is_entry = done.is_typed and not unicode.trim(done.text).is_empty()
   if is_entry and move == :down {
-    selection.step_from(done.cell, 1)
+    step_down(done.cell, 1)
   } else if is_entry and move == :forward and done.cell.column == project.shot.layers.size {
-    selection.step_from(done.cell, step_in(done.cell))
+    step_down(done.cell, step_in(done.cell))
   } else {
     selection.move(move)
   }
 }
 
 pub fn cross() {
-  cell = copy selection.entry_cell
-  if write(cell, "x") { selection.step_from(cell, step_in(cell)) }
+  cell = copy selection.place
+  if write(cell, "x") { step_down(cell, step_in(cell)) }
 }
 
 fn write(cell: Cell, text: Text) -> Bool {
@@ -78,6 +78,11 @@ fn write(cell: Cell, text: Text) -> Bool {
     shot => entry.type_in(edit shot, cell.column, cell.line, text, step_in(cell)),
     place: cell,
   )
+}
+
+fn step_down(from: Cell, frames: FrameCount) {
+  selection.set_place(Cell { ..from, line: from.line + frames }, step: frames)
+  selection.reveal_cursor()
 }
 
 fn step_in(cell: Cell) -> FrameCount {

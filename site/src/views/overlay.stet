@@ -19,7 +19,7 @@ pub view Overlay() {
   <div class="overlay">
     <Area id="cursor" block={Block.between(selection.cursor, selection.cursor)}/>
     <Selection/>
-    if selection.place_past_end is some(cell) { <PlacePastEnd cell={cell}/> }
+    if selection.is_place_past_end { <PlacePastEnd cell={selection.place}/> }
     if playback.is_playing {
       <div id="playhead" style.top="{playback.frame * row_height}px"></div>
     }

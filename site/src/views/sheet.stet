@@ -147,6 +147,6 @@ view Square(frame: Size, column: Size?, children: view(), ...div) {
 
 // A second tap on a cell brings up the keyboard.
 fn tap(frame: Size, column: Size?) {
-  is_second = selection.entry_cell.line == frame and selection.entry_cell.column == column
+  is_second = selection.place.line == frame and selection.place.column == column
   if is_second { typing.begin(none) } else { selection.press(frame, column, false) }
 }

@@ -11,8 +11,8 @@ pub view StatusBar() {
       <span id="selected" class="danger">{reason}</span>
     } else if retiming.dragged is some(request) {
       <span id="selected">"Retiming {request.from.label()} to {describe(request.to)}"</span>
-    } else if selection.place_past_end is some(cell) {
-      <span id="selected" role="status">"{selected_columns()} · {describe_place(cell.line)}"</span>
+    } else if selection.is_place_past_end {
+      <span id="selected" role="status">"{selected_columns()} · {describe_place()}"</span>
     } else {
       <span id="selected">"{selected_columns()} · {describe(selection.span)}"</span>
       <span class="muted wide-only">{hint()}</span>
@@ -33,7 +33,8 @@ fn describe(span: Span) -> Text {
   if span.length() == 1 { span.label() } else { "{span.label()} · {seconds.to_fixed(2)} s" }
 }
 
-fn describe_place(frame: Size) -> Text {
+fn describe_place() -> Text {
+  frame = selection.place.line
   if frame >= max_frames { return "no entry can go past frame {max_frames}" }
   "the next entry goes on frame {frame + 1}"
 }
