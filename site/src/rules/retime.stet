@@ -1,10 +1,8 @@
 // Stretches, squeezes or slides part of a track, while its pinned poses stay where they are.
+import ./closing
 import ./frames { Frame, FrameCount, Span, max_frames }
 import ./spacing { Slot }
 import ./track { Exposure, Track }
-
-// A pose needs about this many frames to be read.
-const closing_frames = 6
 
 // What's now in `from` is to play over `to` instead.
 pub data Retime { from: Span, to: Span }
@@ -43,6 +41,10 @@ pub spec fn stops_at_pins(before: Track, after: Track, from: Span) -> Bool {
   }
 }
 
+pub spec fn closes_below(track: Track, span: Span) -> Bool {
+  track.exposures.last() is some(cell) and cell.frame >= span.end
+}
+
 pub fn retimed(track: Track, request: Retime) -> Track {
   claim if succeeds { is_retimed(track, result, request) }
   claim if succeeds { stops_at_pins(track, result, request.from) }
@@ -73,32 +75,11 @@ pub fn retimed(track: Track, request: Retime) -> Track {
   Track(List.filled_by(frames.size, i => Exposure { ..track.exposures[i], frame: frames[i] }))
 }
 
-// In a shot of `length` frames, a closing pose that was below the span has six frames, or all that
-// it had if that was fewer.
-pub spec fn keeps_closing_pose(
-  before: Track,
-  after: Track,
-  from: Span,
-  old_length: Int,
-  length: Int,
-) -> Bool {
-  (some(was), some(now)) = (before.exposures.last(), after.exposures.last()) else return true
-  was.drawing is none
-    or was.frame < from.end
-    or length - now.frame >= min(6, old_length - was.frame)
-}
-
-// How long the shot has to be for a track that's been retimed. A closing pose that hasn't slid
-// later has its frames already, so it never asks for more.
+// How long the shot has to be for a track that's been retimed. A closing pose that wasn't below the
+// span gets no more than the request gave it.
 pub fn length_for(before: Track, after: Track, from: Span, old_length: FrameCount) -> Int {
   (some(was), some(now)) = (before.exposures.last(), after.exposures.last()) else return 0
-  if was.frame < from.end { now.frame + 1 } else { length_for_closing(was, now, old_length) }
-}
-
-// How long the shot has to be for a track's last cell, which has moved from `was` to `now`.
-pub fn length_for_closing(was: Exposure, now: Exposure, old_length: FrameCount) -> Int {
-  if was.drawing is none { return now.frame + 1 }
-  min(now.frame + min(closing_frames, old_length - was.frame), max_frames)
+  if was.frame < from.end { now.frame + 1 } else { closing.length_for(before, after, old_length) }
 }
 
 // What was above, inside or below the old span has to end up above, inside or below the new one.

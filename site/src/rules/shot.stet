@@ -1,6 +1,7 @@
 // A shot is the whole sheet: the dialogue, and the layers that are timed against it. This file
 // has its rules and its plain edits, and each part has an edit that needs specs of its own.
 import json { Json }
+import ./closing
 import ./cycle { Cycle }
 import ./frames { Frame, FrameCount, Span, max_frames }
 import ./recording { Recording, Start }

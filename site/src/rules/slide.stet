@@ -1,6 +1,5 @@
 // Moves a whole track, or the dialogue, by a number of frames. That's negative for earlier.
-import ./frames { Frame, FrameCount, max_frames }
-import ./retime
+import ./frames { Frame, max_frames }
 import ./shot { Name, Refusal }
 import ./track { Exposure, Track }
 
@@ -75,20 +74,4 @@ pub fn slid_syllables(dialogue: Map<Frame, Name>, distance: i32) -> Map<Frame, N
   }
 
   slid_dialogue
-}
-
-// A shot of `length` frames holds all of the track's cells. Its closing pose has six frames, or all
-// that it had if that was fewer, unless the shot can't be any longer.
-pub spec fn has_room(before: Track, after: Track, old_length: Int, length: Int) -> Bool {
-  (some(was), some(now)) = (before.exposures.last(), after.exposures.last()) else return true
-  now.frame < length
-    and (was.drawing is none
-      or length >= max_frames
-      or length - now.frame >= min(6, old_length - was.frame))
-}
-
-// How long the shot has to be for a track that's been slid.
-pub fn length_for(before: Track, after: Track, old_length: FrameCount) -> Int {
-  (some(was), some(now)) = (before.exposures.last(), after.exposures.last()) else return 0
-  retime.length_for_closing(was, now, old_length)
 }

@@ -35,21 +35,15 @@ pub spec fn is_impossible(shot: Shot, first: Size, last: Size, request: Retime) 
   }
 }
 
-// This many frames would hold the shot as it was, the new range, all that's written, and as much of
-// each closing pose as the longest shot has room for.
+// This many frames would hold the shot as it was, the new range, all that's written, and each
+// closing pose that was below the range.
 pub spec fn is_long_enough(before: Shot, after: Shot, request: Retime, length: Int) -> Bool {
   length >= max(before.length, request.to.end)
     and after.layers.size == before.layers.size
     and every i, layer in after.layers {
       (every exposure in layer.track.exposures { exposure.frame < length })
-        and (length >= max_frames
-          or retime.keeps_closing_pose(
-            before.layers[i].track,
-            layer.track,
-            request.from,
-            before.length,
-            length,
-          ))
+        and (not retime.closes_below(before.layers[i].track, request.from)
+          or closing.has_room(before.layers[i].track, layer.track, before.length, length))
     }
 }
 

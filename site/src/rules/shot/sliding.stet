@@ -30,7 +30,7 @@ pub spec fn has_room_for_slide(
     and (every frame, _ in dialogue { frame < length })
     and layers.size == before.layers.size
     and every i in 0..layers.size {
-      slide.has_room(before.layers[i].track, layers[i].track, before.length, length)
+      closing.has_room(before.layers[i].track, layers[i].track, before.length, length)
     }
 }
 
@@ -42,7 +42,7 @@ fn Shot.length_for_slide(self, dialogue: Map<Frame, Name>, layers: [Layer]) -> F
   var length = @length
   if dialogue.keys().max() is some(last) { length = max(length, last + 1) }
   for i, layer in layers {
-    length = max(length, slide.length_for(@layers[i].track, layer.track, @length))
+    length = max(length, closing.length_for(@layers[i].track, layer.track, @length))
   }
 
   length
