@@ -1,6 +1,6 @@
 // Fills a span with a few drawings that play over and over.
 import ./frames { FrameCount, Span, max_frames }
-import ./track { Drawing, Exposure, Track, is_held, stay_in_step }
+import ./track { Drawing, Exposure, Track, is_held, same_cells_show_the_same }
 
 pub table Pattern | label: Str {
   repeat          | "Repeat"
@@ -94,7 +94,7 @@ fn covered(track: Track, span: Span, cycle: Cycle) -> Track {
   }
 
   prove every frame in 0..span.start { written.drawing_at(frame) == track.drawing_at(frame) } by {
-    stay_in_step(written, track, -1, frame)
+    same_cells_show_the_same(written, track, -1, frame)
   }
 
   written

@@ -2,7 +2,7 @@
 import ./frames { Frame, FrameCount, Span, max_frames }
 import ./recording { Recording, Start }
 import ./shot { Name, Refusal }
-import ./track { Exposure, Pinned, Track, is_held, is_in_order, stay_in_step }
+import ./track { Exposure, Pinned, Track, is_held, is_in_order, same_cells_show_the_same }
 
 // The rows above `start` stay, and those from `end` on move by `distance`. Any between are cut.
 pub data Shift { start: Size, end: Size, distance: Int }
@@ -209,7 +209,7 @@ pub proof fn cutting_keeps_frame(
   spec was = if now < span.start { now } else { now + span.length() }
   claim is_same_frame(before, was, after, now)
 
-  stay_in_step(after, before, -1, min(now, span.start - 1))
+  same_cells_show_the_same(after, before, -1, min(now, span.start - 1))
   if now >= span.start {
     // The frame that closes the gap has the right drawing, whether it's written there or held.
     if before.exposure_at(span.end) is some(shown) and shown.frame == span.end {
@@ -225,7 +225,7 @@ pub proof fn cutting_keeps_frame(
       prove after.drawing_at(span.start) == after.drawing_at(span.start - 1)
     }
 
-    move_in_step(before, after, Shift.cutting(span), span.start, now)
+    moved_cells_show_the_same(before, after, Shift.cutting(span), span.start, now)
   }
 
   if before.exposure_at(was) is some(shown) and shown.frame == was {
@@ -234,7 +234,13 @@ pub proof fn cutting_keeps_frame(
 }
 
 // If one row that has moved shows what it did, so do those below it.
-proof fn move_in_step(before: Track, after: Track, shift: Shift, from: Frame, to: Frame) {
+proof fn moved_cells_show_the_same(
+  before: Track,
+  after: Track,
+  shift: Shift,
+  from: Frame,
+  to: Frame,
+) {
   require shift.end + shift.distance <= from <= to
   require after.drawing_at(from) == before.drawing_at(from - shift.distance)
   require every cell: Exposure {

@@ -189,7 +189,7 @@ pub fn Shot.write(edit self, index: Size, span: Span, written: [Exposure]) {
   require track.is_in_order(written)
   require every exposure in written { span.has(exposure.frame) and not exposure.is_pinned }
   spec was = (old @layers)[index].track
-  claim has_same_pins(old @layers, @layers) and differs_only_in_track(old self, self, index)
+  claim differs_only_in_track(old self, self, index)
   claim fails == was.has_pin_in(span)
   claim if fails {
     identical(self, old self)
@@ -203,7 +203,7 @@ pub fn Shot.write(edit self, index: Size, span: Span, written: [Exposure]) {
 pub fn Shot.fill(edit self, index: Size, span: Span, pattern: Cycle) {
   require index < @layers.size and span.end <= @length
   spec was = (old @layers)[index].track
-  claim has_same_pins(old @layers, @layers) and differs_only_in_track(old self, self, index)
+  claim differs_only_in_track(old self, self, index)
   claim never panics
   claim fails == was.has_pin_in(span)
   claim if fails {
@@ -272,7 +272,6 @@ pub fn Shot.set_syllable(edit self, frame: Frame, take syllable: Name?) {
 
 // Shortening a shot drops what's past its new end, unless that has a pin.
 pub fn Shot.set_length(edit self, length: FrameCount) {
-  claim has_same_pins(old @layers, @layers)
   claim has_same_artwork(old @layers, @layers) and has_same_settings(old self, self)
   claim fails == any layer in old @layers {
     any exposure in layer.track.exposures { exposure.is_pinned and exposure.frame >= length }

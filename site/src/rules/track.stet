@@ -135,7 +135,7 @@ pub fn Track.with_pin(self, frame: Frame, is_pinned: Bool) -> Track {
   // The one cell that differs has the drawing that was on screen there.
   proof is_held(changed, Exposure { frame, drawing, is_pinned }, frame)
   prove every other: Frame { changed.drawing_at(other) == @drawing_at(other) } by {
-    stay_in_step(changed, self, if other < frame { -1 } else { frame }, other)
+    same_cells_show_the_same(changed, self, if other < frame { -1 } else { frame }, other)
   }
 
   changed
@@ -173,13 +173,13 @@ pub fn Track.resumed(self, original: Track, from: Frame) -> Track {
   }
 
   prove every frame in 0..from { mended.drawing_at(frame) == @drawing_at(frame) } by {
-    stay_in_step(mended, self, -1, frame)
+    same_cells_show_the_same(mended, self, -1, frame)
   }
 
   prove every frame in from..max_frames {
     mended.drawing_at(frame) == original.drawing_at(frame)
   } by {
-    stay_in_step(mended, original, from, frame)
+    same_cells_show_the_same(mended, original, from, frame)
   }
 
   mended
@@ -217,7 +217,7 @@ pub proof fn lasts_until_its_end(track: Track, index: Size, shot_length: FrameCo
 }
 
 // Two tracks that show the same on one frame go on doing so, for as long as their cells agree.
-pub proof fn stay_in_step(one: Track, other: Track, from: Int, to: Int) {
+pub proof fn same_cells_show_the_same(one: Track, other: Track, from: Int, to: Int) {
   require from <= to and one.drawing_at(from) == other.drawing_at(from)
   require every exposure: Exposure {
     not (from < exposure.frame <= to)

@@ -83,8 +83,8 @@ pub spec fn is_true_of_step(
     }
 }
 
-// Retimes the layers from `first` to `last`, or else none of them. The dialogue is a recording, so
-// it stays as it is. If drawings go past the end of the shot, the shot grows. Returns false if
+// Retimes the layers from `first` to `last`, or else none of them. The syllables and the recording
+// stay where they are. If drawings go past the end of the shot, the shot grows. Returns false if
 // there was no room to keep the layers in step, so that each was retimed alone.
 pub fn Shot.retime(edit self, first: Size, last: Size, request: Retime) -> ignorable Bool {
   require first <= last < @layers.size
