@@ -69,3 +69,13 @@ test "a yes to a question about one shot does nothing to the shot that has taken
   expect saved_shot(tab) == theirs
   expect last_toast(tab).starts_with("Another tab has changed the shot.")
 }
+
+test "a form that was filled in before another tab's change doesn't write over that" {
+  tab = open_shot(4, ["1 2*"])
+  press_keys(tab, "right ctrl+k {each("c y c l e", "s l i d e", "t i t l e")} enter")
+  theirs = shot_of(4, [". 5"])
+  tab.store(:unsent, "shot", json.encode(theirs), is_heard: false)
+  tab.click(css("dialog .primary"))
+  expect saved_shot(tab) == theirs
+  expect last_toast(tab).starts_with("Another tab has changed the shot.")
+}

@@ -1,6 +1,6 @@
 import ./notation { shot_of, tracks }
+import ./rehearsal { rehearse }
 import ./shot { Shot }
-import ./wording
 
 fn greeting() -> Shot {
   var shot = shot_of(12, ["1 . . . 2 . 3* . 4", "5 . 6 . 7 . x"])
@@ -163,7 +163,7 @@ test "every cut matches one that's made on paper" (paper: [Row; 7], has_recordin
     for first in 1..=last {
       shot = shot_from(paper, if has_recording { some(0) } else { none })
       expected = cut_on_paper(paper, numbered(first, last), has_recording)
-      match wording.rehearse(shot, it => it.cut_frames(numbered(first, last))) {
+      match rehearse(shot, it => it.cut_frames(numbered(first, last))) {
         :done(after) => expect expected == after
         :refused(_) => expect expected is none
       }

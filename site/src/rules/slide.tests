@@ -2,8 +2,8 @@ import json
 import ../example/example
 import ./notation { shot_of, stretch, tracks }
 import ./recording { Start }
+import ./rehearsal { rehearse }
 import ./shot { LayerId, Shot }
-import ./wording
 
 const body: Set<LayerId> = Set.of([1])
 
@@ -14,7 +14,7 @@ fn greeting() -> Shot {
 }
 
 fn refusal_of(shot: Shot, distance: i32) -> Text {
-  match wording.rehearse(shot, it => it.slide(distance, Set())) {
+  match rehearse(shot, it => it.slide(distance, Set())) {
     :refused(reason) => reason
     :done(_) => ""
   }
@@ -124,7 +124,7 @@ test "however far off the recording starts, a slide is refused or gives a shot t
   var shot = shot_of(4, ["1"])
   shot.load_recording("a", "line.wav", 4)
   shot.line_up(each(start, -1_000_000_000_000_000, 1_000_000_000_000_000))
-  match wording.rehearse(shot, it => it.slide(distance, Set())) {
+  match rehearse(shot, it => it.slide(distance, Set())) {
     :done(slid) => expect json.try_decode<Shot>(json.encode(slid)) == slid
     :refused(reason) => expect reason.starts_with("The recording is too far")
   }

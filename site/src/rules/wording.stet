@@ -1,7 +1,7 @@
 // Says why a change was refused or needs a warning, or would.
 import ./frames { Span, max_frames }
 import ./retime { CannotRetime }
-import ./shot { Refusal, Shot }
+import ./shot { Refusal }
 import ./slide { CannotSlide }
 import ./track { Exposure, max_drawing }
 
@@ -9,14 +9,6 @@ pub const out_of_step =
   "There's no room to move these layers as one, so each is retimed alone. They may be out of step."
 
 const max_named_syllables = 5
-
-pub type Outcome = done(Shot) | refused(reason: Text)
-
-// Tries a change on a copy, so that the page can show its result before it's made.
-pub fn rehearse(take shot: Shot, make_change: fn(edit Shot) fails Refusal) -> Outcome {
-  make_change(edit shot) catch refusal { return :refused(explain(refusal)) }
-  :done(shot)
-}
 
 pub fn explain(refusal: Refusal) -> Text {
   match refusal {
@@ -57,6 +49,10 @@ pub fn warn_of_cut_syllables(syllables: [Text], has_recording: Bool) -> Text {
   } else {
     "{subject} will go."
   }
+}
+
+pub fn warn_of_frames_leaving_their_sound(frames: Span) -> Text {
+  "What's now on {frames.label()} will be beside another part of the recording."
 }
 
 fn explain_slide(layer: Str, reason: CannotSlide) -> Text {

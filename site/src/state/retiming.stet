@@ -1,9 +1,10 @@
 // Retiming the selected layers, at once or by dragging an edge of the selection.
 import widgets/toasts
 import ../rules/frames { Span, max_frames }
+import ../rules/rehearsal { Outcome }
 import ../rules/retime { Retime }
 import ../rules/streak { Streak }
-import ../rules/wording { Outcome }
+import ../rules/wording
 import ./project
 import ./selection
 
@@ -57,7 +58,7 @@ pub fn rehearse(request: Retime) -> Rehearsal {
     else return Rehearsal { outcome: :refused("The dialogue can't be retimed.") }
 
   var is_in_step = true
-  result = wording.rehearse(
+  result = rehearsal.rehearse(
     project.shot,
     shot => is_in_step = streak.carry_on(edit shot, first, last, request, @previous).is_in_step,
   )

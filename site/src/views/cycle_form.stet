@@ -1,10 +1,10 @@
 // The form that fills a range with a cycle.
 import ../rules/cycle { Cycle, Pattern }
 import ../rules/frames { FrameCount, Span, max_frames }
+import ../rules/rehearsal { Outcome, rehearse }
 import ../rules/rounds
 import ../rules/shot { Shot }
 import ../rules/track { Exposure, max_drawing }
-import ../rules/wording { Outcome }
 import ../state/commands
 import ../state/project
 import ../state/selection
@@ -26,8 +26,8 @@ pub view CycleForm(index: Size) {
   live outcome = outcome_of(project.shot, index, @span, @chosen)
 
   fn fill() {
-    (some(frames), some(plan)) = (@span, @chosen) else return
-    project.change(shot => shot.fill(index, frames, plan))
+    (:done(filled), some(frames)) = (@outcome, @span) else return
+    project.change(shot => shot = filled)
     selection.select(frames, index + 1, index + 1)
     selection.reveal_cursor()
     commands.close_dialog()
@@ -92,5 +92,5 @@ fn outcome_of(shot: Shot, index: Size, span: Span?, chosen: Cycle?) -> Outcome {
   plan = chosen else return :refused(
     "List drawings from 1 to {max_drawing}, as in “1-4” or “1 3 5”, and give each 1 to {max_frames} frames."
   )
-  wording.rehearse(shot, it => it.fill(index, frames, plan))
+  rehearse(shot, it => it.fill(index, frames, plan))
 }

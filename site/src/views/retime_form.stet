@@ -1,8 +1,9 @@
 // The form that retimes a range, and shows the result before it's applied.
 import ../rules/frames { Span, max_frames }
+import ../rules/rehearsal { Outcome }
 import ../rules/retime { Retime }
 import ../rules/shot { Shot }
-import ../rules/wording { Outcome }
+import ../rules/wording
 import ../state/commands
 import ../state/project
 import ../state/retiming

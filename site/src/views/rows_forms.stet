@@ -1,38 +1,35 @@
 // The forms that add and cut frames, and say what would come of that before it's applied.
-import ../rules/frames { Frame, FrameCount, Span }
+import ../rules/frames { Span }
 import ../rules/losses
+import ../rules/rehearsal { Outcome, rehearse }
 import ../rules/rows { Shift }
-import ../rules/shot { Shot }
-import ../rules/wording { Outcome }
+import ../rules/shot { Refusal, Shot }
+import ../rules/wording
 import ../state/commands
 import ../state/project
 import ../state/selection
 import ./form_parts { FormDialog, NumberField, Problem }
 
+// What would come of a form's fields. There's a shift unless they're refused.
+data Plan { outcome: Outcome, shift: Shift? = none }
+
 pub view AddFramesForm() {
   var count: Int? = 1
   var after: Int? = selection.span.end
 
-  live held = Span.typed(@after, @after, project.shot.length)?.start
-  live outcome = outcome_of_adding(project.shot, @held, @count)
-
-  fn accept() {
-    (some(frame), some(frames)) = (@held, @count) else return
-    if project.change(shot => shot.add_frames(frame, frames)) { selection.go_to_frame(frame + 1) }
-    commands.close_dialog()
-  }
+  live plan = plan_to_add(project.shot, @after, @count)
 
   <FormDialog
     title="Add frames"
     accept="Apply"
-    can_accept={@outcome is :done(_)}
-    on.accept={accept()}
+    can_accept={@plan.outcome is :done(_)}
+    on.accept={apply(@plan)}
   >
     <div class="row">
       <NumberField label="Frames to add" number={edit @count} autofocus/>
       <NumberField label="After frame" number={edit @after}/>
     </div>
-    <Forecast outcome={@outcome} shift={shift_of_adding(@held, @count)}/>
+    <Forecast plan={@plan}/>
   </FormDialog>
 }
 
@@ -40,34 +37,24 @@ pub view CutFramesForm() {
   var first: Int? = selection.span.start + 1
   var last: Int? = selection.span.end
 
-  live span = Span.typed(@first, @last, project.shot.length)
-  live outcome = outcome_of_cutting(project.shot, @first, @last)
-
-  fn accept() {
-    frames = copy @span else return
-    if project.change(shot => shot.cut_frames(frames)) {
-      selection.go_to_frame(min(frames.start, project.shot.length - 1))
-    }
-
-    commands.close_dialog()
-  }
+  live plan = plan_to_cut(project.shot, @first, @last)
 
   <FormDialog
     title="Cut frames"
     accept="Apply"
-    can_accept={@outcome is :done(_)}
-    on.accept={accept()}
+    can_accept={@plan.outcome is :done(_)}
+    on.accept={apply(@plan)}
   >
     <div class="row">
       <NumberField label="From frame" number={edit @first} autofocus/>
       <NumberField label="To frame" number={edit @last}/>
     </div>
-    <Forecast outcome={@outcome} shift={@span.map(frames => Shift.cutting(frames))}/>
+    <Forecast plan={@plan}/>
   </FormDialog>
 }
 
-view Forecast(outcome: Outcome, shift: Shift?) {
-  match outcome {
+view Forecast(plan: Plan) {
+  match plan.outcome {
     :done(shot) => {
       <p class="muted" role="status">
         "The shot will have {shot.length.with_noun("frame", "frames")}."
@@ -75,7 +62,7 @@ view Forecast(outcome: Outcome, shift: Shift?) {
           " The recording will move with its syllables, to start on frame {moved.start + 1}."
         }
       </p>
-      if shift is some(rows) { <Losses after={shot} shift={rows}/> }
+      if plan.shift is some(shift) { <Losses after={shot} shift={shift}/> }
     }
     :refused(reason) => <Problem reason={reason}/>
   }
@@ -90,31 +77,44 @@ view Losses(after: Shot, shift: Shift) {
     </p>
   }
   if losses.frames_leaving_their_sound(project.shot, after, shift) is some(frames) {
-    <p class="alert warning" role="alert">
-      "What's now on {frames.label()} will be beside another part of the recording."
-    </p>
+    <p class="alert warning" role="alert">{wording.warn_of_frames_leaving_their_sound(frames)}</p>
   }
 }
 
-fn shift_of_adding(after: Frame?, count: Int?) -> Shift? {
-  Shift.adding(try after, try FrameCount.of(try count))
+// The cursor goes to the first new frame, the one that closed the gap, or else the last.
+fn apply(take plan: Plan) {
+  (:done(after), some(shift)) = (plan.outcome, plan.shift) else return
+  if project.change(shot => shot = copy after) {
+    selection.go_to_frame(min(shift.start, project.shot.length - 1))
+  }
+
+  commands.close_dialog()
 }
 
-fn outcome_of_adding(shot: Shot, after: Frame?, count: Int?) -> Outcome {
-  frame = after else return :refused("Give the frame to add them after, from 1 to {shot.length}.")
+fn plan_to_add(shot: Shot, after: Int?, count: Int?) -> Plan {
+  frame = Span.typed(after, after, shot.length)?.start
+    else return refusal("Give the frame to add them after, from 1 to {shot.length}.")
   if count is some(frames) and frames >= 1 {
-    wording.rehearse(shot, it => it.add_frames(frame, frames))
+    plan_for(shot, it => it.add_frames(frame, frames))
   } else {
-    :refused("Give a number of frames to add, of 1 or more.")
+    refusal("Give a number of frames to add, of 1 or more.")
   }
 }
 
-fn outcome_of_cutting(shot: Shot, first: Int?, last: Int?) -> Outcome {
+fn plan_to_cut(shot: Shot, first: Int?, last: Int?) -> Plan {
   if first is some(from) and last is some(to) and from > to {
-    return :refused("The last frame to cut can't come before the first.")
+    return refusal("The last frame to cut can't come before the first.")
   }
 
   frames = Span.typed(first, last, shot.length)
-    else return :refused("Give the first and last frames to cut, from 1 to {shot.length}.")
-  wording.rehearse(shot, it => it.cut_frames(frames))
+    else return refusal("Give the first and last frames to cut, from 1 to {shot.length}.")
+  plan_for(shot, it => it.cut_frames(frames))
 }
+
+fn plan_for(shot: Shot, move_rows: fn(edit Shot) -> Shift fails Refusal) -> Plan {
+  var shift: Shift? = none
+  outcome = rehearse(shot, it => shift = move_rows(edit it))
+  Plan { outcome, shift }
+}
+
+fn refusal(reason: Text) -> Plan { Plan { outcome: :refused(reason) } }

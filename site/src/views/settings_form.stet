@@ -1,8 +1,8 @@
 // The form for the shot's title, length and frame rate.
 import unicode
 import ../rules/frames { FrameCount, max_frames }
+import ../rules/rehearsal { Outcome, rehearse }
 import ../rules/shot { FrameRate, Name, Shot }
-import ../rules/wording { Outcome }
 import ../state/commands
 import ../state/project
 import ./form_parts { FormDialog, NumberField, Problem }
@@ -44,7 +44,7 @@ fn outcome_of(shot: Shot, title: Str, length: Int?, frame_rate: Int?) -> Outcome
   name = Name.of(unicode.trim(title)) else return :refused("Give the shot a short title.")
   frames = FrameCount.of(length else 0) else return :refused("A shot has 1 to {max_frames} frames.")
   rate = FrameRate.of(frame_rate else 0) else return :refused("The rate has to be from 1 to 60.")
-  wording.rehearse(shot, it => {
+  rehearse(shot, it => {
     it.title = name
     it.set_frame_rate(rate)
     it.set_length(frames)

@@ -1,6 +1,6 @@
 // The form that slides the dialogue, and says what would come of that before it's applied.
+import ../rules/rehearsal { Outcome, rehearse }
 import ../rules/shot { Layer, LayerId, Shot }
-import ../rules/wording { Outcome }
 import ../state/commands
 import ../state/project
 import ./form_parts { FormDialog, NumberField, Problem }
@@ -19,8 +19,8 @@ pub view SlideForm() {
   live outcome = outcome_of(project.shot, @distance, @ticked)
 
   fn accept() {
-    chosen = @distance else return
-    _ = project.change_and_announce_growth(shot => shot.slide(chosen, @ticked))
+    :done(slid) = @outcome else return
+    _ = project.change_and_announce_growth(shot => shot = slid)
     commands.close_dialog()
   }
 
@@ -70,5 +70,5 @@ fn distance_of(frames: Int?, direction: Direction) -> i32? {
 
 fn outcome_of(shot: Shot, distance: i32?, ticked: Set<LayerId>) -> Outcome {
   chosen = distance else return :refused("Give a number of frames, and choose earlier or later.")
-  wording.rehearse(shot, it => it.slide(chosen, ticked))
+  rehearse(shot, it => it.slide(chosen, ticked))
 }

@@ -28,8 +28,8 @@ pub spec fn is_same_row(before: Shot, was: Frame, after: Shot, now: Frame) -> Bo
     }
 }
 
-// Puts blank frames below the frame `after`.
-pub fn Shot.add_frames(edit self, after: Frame, count: Int) {
+// Puts blank frames below the frame `after`, and returns how the rows moved.
+pub fn Shot.add_frames(edit self, after: Frame, count: Int) -> ignorable Shift {
   require after < @length and count >= 1
   claim never panics
   claim fails
@@ -37,6 +37,7 @@ pub fn Shot.add_frames(edit self, after: Frame, count: Int) {
       or rows.cannot_follow(old @recording, old @dialogue, Shift.adding(after, count)))
 
   claim if fails { identical(self, old self) }
+  claim if succeeds { result == Shift.adding(after, count) }
   claim if succeeds {
     follows_rows(old self, self, Shift.adding(after, count)) and every i, was in old @layers {
       rows.are_cells_shifted(was.track, @layers[i].track, Shift.adding(after, count))
@@ -82,10 +83,12 @@ pub fn Shot.add_frames(edit self, after: Frame, count: Int) {
   } by {
     rows.shows_after_shift((old @layers)[i].track, @layers[i].track, shift, frame)
   }
+
+  shift
 }
 
-// Takes these frames out, unless one has a pin, and closes the gap.
-pub fn Shot.cut_frames(edit self, span: Span) {
+// Takes these frames out, unless one has a pin, and closes the gap. Returns how the rows moved.
+pub fn Shot.cut_frames(edit self, span: Span) -> ignorable Shift {
   require span.end <= @length
   spec shift = Shift.cutting(span)
   claim never panics
@@ -95,6 +98,7 @@ pub fn Shot.cut_frames(edit self, span: Span) {
       or rows.cannot_follow(old @recording, old @dialogue, shift))
 
   claim if fails { identical(self, old self) }
+  claim if succeeds { result == shift }
   claim if succeeds {
     follows_rows(old self, self, shift) and every i, was in old @layers {
       rows.is_cut(was.track, @layers[i].track, span, old @length)
@@ -142,6 +146,8 @@ pub fn Shot.cut_frames(edit self, span: Span) {
     prove rows.comes_from((old @layers)[i].track, cell, shift)
       or (cell.frame == span.start and span.end < old @length and not cell.is_pinned)
   }
+
+  Shift.cutting(span)
 }
 
 // This is only here for its claim: frames that have just been added can always be cut again, and
