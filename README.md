@@ -239,7 +239,7 @@ What's shown
 - That every shot which is saved opens again, which is tried on generated shots.
 - That the recording outlasts a reload, reaches other tabs and travels in the file, and the warnings
   when it can't be kept or is lost.
-- That typing goes in whole after any control. focusing.tests finds the page's controls, and tries each.
+- That typing goes in whole after any control. keys_and_focus.tests finds the page's controls, and tries each.
 - Where the cursor goes after frames are added or cut.
 - That a strip leaves out the numbers that have no room, which is measured in Chromium, and that it's
   painted where it should be, which is read from pictures of the page.

@@ -1,5 +1,5 @@
 import test_tabs { css, open_tab, role }
-import ./reading { cell, column_text }
+import ./page_helpers { cell, column_text }
 
 with test_tabs
 

@@ -1,6 +1,6 @@
 import json
 import test_tabs { css, open_tab }
-import ./reading { cell, column_text, last_toast, open_shot, press_keys, select, selected }
+import ./page_helpers { cell, column_text, last_toast, open_shot, press_keys, select, selected }
 import ./rules/notation { shot_of }
 import ./state/commands { Action }
 

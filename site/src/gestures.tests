@@ -3,7 +3,7 @@
 import json
 import random
 import test_tabs { BrowserTab, css }
-import ./reading { cell, open_saved, press_keys }
+import ./page_helpers { cell, open_saved, press_keys }
 import ./rules/cycle { Cycle }
 import ./rules/entry
 import ./rules/frames { Frame, FrameCount, Span }

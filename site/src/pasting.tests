@@ -1,5 +1,5 @@
 import test_tabs
-import ./reading { cell, column_text, last_toast, open_shot, press_keys, select, selected }
+import ./page_helpers { cell, column_text, last_toast, open_shot, press_keys, select, selected }
 
 with test_tabs
 

@@ -1,5 +1,5 @@
 import test_tabs { css, open_tab }
-import ./reading { cell, select, selected }
+import ./page_helpers { cell, select, selected }
 
 with test_tabs
 

@@ -1,5 +1,5 @@
 import test_tabs { BrowserTab, css }
-import ./reading { cell, open_shot, press_keys }
+import ./page_helpers { cell, open_shot, press_keys }
 
 with test_tabs
 

@@ -1,5 +1,5 @@
 import test_tabs { BrowserTab, css, open_tab, wait }
-import ./reading { open_shot, press_keys }
+import ./page_helpers { open_shot, press_keys }
 
 with test_tabs
 

@@ -1,6 +1,6 @@
 import json
 import test_tabs { css, open_blank_tab, open_tab }
-import ./reading { cell, column_text, last_toast, open_saved, open_shot, press_keys, selected }
+import ./page_helpers { cell, column_text, last_toast, open_saved, open_shot, press_keys, selected }
 import ./rules/notation { shot_of }
 
 with test_tabs

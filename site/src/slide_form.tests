@@ -1,5 +1,5 @@
 import test_tabs { BrowserTab, css, role }
-import ./reading { choose, column_text, last_toast, open_shot, problem, saved_shot }
+import ./page_helpers { choose, column_text, last_toast, open_shot, problem, saved_shot }
 
 with test_tabs
 

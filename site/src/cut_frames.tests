@@ -1,7 +1,7 @@
 import json
 import test_tabs { BrowserTab, css, open_tab }
-import ./adding { ask_to_add, open_greeting }
-import ./reading {
+import ./add_frames { ask_to_add, open_greeting }
+import ./page_helpers {
   cell, choose, column_text, forecast, last_toast, load, press_keys, problem, saved_shot, select,
   selected, waveform,
 }

@@ -1,5 +1,5 @@
 import test_tabs { BrowserTab, css, open_tab, role, wait }
-import ./reading {
+import ./page_helpers {
   cell, column_text, is_in_view, last_toast, open_shot, press_keys, select, selected,
 }
 

@@ -1,5 +1,5 @@
 import test_tabs { css, open_tab }
-import ./reading { choose, last_toast, load, open_shot, problem, saved_shot, start_on }
+import ./page_helpers { choose, last_toast, load, open_shot, problem, saved_shot, start_on }
 import ./rules/sounds { beeps, silence, silent_mp3 }
 
 with test_tabs

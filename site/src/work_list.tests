@@ -1,5 +1,5 @@
 import test_tabs { BrowserTab, css }
-import ./reading { open_shot, press_keys, selected }
+import ./page_helpers { open_shot, press_keys, selected }
 
 with test_tabs
 

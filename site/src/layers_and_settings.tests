@@ -1,6 +1,8 @@
 import json
 import test_tabs { BrowserTab, css }
-import ./reading { cell, choose, column_text, last_toast, open_shot, press_keys, problem, selected }
+import ./page_helpers {
+  cell, choose, column_text, last_toast, open_shot, press_keys, problem, selected,
+}
 import ./rules/notation { shot_of }
 
 with test_tabs

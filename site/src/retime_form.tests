@@ -1,6 +1,6 @@
 import test_tabs { BrowserTab, css, open_tab }
 import ./example/example
-import ./reading {
+import ./page_helpers {
   cell, column_text, is_in_view, last_toast, open_shot, press_keys, problem, runs, saved_shot,
   select, selected,
 }

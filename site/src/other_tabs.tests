@@ -1,7 +1,7 @@
 // Two tabs share one saved shot. The tests play the other tab by writing to storage.
 import json
 import test_tabs { BrowserTab, css }
-import ./reading { cell, last_toast, open_shot, press_keys }
+import ./page_helpers { cell, last_toast, open_shot, press_keys }
 import ./rules/entry
 import ./rules/notation { shot_of }
 import ./rules/shot { Shot }

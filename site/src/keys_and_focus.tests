@@ -1,6 +1,6 @@
 // Typing after some other control has been used.
 import test_tabs { BrowserTab, css, open_tab, role }
-import ./reading { cell, choose, load, open_shot, press_keys, saved_shot, selected }
+import ./page_helpers { cell, choose, load, open_shot, press_keys, saved_shot, selected }
 import ./rules/sounds { beeps }
 
 with test_tabs

@@ -1,7 +1,7 @@
 // The recording's file is kept in the browser, apart from the shot.
 import json
 import test_tabs { BrowserTab, becomes_true, css, open_tab, wait }
-import ./reading {
+import ./page_helpers {
   cell, column_text, load, open_shot, press_keys, saved_shot, shows_sound, start_on,
 }
 import ./rules/notation { shot_of }

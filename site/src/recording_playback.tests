@@ -1,6 +1,6 @@
 // These use a fake speaker. site/test/real_sound.mjs listens to the browser's.
 import test_tabs { BrowserTab, css, role, wait }
-import ./reading { cell, load, open_shot, press_keys, select, selected, start_on }
+import ./page_helpers { cell, load, open_shot, press_keys, select, selected, start_on }
 import ./rules/cue { Cue }
 import ./rules/sounds { beeps }
 import ./state/speaker { Speaker }

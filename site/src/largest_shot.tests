@@ -1,6 +1,6 @@
 import json
 import test_tabs { css, role, wait }
-import ./reading {
+import ./page_helpers {
   cell, choose, is_in_view, last_toast, open_saved, press_keys, problem, saved_shot, select,
   selected,
 }

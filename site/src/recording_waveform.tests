@@ -1,5 +1,5 @@
 import test_tabs { css, open_tab }
-import ./reading {
+import ./page_helpers {
   cell, choose, column_text, level, load, open_shot, press_keys, saved_shot, start_on, waveform,
 }
 import ./rules/sounds { beep_samples, beeps, silence, wav_of }

@@ -1,8 +1,8 @@
 // What Add frames and Cut frames say about the sound and the syllables, before Apply.
 import test_tabs { BrowserTab, css, open_tab }
-import ./adding { ask_to_add }
-import ./cutting { ask_to_cut }
-import ./reading { cell, forecast, load, open_shot, press_keys }
+import ./add_frames { ask_to_add }
+import ./cut_frames { ask_to_cut }
+import ./page_helpers { cell, forecast, load, open_shot, press_keys }
 import ./rules/sounds { beeps }
 
 with test_tabs

@@ -1,6 +1,6 @@
 import json
 import test_tabs { BrowserTab, becomes_true, css, open_tab }
-import ./reading {
+import ./page_helpers {
   choose, column_text, last_toast, load, open_shot, problem, saved_shot, shows_sound, start_on,
 }
 import ./rules/notation { shot_of }

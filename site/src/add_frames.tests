@@ -1,6 +1,6 @@
 import test_tabs { BrowserTab, open_tab }
 import ./example/example
-import ./reading {
+import ./page_helpers {
   cell, choose, column_text, forecast, load, open_shot, press_keys, problem, saved_shot, select,
   selected, waveform,
 }

@@ -1,7 +1,7 @@
 // Typing on past the shot's last frame.
 import random
 import test_tabs { BrowserTab, css, wait }
-import ./reading {
+import ./page_helpers {
   cell, choose, column_text, last_toast, open_shot, press_keys, saved_shot, selected,
 }
 import ./rules/entry

@@ -1,5 +1,5 @@
 import test_tabs { css, open_tab }
-import ./reading { column_text, open_shot, press_keys, problem, runs, select }
+import ./page_helpers { column_text, open_shot, press_keys, problem, runs, select }
 
 with test_tabs
 
