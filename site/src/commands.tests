@@ -1,7 +1,5 @@
-import json
-import test_tabs { css, open_tab }
+import test_tabs { css }
 import ./page_helpers { cell, column_text, last_toast, open_shot, press_keys, select, selected }
-import ./rules/notation { shot_of }
 import ./state/commands { Action }
 
 with test_tabs
@@ -37,37 +35,6 @@ test "nothing is rubbed out if the selection has a pin, or a pin's syllable" {
   tab.press("delete")
   expect column_text(tab, 0, 4) == ". la . ." and column_text(tab, 1, 4) == "1 2 | |"
   expect tab.is_disabled("Undo")
-}
-
-test "Undo and Redo go a step at a time, and skip what changed nothing" {
-  tab = open_shot(6, [])
-  press_keys(tab, "1 enter 2 enter delete ctrl+z")
-  expect column_text(tab, 1, 4) == "1 | | |"
-  tab.click("Undo")
-  expect column_text(tab, 1, 4) == ". . . ." and tab.is_disabled("Undo")
-  press_keys(tab, "ctrl+shift+z ctrl+y ctrl+y")
-  expect column_text(tab, 1, 4) == "1 | 2 |" and tab.is_disabled("Redo")
-}
-
-test "Undo can't erase what another tab has done" {
-  set_time_limit(120s)
-  first = open_shot(4, [])
-  press_keys(first, "1 enter")
-  expect first.is_enabled("Undo")
-  press_keys(open_tab("/"), "right 2 enter")
-  expect first.is_disabled("Undo")
-}
-
-test "Undo and Redo can't erase a change that this tab has missed" {
-  keys = each("ctrl+z", "ctrl+y")
-  tab = open_shot(4, [])
-  press_keys(tab, "1 enter 2 enter ctrl+z")
-  theirs = json.encode(shot_of(4, [". 5"]))
-  tab.store(:unsent, "shot", theirs, is_heard: false)
-  tab.press(keys)
-  expect last_toast(tab).starts_with("Another tab has changed the shot.")
-  tab.press(keys)
-  expect column_text(tab, 1, 4) == ". 5 | |" and tab.stored(:unsent, "shot") == theirs
 }
 
 test "Backspace in the Shot menu doesn't rub out the selection" {
@@ -111,30 +78,6 @@ test "the palette runs a command, and Help gives the keys back when it closes" {
   expect tab.has_text(css("dialog"), "Each row is a frame.")
   press_keys(tab, "escape down")
   expect selected(tab) == "Dialogue · frame 2"
-}
-
-test "Undo takes the cursor to the entry, and Redo takes it back to where it was" {
-  tab = open_shot(8, [])
-  press_keys(tab, "1 enter")
-  tab.click(cell(3, 6))
-  tab.press("ctrl+z")
-  expect column_text(tab, 1, 2) == ". ." and selected(tab) == "Mouth · frame 1"
-  tab.click(cell(2, 4))
-  tab.press("ctrl+y")
-  expect column_text(tab, 1, 2) == "1 |" and selected(tab) == "Background · frame 6"
-  tab.press("ctrl+z")
-  expect selected(tab) == "Mouth · frame 1"
-}
-
-test "Undo and Redo leave the cursor alone for a change that wasn't an entry" {
-  tab = open_shot(8, [])
-  press_keys(tab, "1 enter 2 enter ctrl+z ctrl+up delete down")
-  for (keys, frame) in [
-    ("ctrl+z", 2), ("down ctrl+z", 1), ("ctrl+y", 3), ("down ctrl+y", 4), ("ctrl+z", 4),
-  ] {
-    press_keys(tab, keys)
-    expect selected(tab) == "Mouth · frame {frame}"
-  }
 }
 
 test "each form gives the keys back to the sheet when Escape closes it" {

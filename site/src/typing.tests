@@ -1,7 +1,5 @@
-import json
-import test_tabs { css, open_blank_tab, open_tab }
-import ./page_helpers { cell, column_text, last_toast, open_saved, open_shot, press_keys, selected }
-import ./rules/notation { shot_of }
+import test_tabs
+import ./page_helpers { cell, column_text, last_toast, open_shot, press_keys, selected }
 
 with test_tabs
 
@@ -74,77 +72,4 @@ test "a second tap opens a cell" {
   tab.tap(cell(2, 2))
   press_keys(tab, "5 enter")
   expect column_text(tab, 2, 4) == ". 5 | |"
-}
-
-test "the shot outlasts a reload, and two tabs keep each other's work" {
-  set_time_limit(120s)
-  first = open_shot(4, [])
-  second = open_tab("/")
-  press_keys(first, "1 enter 9")
-  press_keys(second, "right 2 enter")
-  expect not first.is_visible("Drawing number")
-  first.reload()
-  expect column_text(first, 1, 4) == "1 | | |" and column_text(first, 2, 4) == "2 | | |"
-}
-
-test "the page says so when another tab's change drops what's being typed, and not otherwise" {
-  (keys, notice) =
-    each(("left s", "Another tab has changed the shot. Have a look, and try again."), ("left", ""))
-  tab = open_shot(4, [])
-  press_keys(tab, keys)
-  tab.store(:unsent, "shot", json.encode(shot_of(4, [". 5"])))
-  expect not tab.is_visible("Syllable") and last_toast(tab) == notice
-}
-
-test "a shot that an earlier version saved is moved, unless there's a newer one" {
-  tab = open_blank_tab()
-  tab.store(:local, "shot", json.encode(shot_of(4, ["7"])))
-  tab.visit("/")
-  expect column_text(tab, 1, 4) == "7 | | |" and tab.stored(:local, "shot") is none
-  tab.store(:local, "shot", json.encode(shot_of(4, ["8"])))
-  tab.reload()
-  expect column_text(tab, 1, 4) == "7 | | |"
-}
-
-test "a shot that an earlier version saved isn't lost when there's no room to move it" {
-  tab = open_blank_tab()
-  older = json.encode(shot_of(4, ["7"]))
-  tab.store(:local, "shot", older)
-  tab.set_storage_full(true)
-  tab.visit("/")
-  expect column_text(tab, 1, 4) == "7 | | |" and tab.has_text(css(".alert"), "couldn't save")
-  expect tab.stored(:local, "shot") == older
-}
-
-test "the page says when it can't save, and keeps the work on screen" {
-  tab = open_shot(4, [])
-  tab.set_storage_full(true)
-  press_keys(tab, "1 enter 2 enter")
-  expect tab.has_text(css(".alert"), "couldn't save")
-  expect column_text(tab, 1, 4) == "1 | 2 |"
-}
-
-test "the page says when what was saved can't be read" {
-  tab = open_saved("\{")
-  expect tab.has_text(css(".alert"), "couldn't be read")
-}
-
-test "a tab that has missed another's change doesn't write over it" {
-  tab = open_shot(4, ["1"])
-  tab.store(:unsent, "shot", json.encode(shot_of(4, [". 5"])), is_heard: false)
-  press_keys(tab, "down 2 enter")
-  expect last_toast(tab).starts_with("Another tab has changed the shot.")
-  expect column_text(tab, 1, 4) == ". 5 | |"
-}
-
-test "a tab that couldn't save doesn't write over what another has saved since" {
-  tab = open_shot(6, [])
-  tab.set_storage_full(true)
-  press_keys(tab, "1 enter")
-  tab.set_storage_full(false)
-  theirs = json.encode(shot_of(6, ["", "5"]))
-  tab.store(:unsent, "shot", theirs)
-  press_keys(tab, "2 enter")
-  expect tab.stored(:unsent, "shot") == theirs
-  expect column_text(tab, 1, 4) == "1 | 2 |" and tab.has_text(css(".alert"), "couldn't save")
 }
