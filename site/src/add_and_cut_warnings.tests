@@ -1,17 +1,8 @@
 // What Add frames and Cut frames say about the sound and the syllables, before Apply.
 import test_tabs { BrowserTab, css, open_tab }
-import ./add_frames { ask_to_add }
-import ./cut_frames { ask_to_cut }
-import ./page_helpers { cell, forecast, load, open_shot, press_keys }
-import ./rules/sounds { beeps }
+import ./page_helpers { ask_to_add, ask_to_cut, cell, forecast, open_beeps, press_keys }
 
 with test_tabs
-
-fn open_recorded() -> BrowserTab {
-  tab = open_shot(48, [])
-  load(tab, "beeps.wav", beeps())
-  tab
-}
 
 // Reads the form's warnings, and closes it.
 fn warnings(tab: BrowserTab) -> List<Text> {
@@ -23,7 +14,7 @@ fn warnings(tab: BrowserTab) -> List<Text> {
 
 test "with a recording that stays, the forms name the frames below the change, if there are any" {
   set_time_limit(120s)
-  tab = open_recorded()
+  tab = open_beeps()
   ask_to_cut(tab, "2", "5")
   expect warnings(tab)
     == ["What's now on frames 6–48 will be beside another part of the recording."]
@@ -40,7 +31,7 @@ test "with a recording that stays, the forms name the frames below the change, i
 
 test "a cut names the word that goes, and the frames above it if the recording moves" {
   set_time_limit(120s)
-  tab = open_recorded()
+  tab = open_beeps()
   tab.click(cell(0, 13))
   press_keys(tab, "h i enter")
   tab.click(cell(0, 37))

@@ -1,20 +1,12 @@
-import test_tabs { BrowserTab, open_tab }
+import test_tabs { open_tab }
 import ./example/example
 import ./page_helpers {
-  cell, choose, column_text, forecast, load, open_shot, press_keys, problem, saved_shot, select,
-  selected, waveform,
+  ask_to_add, cell, choose, column_text, forecast, load, open_greeting, press_keys, problem,
+  saved_shot, select, selected, waveform,
 }
 import ./rules/sounds { beeps }
 
 with test_tabs
-
-pub fn open_greeting() -> BrowserTab { open_shot(12, ["1 . . . 2 . 3* . 4", "5 . 6 . 7 . x"]) }
-
-pub fn ask_to_add(tab: BrowserTab, count: Str, after: Str) {
-  choose(tab, "Add frames…")
-  tab.type("Frames to add", count)
-  tab.type("After frame", after)
-}
 
 test "frames are added to every column, after the selection, and the cursor goes to the first" {
   (column, name) = each((0, "Dialogue"), (2, "Body"))
@@ -26,7 +18,7 @@ test "frames are added to every column, after the selection, and the cursor goes
   tab.press("3")
   expect forecast(tab) == "The shot will have 15 frames."
   tab.press("enter")
-  expect column_text(tab, 0, 15) == ". . . . . . . . . la . . . . ."
+  expect column_text(tab, 0, 15) == ". . . . . . . . . hi . . . . ."
   expect column_text(tab, 1, 15) == "1 | | | | | | 2 | 3* | 4 | | |"
   expect column_text(tab, 2, 15) == "5 | 6 | | | | 7 | x . . . . ."
   expect saved_shot(tab).length == 15 and selected(tab) == "{name} · frame 4"

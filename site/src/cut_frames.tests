@@ -1,20 +1,13 @@
 import json
-import test_tabs { BrowserTab, css, open_tab }
-import ./add_frames { ask_to_add, open_greeting }
+import test_tabs { css, open_tab }
 import ./page_helpers {
-  cell, choose, column_text, forecast, last_toast, load, press_keys, problem, saved_shot, select,
-  selected, waveform,
+  ask_to_add, ask_to_cut, cell, choose, column_text, forecast, last_toast, load, open_greeting,
+  press_keys, problem, saved_shot, select, selected, waveform,
 }
 import ./rules/notation { shot_of }
 import ./rules/sounds { beeps }
 
 with test_tabs
-
-pub fn ask_to_cut(tab: BrowserTab, first: Str, last: Str) {
-  choose(tab, "Cut frames…")
-  tab.type("From frame", first)
-  tab.type("To frame", last)
-}
 
 test "the selected frames are cut from every column, as one step to undo" {
   (column, name) = each((0, "Dialogue"), (2, "Body"))
@@ -25,7 +18,7 @@ test "the selected frames are cut from every column, as one step to undo" {
   expect tab.value("From frame") == "2" and tab.value("To frame") == "3"
   expect forecast(tab) == "The shot will have 10 frames."
   tab.click("Apply")
-  expect column_text(tab, 0, 10) == ". . . . la . . . . ."
+  expect column_text(tab, 0, 10) == ". . . . hi . . . . ."
   expect column_text(tab, 1, 10) == "1 | 2 | 3* | 4 | | |"
   expect column_text(tab, 2, 10) == "5 6 7 | x . . . . ."
   expect saved_shot(tab).length == 10 and selected(tab) == "{name} · frame 2"

@@ -2,8 +2,9 @@
 import json
 import test_tabs { BrowserTab, becomes_true, css, open_tab, wait }
 import ./rules/frames { FrameCount }
-import ./rules/notation { shot_of }
+import ./rules/notation { greeting, shot_of }
 import ./rules/shot { Shot }
+import ./rules/sounds { beeps }
 
 // Column 0 is the dialogue, and the layers follow it.
 pub fn cell(column: Int, frame: Int) -> Text {
@@ -39,6 +40,8 @@ pub fn open_shot(length: FrameCount, tracks: [Str]) -> BrowserTab {
   open_saved(json.encode(shot_of(length, tracks)))
 }
 
+pub fn open_greeting() -> BrowserTab { open_saved(json.encode(greeting())) }
+
 pub fn press_keys(tab: BrowserTab, keys: Str) {
   for key in keys.words() { tab.press(key) }
 }
@@ -48,12 +51,28 @@ pub fn choose(tab: BrowserTab, item: Str) {
   tab.click(item)
 }
 
+pub fn ask_to_add(tab: BrowserTab, count: Str, after: Str) {
+  choose(tab, "Add frames…")
+  tab.type("Frames to add", count)
+  tab.type("After frame", after)
+}
+
+pub fn ask_to_cut(tab: BrowserTab, first: Str, last: Str) {
+  choose(tab, "Cut frames…")
+  tab.type("From frame", first)
+  tab.type("To frame", last)
+}
+
 // The newest toast is at the top, and each ends with its close button.
 pub fn last_toast(tab: BrowserTab) -> Text {
   (tab.texts(css(".toast")).first() else "").replace(" ×", "")
 }
 
 pub fn selected(tab: BrowserTab) -> Text { tab.texts(css("#selected")).join("") }
+
+pub fn frame_shown(tab: BrowserTab) -> Int {
+  tab.value("Frame").to_int() else panic("a slider holds a number")
+}
 
 pub fn select(tab: BrowserTab, column: Int, first: Int, last: Int) {
   tab.drag(cell(column, first), cell(column, last))
@@ -98,6 +117,13 @@ pub fn load(tab: BrowserTab, name: Str, contents: [u8]) {
 
   expect not tab.is_visible("Reading the file…")
   tab.click("Done")
+}
+
+// Loading the beeps makes this empty shot 48 frames long.
+pub fn open_beeps() -> BrowserTab {
+  tab = open_shot(12, [])
+  load(tab, "beeps.wav", beeps())
+  tab
 }
 
 pub fn start_on(tab: BrowserTab, frame: Int) {

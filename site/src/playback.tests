@@ -1,15 +1,11 @@
 import test_tabs { BrowserTab, css, open_tab, role, wait }
 import ./page_helpers {
-  cell, column_text, is_in_view, last_toast, open_shot, press_keys, select, selected,
+  cell, column_text, frame_shown, is_in_view, last_toast, open_shot, press_keys, select, selected,
 }
 
 with test_tabs
 
 fn cards(tab: BrowserTab) -> List<Text> { tab.texts(css(".cel")) }
-
-fn frame_shown(tab: BrowserTab) -> Int {
-  tab.value(css("input[type=range]")).to_int() else panic("a slider holds a number")
-}
 
 test "the cards show what each layer has on the cursor's frame, with the first in front" {
   tab = open_shot(8, ["1 . 2", "7 . . x", ". 9"])

@@ -1,6 +1,6 @@
 // These use a fake speaker. site/test/real_sound.mjs listens to the browser's.
 import test_tabs { BrowserTab, css, role, wait }
-import ./page_helpers { cell, load, open_shot, press_keys, select, selected, start_on }
+import ./page_helpers { cell, frame_shown, open_beeps, press_keys, select, selected, start_on }
 import ./rules/cue { Cue }
 import ./rules/sounds { beeps }
 import ./state/speaker { Speaker }
@@ -21,12 +21,6 @@ FakeSpeaker is Speaker {
   fn heard(self) -> F64 { speaker_time() - latency }
   fn play(self, _cue: Cue) {}
   fn hush(self) {}
-}
-
-fn open_beeps() -> BrowserTab {
-  tab = open_shot(12, [])
-  load(tab, "beeps.wav", beeps())
-  tab
 }
 
 // The parts of the recording that these steps cue, in seconds.
@@ -56,10 +50,6 @@ test "moving to another frame plays just that frame's sound, and cuts off the la
 // The fake's clock may stand still until the end of a wait, so time has to pass in steps.
 fn play_for(time: Duration) {
   for _ in 0..time.ms() / 250 { wait(250ms) }
-}
-
-fn frame_shown(tab: BrowserTab) -> Int {
-  tab.value("Frame").to_int() else panic("a slider holds a number")
 }
 
 // The picture is on just the frame whose sound is being heard. The recording starts on frame

@@ -2,7 +2,7 @@
 import json
 import test_tabs { BrowserTab, becomes_true, css, open_tab, wait }
 import ./page_helpers {
-  cell, column_text, load, open_shot, press_keys, saved_shot, shows_sound, start_on,
+  cell, column_text, load, open_beeps, open_shot, press_keys, saved_shot, shows_sound, start_on,
 }
 import ./rules/notation { shot_of }
 import ./rules/sounds { beeps, silence }
@@ -11,12 +11,6 @@ with test_tabs
 
 const from_frame_1 = "13–18 100%, 37–38 50%"
 const from_frame_5 = "17–22 100%, 41–42 50%"
-
-fn open_beeps() -> BrowserTab {
-  tab = open_shot(12, [])
-  load(tab, "beeps.wav", beeps())
-  tab
-}
 
 fn file_key(tab: BrowserTab) -> Text {
   "recording/{saved_shot(tab).recording?.id else panic("the shot has a recording")}"

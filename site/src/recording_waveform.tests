@@ -1,6 +1,6 @@
 import test_tabs { css, open_tab }
 import ./page_helpers {
-  cell, choose, column_text, level, load, open_shot, press_keys, saved_shot, start_on, waveform,
+  cell, choose, level, load, open_beeps, open_shot, press_keys, saved_shot, start_on, waveform,
 }
 import ./rules/sounds { beep_samples, beeps, silence, wav_of }
 
@@ -8,8 +8,7 @@ with test_tabs
 
 test "the waveform has the beeps on their frames, wherever they start and at any rate" {
   set_time_limit(120s)
-  tab = open_shot(12, [])
-  load(tab, "beeps.wav", beeps())
+  tab = open_beeps()
   expect waveform(tab) == "13–18 100%, 37–38 50%"
   start_on(tab, 5)
   expect waveform(tab) == "17–22 100%, 41–42 50%" and saved_shot(tab).length == 48

@@ -45,6 +45,13 @@ pub fn shot_of(length: FrameCount, notations: [Str]) -> Shot {
   shot
 }
 
+// Mouth's 3 is pinned to "hi", on frame 7.
+pub fn greeting(body: Str = "5 . 6 . 7 . x") -> Shot {
+  var shot = shot_of(12, ["1 . . . 2 . 3* . 4", body])
+  shot.set_syllable(6, "hi") catch _ { panic("a syllable can always be written") }
+  shot
+}
+
 pub fn tracks(shot: Shot) -> List<Text> { shot.layers.map(layer => notation_of(layer.track)) }
 
 // A retime of the first frames of a shot.

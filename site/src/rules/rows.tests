@@ -1,12 +1,6 @@
-import ./notation { shot_of, tracks }
+import ./notation { greeting, shot_of, tracks }
 import ./rehearsal { rehearse }
 import ./shot { Shot }
-
-fn greeting() -> Shot {
-  var shot = shot_of(12, ["1 . . . 2 . 3* . 4", "5 . 6 . 7 . x"])
-  shot.set_syllable(6, "hi") catch _ { panic("a syllable can always be written") }
-  shot
-}
 
 // It has "hi" on frame 7, and "there" on frame 10.
 fn recorded_greeting() -> Shot {

@@ -1,17 +1,11 @@
 import json
 import ../example/example
-import ./notation { shot_of, stretch, tracks }
+import ./notation { greeting, shot_of, stretch, tracks }
 import ./recording { Start }
 import ./rehearsal { rehearse }
 import ./shot { LayerId, Shot }
 
 const body: Set<LayerId> = Set.of([1])
-
-fn greeting() -> Shot {
-  var shot = shot_of(12, ["1 . . . 2 . 3* . 4", "5 . 6 . 7"])
-  shot.set_syllable(6, "hi") catch _ { panic("a syllable can always be written") }
-  shot
-}
 
 fn refusal_of(shot: Shot, distance: i32) -> Text {
   match rehearse(shot, it => it.slide(distance, Set())) {
@@ -22,14 +16,14 @@ fn refusal_of(shot: Shot, distance: i32) -> Text {
 
 test "the dialogue takes the pinned layers with it, and any that are ticked" {
   (ticked, expected) = each((Set<LayerId>(), "5 . 6 . 7"), (body, "5 . . . . . 6 . 7"))
-  var shot = greeting()
+  var shot = greeting(body: "5 . 6 . 7")
   shot.slide(4, ticked)
   expect tracks(shot) == ["1 . . . . . . . 2 . 3* . 4", expected, ""]
   expect shot.dialogue.keys() == [10] and shot.length == 16
 }
 
 test "a slide earlier doesn't shorten the shot" {
-  var shot = greeting()
+  var shot = greeting(body: "5 . 6 . 7")
   shot.slide(-3, Set())
   expect tracks(shot) == ["1 2 . 3* . 4", "5 . 6 . 7", ""]
   expect shot.dialogue.keys() == [3] and shot.length == 12
