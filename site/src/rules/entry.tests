@@ -1,5 +1,5 @@
 import extra/data_table/clipboard_text
-import ./notation { shot_of, tracks }
+import ./notation { Written, shot_of, tracks }
 
 test "a paste trims its cells, and rubs out where a row is short" {
   var shot = shot_of(4, ["9 9 9 9", "8 8 8 8"])
@@ -73,18 +73,13 @@ test "a block that's copied to a blank shot shows and says the same on every fra
   }
 }
 
-type Written = blank | cross | drawing
 type Few = Int where 0 <= it <= 5
 
 // The cells are dealt out to the three layers in turn, and each drawing has a number of its own.
 fn shot_from(cells: [Written], first_drawing: Int) -> Shot {
   var notations = List.filled(3, Text(""))
   for i, cell in cells.first_items(36) {
-    notations[i % 3].add(match cell {
-      :blank => ". "
-      :cross => "x "
-      :drawing => "{first_drawing + i} "
-    })
+    notations[i % 3].add("{cell.numbered(first_drawing + i)} ")
   }
 
   shot_of(12, notations.map(notation => notation[..]))
@@ -98,7 +93,10 @@ test "a copied block shows the same pictures, whatever it's pasted over or under
   top: Few,
 ) {
   (original, span) = (shot_from(copied, 1), Span { start, end: start + 1 + extra })
-  var shot = shot_from(covered, 100)
+
+  // A pin would refuse the paste.
+  var shot =
+    shot_from(covered.map(cell => if cell == :pinned { Written.drawing } else { cell }), 100)
   paste(edit shot, 1, top, clipboard_text.read(clipboard_text.write(rows_of(original, 1, 3, span))))
   for i, layer in shot.layers {
     for offset in 0..span.length() {

@@ -5,6 +5,25 @@ import ./retime { Retime }
 import ./shot { Shot }
 import ./track { Drawing, Exposure, Track }
 
+// What's in a cell that a test generates.
+pub table Written | word: Str {
+  blank           | "."
+  cross           | "x"
+  drawing         | "1"
+  pinned          | "2*"
+}
+
+// The cell's word, with a drawing of the test's own choosing.
+pub fn Written.numbered(self, number: Int) -> Text {
+  match self {
+    :blank | :cross => @word
+    :drawing => "{number}"
+    :pinned => "{number}*"
+  }
+}
+
+pub fn notation_from(cells: [Written]) -> Text { cells.map(cell => cell.word).join(" ") }
+
 pub fn track_of(notation: Str) -> Track {
   var exposures = List<Exposure>()
   for frame, word in notation.words().list() {

@@ -1,4 +1,4 @@
-import ./notation { notation_of, track_of }
+import ./notation { Written, notation_of, track_of }
 
 // The frames here count from 1, and include both ends, as they do on the page.
 fn retime(notation: Str, from: (Int, Int), to: (Int, Int)) -> Text {
@@ -67,33 +67,30 @@ test "nothing is pushed off the end of the longest sheet" {
   expect retime("1 2", (1, 1), (1, 1440)) fails CannotRetime.crowded(1, 1440, 1439)
 }
 
-type Word = blank | loose | pinned
 type Small = Int where 0 <= it <= 12
 
-fn track_from(words: [Word]) -> Track {
+// Each drawing has a number of its own.
+fn track_from(cells: [Written]) -> Track {
   var notation = ""
-  for i, word in words.first_items(30) {
-    notation.add(match word {
-      :blank => ". "
-      :loose => "{i + 1} "
-      :pinned => "{i + 1}* "
-    })
-  }
-
+  for i, cell in cells.first_items(30) { notation.add("{cell.numbered(i + 1)} ") }
   track_of(notation)
 }
 
-test "retiming a span to itself changes nothing" (words: List<Word>, start: Small, extra: Small) {
+test "retiming a span to itself changes nothing" (
+  cells: List<Written>,
+  start: Small,
+  extra: Small,
+) {
   span = Span { start, end: start + 1 + extra }
-  expect retimed(track_from(words), Retime { from: span, to: span }) == track_from(words)
+  expect retimed(track_from(cells), Retime { from: span, to: span }) == track_from(cells)
 }
 
 test "nothing moves beyond the nearest pin on either side" (
-  words: List<Word>,
+  cells: List<Written>,
   starts: (Small, Small),
   extras: (Small, Small),
 ) {
-  before = track_from(words)
+  before = track_from(cells)
   from = Span { start: starts.0, end: starts.0 + 1 + extras.0 }
   to = Span { start: starts.1, end: starts.1 + 1 + extras.1 }
   after = retimed(before, Retime { from, to }) catch _ { return }
@@ -125,12 +122,12 @@ fn exact_place(track: Track, request: Retime, frame: Int) -> F64 {
 }
 
 test "each drawing goes to the frame nearest its exact place, unless it's pushed" (
-  words: List<Word>,
+  cells: List<Written>,
   start: Small,
   extra: Small,
   reach: (Small, Small),
 ) {
-  before = track_from(List.filled(6, Word.blank) + words)
+  before = track_from(List.filled(6, Written.blank) + cells)
   from = Span { start: 6 + start, end: 7 + start + extra }
   to = Span.between(from.start - reach.0 / 2 + 2, from.end + reach.1 - 4) else return
   after = retimed(before, Retime { from, to }) catch _ { return }

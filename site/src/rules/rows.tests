@@ -1,4 +1,4 @@
-import ./notation { greeting, shot_of, tracks }
+import ./notation { Written, greeting, shot_of, tracks }
 import ./rehearsal { rehearse }
 import ./shot { Shot }
 
@@ -100,21 +100,15 @@ test "a recording that a hand-edited file puts as far off as it can be is moved 
 }
 
 // With only two drawings, a cut often joins a number to itself.
-table Cell | word: Str {
-  blank    | "."
-  cross    | "x"
-  one      | "1"
-  two      | "2"
-  pinned   | "2*"
-}
+type Number = Int where 1 <= it <= 2
 
 // A row of a sheet that's on paper. It has a syllable if it's spoken or pinned.
-data Row { cell: Cell, is_spoken: Bool = false }
+data Row { cell: Written, number: Number = 1, is_spoken: Bool = false }
 
 fn Row.has_syllable(self) -> Bool { @is_spoken or @cell == :pinned }
 
 fn shot_from(paper: [Row], recording_start: Int?) -> Shot {
-  var shot = shot_of(paper.size, ["", paper.map(row => row.cell.word).join(" ")])
+  var shot = shot_of(paper.size, ["", paper.map(row => row.cell.numbered(row.number)).join(" ")])
   shot.set_made(1, 2, true)
   shot.add_stroke(1, 1, [(5, 6)])
   for frame, row in paper {
@@ -129,9 +123,9 @@ fn shot_from(paper: [Row], recording_start: Int?) -> Shot {
   shot
 }
 
-fn shown_on(paper: [Row], frame: Size) -> Cell {
-  cell = paper[..frame + 1].last_where(row => row.cell != :blank)?.cell else :cross
-  if cell == :pinned { :two } else { cell }
+fn shown_on(paper: [Row], frame: Size) -> Number? {
+  row = try paper[..frame + 1].last_where(it => it.cell != :blank)
+  if row.cell == :cross { none } else { row.number }
 }
 
 // Cuts the paper with scissors. Returns none if that isn't allowed.
@@ -145,7 +139,11 @@ fn cut_on_paper(paper: [Row], span: Span, has_recording: Bool) -> Shot? {
 
   if has_recording and moves_speech and above.any(row => row.has_syllable()) { return none }
   if not below.is_empty() and shown_on(joined, span.start) != shown_on(paper, span.end) {
-    joined[span.start].cell = shown_on(paper, span.end)
+    edit closing = joined[span.start]
+    match shown_on(paper, span.end) {
+      some(number) => (closing.cell, closing.number) = (:drawing, number)
+      none => closing.cell = :cross
+    }
   }
 
   start = if moves_speech { joined.size - paper.size } else { 0 }

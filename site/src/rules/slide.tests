@@ -1,6 +1,6 @@
 import json
 import ../example/example
-import ./notation { greeting, shot_of, stretch, tracks }
+import ./notation { Written, greeting, notation_from, shot_of, stretch, tracks }
 import ./recording { Start }
 import ./rehearsal { rehearse }
 import ./shot { LayerId, Shot }
@@ -73,19 +73,11 @@ test "the recording goes with the dialogue, and the shot doesn't grow for it" {
   expect bare.recording?.start == 5000 and bare.length == 4
 }
 
-type Cell = blank | cross | drawn | pinned
 type Distance = i32 where -9 <= it <= 9
 
-table word_for(cell: Cell) -> Str {
-  :blank  => "."
-  :cross  => "x"
-  :drawn  => "1"
-  :pinned => "2*"
-}
-
 // Slides a column as one would on paper, a word at a time. Returns none if that can't be done.
-fn slid_on_paper(column: [Cell], distance: Int) -> List<Cell>? {
-  var paper = List.filled(30, Cell.blank)
+fn slid_on_paper(column: [Written], distance: Int) -> List<Written>? {
+  var paper = List.filled(30, Written.blank)
   for frame, cell in column {
     if cell == :blank { continue }
     to = if frame == 0 and cell != :pinned { 0 } else { frame + distance }
@@ -97,15 +89,15 @@ fn slid_on_paper(column: [Cell], distance: Int) -> List<Cell>? {
   paper
 }
 
-test "a slide matches one that's made on paper" (column: [Cell; 8], distance: Distance) {
-  var shot = shot_of(8, ["", column.map(word_for).join(" ")])
+test "a slide matches one that's made on paper" (column: [Written; 8], distance: Distance) {
+  var shot = shot_of(8, ["", notation_from(column)])
   expected = slid_on_paper(column, distance) else {
     expect shot.slide(distance, body) fails
     return
   }
 
   shot.slide(distance, body)
-  expect tracks(shot)[1] == expected.map(word_for).join(" ")
+  expect tracks(shot)[1] == notation_from(expected)
   had = 8 - (column.find_last_where(cell => cell != :blank) else 0)
   closing_frames = if expected.last() == :cross { 1 } else { min(had, 6) }
   expect shot.length == max(8, expected.size - 1 + closing_frames)

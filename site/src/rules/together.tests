@@ -1,4 +1,4 @@
-import ./notation { notation_of, stretch, track_of }
+import ./notation { Written, notation_from, notation_of, stretch, track_of }
 
 fn retime_all(notations: [Str], request: Retime) -> List<Text>? {
   (try retimed(notations.map(notation => track_of(notation)), request)).map(notation_of)
@@ -20,36 +20,29 @@ test "a pin leaves no room for another track's cell to pass it" {
   expect retime_all([". . . 1*", "2 . 3"], stretch(2, 3)) is none
 }
 
-type Word = blank | drawing | cross | pinned
 type Small = Int where 0 <= it <= 10
 
-fn notation_from(words: [Word]) -> Text {
-  words
-    .map(word => match word {
-      :blank => "."
-      :drawing => "1"
-      :cross => "x"
-      :pinned => "2*"
-    })
-    .join(" ")
-}
-
-// The ticket's words, done by hand: write every row's cells in one column, and retime that.
+// The model writes every row's cells in one column by hand, and retimes that.
 test "each cell goes where its row would, if all the cells were in one column" (
-  drawn: List<(Word, Word, Word)>,
+  drawn: List<(Written, Written, Written)>,
   starts: (Small, Small),
   extras: (Small, Small),
 ) {
   // Most cells are blank and few are pinned, or there would seldom be room.
-  var rows = List<List<Word>>()
+  var rows = List<List<Written>>()
   for i, (a, b, c) in drawn.first_items(10) {
-    rows.push([a, b, c].map(word => if word == :pinned and i % 4 != 2 { Word.blank } else { word }))
+    rows.push([a, b, c].map(cell => if cell == :pinned and i % 4 != 2 {
+      Written.blank
+    } else {
+      cell
+    }))
+
     rows.push([:blank, :blank, :blank])
   }
 
   merged = track_of(notation_from(rows.map(row => {
     if row.has(:pinned) {
-      Word.pinned
+      Written.pinned
     } else if row.all(it => it == :blank) {
       :blank
     } else {

@@ -24,7 +24,7 @@ test "a sample that isn't a number is silent" {
 
 type Click { channel: Bool, at: Int where 0 <= it < 2000, height: i8 }
 
-// The model goes by the ticket's words, a frame at a time.
+// The model looks through every sample for each frame, and takes those whose time falls in it.
 test "each frame's level is its loudest sample on any channel" (
   clicks: List<Click>,
   rate: FrameRate,
