@@ -56,12 +56,13 @@ These rules are proved:
   shot.
 - Shortening the shot in its settings drops just what's past the new end, and is refused just when
   that has a pin.
+- A retime, a cycle, a slide, an addition or a cut that's refused changes nothing.
 - Retiming, typing, pasting, rubbing out, cycles, pinning, sliding, and adding or cutting frames
   can't crash, given a range and layers that are on the sheet. The page checks that condition as it
   runs.
 
-It's only tested that a refused edit leaves nothing half done on the page, that moving a layer keeps
-the others in order, and that the page asks before it deletes a layer with work on it.
+It's only tested that none of a refused entry, paste or rubbing out goes in, that moving a layer
+keeps the others in order, and that the page asks before it deletes a layer with work on it.
 
 ### Typing and pasting
 
@@ -71,7 +72,8 @@ These rules are proved:
   cell. A paste lengthens the shot to fit, and an entry past the last frame lengthens it to the end
   of the typing step, up to frame 1,440.
 - They're refused just when a cell has a pin, a pin would lose its syllable, a text can't be read, a
-  paste doesn't fit or an entry is past frame 1,440. Each of 1 to 999 is read as itself.
+  paste doesn't fit or an entry is past frame 1,440. Each of 1 to 999 is read as itself, and reading
+  any other text is only tested.
 - A paste never adds a pin.
 
 These are only tested:
@@ -129,9 +131,9 @@ These rules are proved:
   that's written and the room of each closing pose below the range. It stops at 1,440, and no retime
   is refused for want of that room.
 - Layers that are retimed together stay in step whenever there's any way to. Cells that shared a
-  frame still do, the others keep their order across the layers, and a pin on any of those layers
-  holds them all. If there's no way, each layer is retimed alone. A pin holds nothing on a layer
-  that isn't selected.
+  frame still do, and the others keep their order across the layers. A cell then doesn't move if any
+  of those layers has a pin on its frame, or between it and the range. If there's no way, each layer
+  is retimed alone. A pin holds nothing on a layer that isn't selected.
 - Retiming the same cells again, with no other change between, starts from the shot as it was before
   the first of those retimes. So it can give back frames that they added, though a retime never
   otherwise shortens the shot. Pulling the range back to where it began restores the shot.
